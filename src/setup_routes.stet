@@ -1,17 +1,101 @@
 // The routes by which a technician describes the clinic.
+import error
 import json { Json }
-import server/http { Request, Response }
+import server/http { Request, Response, SignedIn }
 import server/verbs { Verbs }
 import ./access { Technician }
-import ./state { database, Name, Room, Share }
+import ./forecast { Percent, Priority, System, WattHours, Watts }
+import ./state { database, Equipment, Importance, Name, Room, Share, State }
 
-pub fn add_routes(edit router: http.Router<Text>) { router.write("PUT /rooms/:name", put_room) }
+pub fn add_routes(edit router: http.Router<Text>) {
+  router.read("GET /setup", show_setup)
+  router.write("PUT /system", put_system)
+  router.write("PUT /rooms/:name", put_room)
+  router.write("DELETE /rooms/:name", delete_room)
+  router.write("PUT /equipment/:name", put_equipment)
+  router.write("DELETE /equipment/:name", delete_equipment)
+}
 
-data NewRoom is Json { share: Share }
+data SystemBody is Json {
+  capacity_wh: WattHours,
+  floor_percent: Percent,
+  max_watts: Watts,
+  solar_watts: [Watts; 24],
+}
 
-fn put_room(by: Technician, request: Request, name: Name, new: NewRoom) -> Response {
+data RoomBody is Json { share: Share }
+
+type Draw = Watts where it > 0
+data NewEquipment is Json { room: Name, watts: Draw, essential: Bool = false, priority: Priority? }
+data EquipmentView is Json { room: Text, watts: Watts, essential: Bool, priority: Priority? }
+
+data Setup { system: SystemBody?, rooms: Map<Text, RoomBody>, equipment: Map<Text, EquipmentView> }
+Setup is Json { writes_null = true }
+
+fn show_setup(_: SignedIn<Text>, request: Request) -> Setup {
+  database.read(request, state => Setup {
+    system: state.system.map(system => body_of(system)),
+    rooms: Map.of(
+      state.rooms.all().to_list(),
+      ((name, room)) => (name, RoomBody { share: room.share }),
+    ),
+    equipment: Map.of(state.equipment.all().to_list(), ((name, item)) => (name, view_of(item))),
+  })
+}
+
+fn body_of(system: System) -> SystemBody {
+  System { capacity_wh, floor_percent, max_watts, solar_watts } = system
+  SystemBody { capacity_wh, floor_percent, max_watts, solar_watts }
+}
+
+fn view_of(item: Equipment) -> EquipmentView {
+  priority: Priority? = if item.importance is :rationed(rank) { rank } else { none }
+  EquipmentView { room: item.room, watts: item.watts, essential: priority is none, priority }
+}
+
+fn put_system(by: Technician, request: Request, new: SystemBody) -> Response {
+  SystemBody { capacity_wh, floor_percent, max_watts, solar_watts } = new
+  system = System { capacity_wh, floor_percent, max_watts, solar_watts }
+  change_setup(by, request, state => state.system = system)
+}
+
+fn put_room(by: Technician, request: Request, name: Name, new: RoomBody) -> Response {
+  change_setup(by, request, state => state.rooms.put(name, Room { share: new.share }))
+}
+
+fn delete_room(by: Technician, request: Request, name: Name) -> Response {
+  change_setup(by, request, state => {
+    if not state.rooms.has(name) { fail error.not_found() }
+    state.rooms.remove(name)
+  })
+}
+
+fn put_equipment(by: Technician, request: Request, name: Name, new: NewEquipment) -> Response {
+  importance: Importance = match (new.essential, new.priority) {
+    (true, none) => :essential
+    (false, some(priority)) => :rationed(priority)
+    else => fail error.bad_request("Equipment is either essential or has a priority.")
+  }
+
+  change_setup(by, request, state => {
+    state.equipment.put(name, Equipment { room: new.room, watts: new.watts, importance })
+  })
+}
+
+fn delete_equipment(by: Technician, request: Request, name: Name) -> Response {
+  change_setup(by, request, state => {
+    if not state.equipment.has(name) { fail error.not_found() }
+    state.equipment.remove(name)
+  })
+}
+
+fn change_setup(
+  by: Technician,
+  request: Request,
+  change: fn(edit State) fails error.Error,
+) -> Response {
   database.write(request, by.caller, (state, _) => {
-    state.rooms.put(name, Room { share: new.share })
+    change(edit state)
     http.empty(204)
   })
 }

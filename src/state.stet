@@ -2,6 +2,7 @@
 import server/saved_state { Tx }
 import server/store
 import ./access
+import ./forecast { Priority, System, Watts }
 
 const name_bytes = ascii_set("abcdefghijklmnopqrstuvwxyz0123456789-")
 
@@ -11,19 +12,53 @@ pub type Name = Text where 1 <= it.size <= 40 and it.bytes.all(byte => name_byte
 pub type Share = Int where 0 <= it <= 1_000
 pub data Room { share: Share }
 
-pub type State { pub rooms: store.Table<Text, Room> = store.Table() }
+// Essential equipment is always on. The rest needs permission during an outage.
+pub type Importance = essential | rationed(Priority)
+pub data Equipment { room: Text, watts: Watts, importance: Importance }
+
+pub type State {
+  pub system: System? = none,
+  pub rooms: store.Table<Text, Room> = store.Table(),
+  pub equipment: store.Table<Text, Equipment> = store.Table(),
+}
+
 pub State is store.Tables
 
 pub const database = saved_state.Database<State>.new()
 
+pub fn State.essential_watts(self) -> Int {
+  @equipment.all()
+    .values()
+    .sum(item => if item.importance is :essential { Int(item.watts) } else { 0 })
+}
+
 pub State is saved_state.Stored {
   fn rules(before: State, after: State, edit tx: Tx) {
-    State { rooms } = after
+    State { system, rooms, equipment } = after
 
-    same_setup = rooms.all_changes(before.rooms, (_, was, now) => was == now)
+    same_setup = system == before.system
+      and rooms.all_changes(before.rooms, (_, was, now) => was == now)
+      and equipment.all_changes(before.equipment, (_, was, now) => was == now)
     is_technician = tx.role == access.technician_role
     tx.guard_rule("only a technician changes the setup", is_technician or same_setup)
 
-    tx.guard_rule("at most 100 rooms", rooms.size() <= 100, message: "There are too many rooms.")
+    // A request may break the rules below, and then gets 409 with the message.
+    tx.guard_rule(
+      "the essential loads are within the wattage limit",
+      if system is some(known) { after.essential_watts() <= known.max_watts } else { true },
+      message: "The essential loads would be over the system's wattage limit.",
+    )
+
+    tx.guard_rule(
+      "all equipment is in a listed room",
+      equipment.all().values().all(item => rooms.has(item.room)),
+      message: "Equipment has to be in a room that's listed.",
+    )
+
+    tx.guard_rule(
+      "there are at most 100 rooms and 500 pieces of equipment",
+      rooms.size() <= 100 and equipment.size() <= 500,
+      message: "A clinic can list at most 100 rooms and 500 pieces of equipment.",
+    )
   }
 }
