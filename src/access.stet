@@ -1,4 +1,5 @@
 // Who may do what. A handler takes one of the callers below, and doesn't test a role itself.
+import error
 import server/auth
 import server/config
 import server/http { SignedIn }
@@ -34,3 +35,17 @@ pub fn sign_in(tokens: Tokens, request: http.SignInRequest) -> auth.SignIn<Text>
 }
 
 pub type Technician = verbs.HasRole<Text, technician_role>
+
+// A nurse, or a technician standing in for one.
+pub type Nurse = verbs.HasRole<Text, nurse_role>
+
+// The monitor, or a technician who reads the battery by hand.
+pub check Reporter { pub readonly caller: SignedIn<Text> }
+
+pub Reporter is verbs.Caller<Text> {
+  checks = ["not a nurse"]
+  fn admit(take by: SignedIn<Text>, _given: (), edit _tx: verbs.NoDatabase) -> Reporter {
+    if by.role != monitor_role and by.role != technician_role { fail error.forbidden() }
+    Reporter { caller: by }
+  }
+}

@@ -1,6 +1,8 @@
 // These tests run the real server on a simulated network, disk and clock.
 import json
-import server/scenarios { TestClient, anonymous, as_user, kill, start, stored_rows }
+import server/scenarios {
+  Reply, TestClient, anonymous, as_user, kill, move_clock, start, stored_rows,
+}
 
 const tokens: List<Text> = [
   "TECHNICIAN_TOKENS=otieno:[REDACTED]otieno",
@@ -91,5 +93,88 @@ test "a setup that makes no sense is refused" with scenarios {
     expect technician().delete("/rooms/ward").status() == 409
     expect technician().delete("/rooms/attic").status() == 404
     expect technician().get("/setup").body == before
+  })
+}
+
+// A scene starts just after 12:00 in Kenya.
+fn today_at(clock: Str) -> Text { "2027-03-01T{clock}:00+03:00" }
+
+fn plan_outage(by: TestClient, until: Str) -> Reply {
+  by.put("/outage", json.object().put("until", until).finish())
+}
+
+fn report(percent: Int, by: TestClient = monitor()) -> Reply {
+  by.post("/readings", json.object().put("percent", percent).finish())
+}
+
+test "the status warns when the battery won't carry the refrigerator" with scenarios {
+  with_server(() => {
+    expect report(100).text_at("error") == "no_system"
+    set_up_clinic()
+    expect plan_outage(nurse(), today_at("22:00")).json_at("battery") == "null"
+
+    full = report(100)
+    expect full.int_at("battery.lowest_wh") == 500
+    expect full.json_at("battery.below_floor_at") == "null"
+
+    low = report(30)
+    expect low.int_at("battery.lowest_wh") == 0
+    expect low.text_at("battery.below_floor_at") == today_at("14:01")
+  })
+}
+
+test "the estimate falls between readings, and a new setup doesn't rewrite the past"
+    with scenarios {
+  with_server(() => {
+    set_up_clinic()
+    _ = report(50)
+    move_clock(24m)
+    expect technician().put("/system", system_with_sun(400)).status() == 204
+    expect nurse().get("/status").int_at("battery.estimated_wh") == 480
+
+    move_clock(6m)
+    expect nurse().get("/status").int_at("battery.estimated_wh") == 515
+
+    half_the_size = system_with_sun(400).replace(`"capacity_wh":1000`, `"capacity_wh":500`)
+    expect technician().put("/system", half_the_size).status() == 204
+    expect nurse().get("/status").int_at("battery.estimated_wh") == 257
+
+    move_clock(1m)
+    expect nurse().get("/status").json_at("battery") == "null"
+  })
+}
+
+test "a nurse may declare or extend an outage, but not shorten it or report a level"
+    with scenarios {
+  with_server(() => {
+    set_up_clinic()
+    expect plan_outage(monitor(), today_at("18:00")).status() == 403
+    expect plan_outage(nurse(), today_at("18:00")).status() == 200
+    expect plan_outage(nurse(), today_at("19:00")).text_at("outage_until") == today_at("19:00")
+    expect plan_outage(nurse(), today_at("18:59")).status() == 409
+    expect nurse().delete("/outage").status() == 403
+    expect report(100, by: nurse()).status() == 403
+
+    expect report(100, by: technician()).status() == 200
+    expect plan_outage(technician(), today_at("13:00")).status() == 200
+    expect technician().delete("/outage").json_at("outage_until") == "null"
+    expect technician().delete("/outage").status() == 404
+  })
+}
+
+test "an outage ends within a week, and a level is a percentage" with scenarios {
+  with_server(() => {
+    set_up_clinic()
+    for until in [
+      today_at("11:59")[..],
+      "2027-03-08T12:01:00+03:00",
+      "9999-12-31T23:59:59Z",
+      "soon",
+    ] {
+      expect plan_outage(technician(), until).status() == 400
+    }
+
+    expect plan_outage(technician(), "2027-03-08T12:00:00+03:00").status() == 200
+    expect report(101).status() == 400 and report(-1).status() == 400
   })
 }

@@ -56,7 +56,7 @@ fn view_of(item: Equipment) -> EquipmentView {
 fn put_system(by: Technician, request: Request, new: SystemBody) -> Response {
   SystemBody { capacity_wh, floor_percent, max_watts, solar_watts } = new
   system = System { capacity_wh, floor_percent, max_watts, solar_watts }
-  change_setup(by, request, state => state.system = system)
+  change_setup(by, request, state => state.set_system(system))
 }
 
 fn put_room(by: Technician, request: Request, name: Name, new: RoomBody) -> Response {
@@ -94,8 +94,8 @@ fn change_setup(
   request: Request,
   change: fn(edit State) fails error.Error,
 ) -> Response {
-  database.write(request, by.caller, (state, _) => {
-    change(edit state)
+  database.write(request, by.caller, (state, tx) => {
+    state.change(tx.now, change)
     http.empty(204)
   })
 }

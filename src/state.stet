@@ -1,8 +1,12 @@
 // The stored data, and the rules that every change to it has to pass.
+part changes
+
+import error
 import server/saved_state { Tx }
 import server/store
 import ./access
-import ./forecast { Priority, System, Watts }
+import ./forecast { Minute, Outlook, Percent, Priority, System, Watts }
+import ./times
 
 const name_bytes = ascii_set("abcdefghijklmnopqrstuvwxyz0123456789-")
 
@@ -16,10 +20,20 @@ pub data Room { share: Share }
 pub type Importance = essential | rationed(Priority)
 pub data Equipment { room: Text, watts: Watts, importance: Importance }
 
+// `charge` is in watt-minutes. It starts from the last reading, and follows the plan from there.
+pub data Battery { reported_percent: Percent, reported_at: Minute, charge: Int }
+
+pub data Outage { until: Minute }
+
 pub type State {
-  pub system: System? = none,
+  pub readonly system: System? = none,
   pub rooms: store.Table<Text, Room> = store.Table(),
   pub equipment: store.Table<Text, Equipment> = store.Table(),
+
+  // The fields below are as of this minute.
+  pub readonly now: Minute = 0,
+  pub readonly battery: Battery? = none,
+  pub readonly outage: Outage? = none,
 }
 
 pub State is store.Tables
@@ -34,15 +48,23 @@ pub fn State.essential_watts(self) -> Int {
 
 pub State is saved_state.Stored {
   fn rules(before: State, after: State, edit tx: Tx) {
-    State { system, rooms, equipment } = after
+    State { system, rooms, equipment, now, battery: _, outage } = after
 
     same_setup = system == before.system
-      and rooms.all_changes(before.rooms, (_, was, now) => was == now)
-      and equipment.all_changes(before.equipment, (_, was, now) => was == now)
+      and rooms.all_changes(before.rooms, (_, was, row) => was == row)
+      and equipment.all_changes(before.equipment, (_, was, row) => was == row)
     is_technician = tx.role == access.technician_role
     tx.guard_rule("only a technician changes the setup", is_technician or same_setup)
 
     // A request may break the rules below, and then gets 409 with the message.
+    is_cut_short = before.outage is some(was)
+      and (outage?.until else Int.min_value()) < min(was.until, now + longest_outage)
+    tx.guard_rule(
+      "only a technician cuts an outage short",
+      is_technician or not is_cut_short,
+      message: "Only a technician can cut an outage short.",
+    )
+
     tx.guard_rule(
       "the essential loads are within the wattage limit",
       if system is some(known) { after.essential_watts() <= known.max_watts } else { true },

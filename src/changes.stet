@@ -1,0 +1,87 @@
+// How time, readings and outages change the State.
+part of state
+
+// For how many minutes a reading is trusted.
+pub const reading_lifetime = 30
+
+// How far ahead an outage may be planned, in minutes. It can be extended as it goes on.
+pub const longest_outage = 7 * 24 * 60
+
+// Every change goes through here, so that it starts from the present.
+pub fn State.change(edit self, clock: Moment, make_change: fn(edit State) fails error.Error) {
+  @catch_up(times.minute_of(clock))
+  make_change(edit self)
+}
+
+// The State as it would be if it were changed now.
+pub fn State.as_of(self, clock: Moment) -> State {
+  var present = copy self
+  present.catch_up(times.minute_of(clock))
+  present
+}
+
+// Charges the battery's estimate for the minutes that have passed. Doing that before each change
+// means that a new setup never rewrites what has already been spent.
+fn State.catch_up(edit self, minute: Minute) {
+  if minute < @now - 1 { return @restart_clock(minute) }
+  if minute <= @now { return }
+
+  if not @has_recent_reading(minute) { @battery = none }
+  if @outlook() is some(outlook) and edit @battery is some(battery) {
+    elapsed = minute - outlook.now
+    battery.charge = outlook.charges([], elapsed)[elapsed]
+  }
+
+  @now = minute
+}
+
+// A clock that was set back, as can happen after a power cut, says nothing of the time that passed.
+fn State.restart_clock(edit self, minute: Minute) {
+  @now = minute
+  @battery = none
+  if edit @outage is some(outage) { outage.until = min(outage.until, minute + longest_outage) }
+}
+
+pub fn State.has_recent_reading(self, minute: Minute) -> Bool {
+  @battery is some(battery) and minute - battery.reported_at <= reading_lifetime
+}
+
+// None until the system and the battery's level are known.
+pub fn State.outlook(self) -> Outlook? {
+  Outlook {
+    system: try @system,
+    essential_watts: @essential_watts(),
+    now: @now,
+    charge: try @battery?.charge,
+    until: @outage?.until else @now,
+  }
+}
+
+pub fn State.set_system(edit self, system: System) {
+  // A smaller battery holds less at the same percentage. A larger one isn't assumed to hold more.
+  if @system is some(previous) and edit @battery is some(battery) {
+    battery.charge = min(battery.charge, battery.charge * system.capacity_wh / previous.capacity_wh)
+  }
+
+  @system = system
+}
+
+pub fn State.record_reading(edit self, percent: Percent) {
+  system = @system else fail error.conflict("The system isn't listed yet.", code: "no_system")
+  charge = system.capacity() * percent / 100
+  @battery = Battery { reported_percent: percent, reported_at: @now, charge }
+}
+
+// Declares an outage, or changes when the present one is planned to end.
+pub fn State.plan_outage(edit self, until: Minute) {
+  if not (@now < until <= @now + longest_outage) {
+    fail error.bad_request("An outage has to end within the next 7 days.", code: "bad_until")
+  }
+
+  @outage = Outage { until }
+}
+
+pub fn State.end_outage(edit self) {
+  if @outage is none { fail error.not_found("no outage is declared") }
+  @outage = none
+}
