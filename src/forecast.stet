@@ -201,3 +201,29 @@ proof fn stays_above_projection(outlook: Outlook, runs: [Run], actual: [Int], el
 
   if elapsed > 0 { stays_above_projection(outlook, runs, actual, elapsed - 1) }
 }
+
+// Switching things off, or listing them in another order, never makes a safe plan unsafe.
+pub proof fn less_load_is_safe(outlook: Outlook, less: [Run], more: [Run]) {
+  require is_safe(outlook, more)
+  require every run in less { more.has(run) }
+  require every minute: Int { drawn_at(less, minute) <= drawn_at(more, minute) }
+
+  claim is_safe(outlook, less)
+
+  prove every minute: Int {
+    charge_at(outlook, less, minute) >= charge_at(outlook, more, minute)
+  } by {
+    less_load_leaves_more_charge(outlook, less, more, minute)
+  }
+}
+
+proof fn less_load_leaves_more_charge(outlook: Outlook, less: [Run], more: [Run], minute: Int) {
+  require every earlier: Int { drawn_at(less, earlier) <= drawn_at(more, earlier) }
+  decreases max(minute - outlook.now, 0)
+
+  claim charge_at(outlook, less, minute) >= charge_at(outlook, more, minute)
+
+  if minute > outlook.now {
+    less_load_leaves_more_charge(outlook, less, more, minute - 1)
+  }
+}
