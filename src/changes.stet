@@ -7,10 +7,18 @@ pub const reading_lifetime = 30
 // How far ahead an outage may be planned, in minutes. It can be extended as it goes on.
 pub const longest_outage = 7 * 24 * 60
 
-// Every change goes through here, so that it starts from the present.
-pub fn State.change(edit self, clock: Moment, make_change: fn(edit State) fails error.Error) {
+// Every change goes through here, so that it starts from the present and ends with a safe plan.
+pub fn State.change<T: Owned>(
+  edit self,
+  clock: Moment,
+  make_change: fn(edit State) -> T fails error.Error,
+) -> T {
+  claim if succeeds { @is_plan_safe() }
+
   @catch_up(times.minute_of(clock))
-  make_change(edit self)
+  outcome = make_change(edit self)
+  @withdraw_unsafe_runs()
+  outcome
 }
 
 // The State as it would be if it were changed now.
@@ -26,13 +34,19 @@ fn State.catch_up(edit self, minute: Minute) {
   if minute < @now - 1 { return @restart_clock(minute) }
   if minute <= @now { return }
 
-  if not @has_recent_reading(minute) { @battery = none }
+  // An old reading is only kept for the sake of the permissions that rest on it.
+  if not @has_recent_reading(minute) and @permitted.all(run => run.end <= minute) {
+    @battery = none
+  }
+
   if @outlook() is some(outlook) and edit @battery is some(battery) {
     elapsed = minute - outlook.now
-    battery.charge = outlook.charges([], elapsed)[elapsed]
+    battery.charge = outlook.charges(@permitted, elapsed)[elapsed]
   }
 
   @now = minute
+  @permitted.retain(run => minute < run.end)
+  @withdrawn.retain(run => minute < run.end)
 }
 
 // A clock that was set back, as can happen after a power cut, says nothing of the time that passed.
@@ -40,6 +54,7 @@ fn State.restart_clock(edit self, minute: Minute) {
   @now = minute
   @battery = none
   if edit @outage is some(outage) { outage.until = min(outage.until, minute + longest_outage) }
+  @withdraw_unsafe_runs()
 }
 
 pub fn State.has_recent_reading(self, minute: Minute) -> Bool {
@@ -83,5 +98,8 @@ pub fn State.plan_outage(edit self, until: Minute) {
 
 pub fn State.end_outage(edit self) {
   if @outage is none { fail error.not_found("no outage is declared") }
+  for id in @permitted.map(run => run.id) { @record_ending(id, :grid_restored) }
+  @permitted = []
+  @withdrawn = []
   @outage = none
 }

@@ -8,12 +8,14 @@ import server/http
 import server/saved_state
 import ./access
 import ./outage_routes
+import ./run_routes
 import ./setup_routes
 import ./state { database }
 
 fn add_routes(edit router: http.Router<Text>) {
   setup_routes.add_routes(edit router)
   outage_routes.add_routes(edit router)
+  run_routes.add_routes(edit router)
   router.health("/healthz", () => true)
 }
 

@@ -1,7 +1,7 @@
 // These tests run the real server on a simulated network, disk and clock.
 import json
 import server/scenarios {
-  Reply, TestClient, anonymous, as_user, kill, move_clock, start, stored_rows,
+  Reply, TestClient, anonymous, as_user, day, kill, move_clock, start, stored_rows,
 }
 
 const tokens: List<Text> = [
@@ -176,5 +176,143 @@ test "an outage ends within a week, and a level is a percentage" with scenarios 
 
     expect plan_outage(technician(), "2027-03-08T12:00:00+03:00").status() == 200
     expect report(101).status() == 400 and report(-1).status() == 400
+  })
+}
+
+// A full battery has 300 Wh to spare: 200 are below the floor, and the refrigerator needs 500.
+fn begin_outage() {
+  set_up_clinic()
+  expect plan_outage(technician(), today_at("22:00")).status() == 200
+  expect report(100).status() == 200
+}
+
+fn ask(equipment: Str, minutes: Int, start_at: Str? = none, by: TestClient = nurse()) -> Reply {
+  body = json.object().put("equipment", equipment).put("minutes", minutes)
+  by.post(
+    "/requests",
+    (if start_at is some(at) { body.put("start_at", at) } else { body }).finish(),
+  )
+}
+
+fn status_of(granted: Reply) -> Text {
+  nurse().get("/runs/{granted.text_at("run.id")}").text_at("status")
+}
+
+fn stop(id: Str) -> Reply { signed_in("wanjiru").post("/runs/{id}/stop", "") }
+
+test "a sterilizer cycle is allowed only if the refrigerator can spare it" with scenarios {
+  with_server(() => {
+    begin_outage()
+    refused = ask("sterilizer", 22)
+    expect refused.status() == 200 and refused.text_at("answer") == "no"
+    expect refused.text_at("reason") == "battery_too_low"
+    expect refused.text_at("grid_due_at") == today_at("22:00")
+
+    granted = ask("sterilizer", 21)
+    expect granted.status() == 201 and granted.text_at("answer") == "yes"
+    expect granted.text_at("run.ends_at") == today_at("12:22")
+    expect granted.text_at("run.asked_by") == "amina"
+    expect status_of(granted) == "running"
+
+    // What it used is gone, though no reading has shown that yet.
+    move_clock(24m)
+    expect status_of(granted) == "finished"
+    expect nurse().get("/status").int_at("battery.estimated_wh") == 686
+    expect ask("sterilizer", 1).text_at("answer") == "no"
+  })
+}
+
+test "a lower reading withdraws the least important first" with scenarios {
+  with_server(() => {
+    begin_outage()
+    (fan, sterilizer) = (ask("fan", 29), ask("sterilizer", 11))
+    lamp = ask("lamp", 59, start_at: today_at("12:30"))
+    expect report(96).int_at("switch_off.size") == 0
+
+    expect report(95).text_at("switch_off.0.equipment") == "fan"
+    expect [fan, lamp, sterilizer].map(run => status_of(run)) == ["withdrawn", "booked", "running"]
+    expect report(89).text_at("switch_off.1.equipment") == "lamp"
+    expect report(85).int_at("permitted.size") == 0
+
+    // A better reading gives nothing back, and a run is listed until it's off or allowed again.
+    expect report(100).int_at("switch_off.size") == 3
+    expect stop(fan.text_at("run.id")).text_at("status") == "withdrawn"
+    expect ask("lamp", 59).status() == 201
+    expect nurse().get("/status").int_at("switch_off.size") == 1
+  })
+}
+
+test "a longer outage, a new essential load or a lower limit also withdraws" with scenarios {
+  with_server(() => {
+    begin_outage()
+    (sterilizer, fan) = (ask("sterilizer", 11), ask("fan", 29))
+    expect technician().put("/system", system_with_sun(0, max_watts: 969)).status() == 204
+    expect status_of(fan) == "withdrawn" and status_of(sterilizer) == "running"
+
+    lamp = ask("lamp", 59)
+    expect plan_outage(nurse(), "2027-03-02T00:01:00+03:00").status() == 200
+    expect status_of(lamp) == "withdrawn" and status_of(sterilizer) == "running"
+
+    oxygen = `{"room":"ward","watts":10,"essential":true}`
+    expect technician().put("/equipment/oxygen", oxygen).status() == 204
+    expect status_of(sterilizer) == "withdrawn"
+  })
+}
+
+test "stopping a run frees the rest of its energy, and the grid's return ends all" with scenarios {
+  with_server(() => {
+    begin_outage()
+    id = ask("fan", 149).text_at("run.id")
+    expect technician().delete("/equipment/fan").status() == 409
+    move_clock(30m)
+    expect stop(id).text_at("stopped_by") == "wanjiru"
+    expect stop(id).text_at("ended_early_at") == today_at("12:30")
+    expect stop("unknown").status() == 404
+
+    expect ask("sterilizer", 18).text_at("answer") == "no"
+    booked = ask("sterilizer", 17, start_at: today_at("15:00"))
+    expect status_of(booked) == "booked"
+    expect technician().delete("/outage").int_at("permitted.size") == 0
+    expect status_of(booked) == "grid_restored"
+  })
+}
+
+test "nothing is allowed on facts that are missing or old" with scenarios {
+  with_server(() => {
+    set_up_clinic()
+    expect ask("lamp", 1).text_at("error") == "no_outage"
+    _ = plan_outage(nurse(), today_at("13:00"))
+    expect ask("lamp", 1).text_at("error") == "no_reading"
+    _ = report(100)
+    expect ask("fridge", 1).text_at("error") == "essential"
+    expect ask("kettle", 1).status() == 404 and ask("lamp", 0).status() == 400
+    expect ask("lamp", 1, start_at: today_at("13:00")).text_at("error") == "bad_start"
+
+    lamp = ask("lamp", 120)
+    move_clock(31m)
+    expect ask("fan", 1).text_at("error") == "no_reading" and status_of(lamp) == "running"
+    move_clock(29m)
+    _ = report(100)
+    expect ask("fan", 1).text_at("error") == "outage_overdue"
+
+    _ = plan_outage(nurse(), today_at("14:00"))
+    _ = technician().delete("/equipment/fridge")
+    expect ask("fan", 1).text_at("error") == "no_essential_load"
+  })
+}
+
+test "a clock that's set back withdraws everything until the next reading" with scenarios {
+  with_server(() => {
+    begin_outage()
+    lamp = ask("lamp", 120)
+    move_clock(-day * 3_650)
+    expect status_of(lamp) == "withdrawn"
+    expect ask("fan", 1).text_at("error") == "no_reading"
+    expect report(100).text_at("switch_off.0.equipment") == "lamp"
+
+    move_clock(day * 3_650)
+    expect nurse().get("/status").json_at("battery") == "null"
+    expect plan_outage(nurse(), today_at("22:00")).status() == 200
+    expect report(100).status() == 200 and ask("fan", 1).status() == 201
   })
 }

@@ -1,11 +1,13 @@
 // The stored data, and the rules that every change to it has to pass.
-part changes
+part changes, permissions
 
 import error
 import server/saved_state { Tx }
 import server/store
 import ./access
-import ./forecast { Minute, Outlook, Percent, Priority, System, Watts }
+import ./forecast { Minute, Outlook, Percent, Priority, Run, System, Watts }
+import ./rations { Answer }
+import ./shedding
 import ./times
 
 const name_bytes = ascii_set("abcdefghijklmnopqrstuvwxyz0123456789-")
@@ -25,15 +27,24 @@ pub data Battery { reported_percent: Percent, reported_at: Minute, charge: Int }
 
 pub data Outage { until: Minute }
 
+pub type RunMinutes = Int where 1 <= it <= 24 * 60
+
+// Why a permission ended before its time. `stopped` has the name of whoever gave it back.
+pub type Ending = stopped(Text) | withdrawn | grid_restored
+pub data Record { run: Run, asked_by: Text, ended: (Minute, Ending)? = none }
+
 pub type State {
   pub readonly system: System? = none,
   pub rooms: store.Table<Text, Room> = store.Table(),
   pub equipment: store.Table<Text, Equipment> = store.Table(),
+  pub readonly records: store.Table<Text, Record> = store.Table(),  // of every permission, by id
 
   // The fields below are as of this minute.
   pub readonly now: Minute = 0,
   pub readonly battery: Battery? = none,
   pub readonly outage: Outage? = none,
+  pub readonly permitted: List<Run> = [],  // running now, or booked for later
+  pub readonly withdrawn: List<Run> = [],  // not yet known to be switched off
 }
 
 pub State is store.Tables
@@ -48,7 +59,20 @@ pub fn State.essential_watts(self) -> Int {
 
 pub State is saved_state.Stored {
   fn rules(before: State, after: State, edit tx: Tx) {
-    State { system, rooms, equipment, now, battery: _, outage } = after
+    State {
+      system,
+      rooms,
+      equipment,
+      records: _,
+      now,
+      battery: _,
+      outage,
+      permitted,
+      withdrawn: _,
+    } = after
+
+    is_plan_safe = tx.keeps_rule("the permitted runs are safe", after.is_plan_safe())
+    proved require is_plan_safe
 
     same_setup = system == before.system
       and rooms.all_changes(before.rooms, (_, was, row) => was == row)
@@ -75,6 +99,21 @@ pub State is saved_state.Stored {
       "all equipment is in a listed room",
       equipment.all().values().all(item => rooms.has(item.room)),
       message: "Equipment has to be in a room that's listed.",
+    )
+
+    tx.guard_rule(
+      "equipment is as it was when it got its permission",
+      permitted.all(
+        run => equipment.get(run.equipment)
+          == Equipment { room: run.room, watts: run.watts, importance: :rationed(run.priority) }
+      ),
+      message: "Stop this equipment's runs before changing it.",
+    )
+
+    tx.guard_rule(
+      "there are at most 200 permissions",
+      permitted.size <= 200,
+      message: "At most 200 runs can be permitted at once.",
     )
 
     tx.guard_rule(

@@ -1,10 +1,17 @@
 // What callers are shown. Energy is in whole watt-hours, and times are Kenyan.
 import json { Json }
-import ./forecast { Percent }
-import ./state { State }
+import ./forecast { Percent, Priority, Watts }
+import ./state { Record, State }
 import ./times { kenyan_time }
 
-pub data Status { now: Text, outage_until: Text?, battery: BatteryView?, essential_watts: Int }
+pub data Status {
+  now: Text,
+  outage_until: Text?,
+  battery: BatteryView?,
+  essential_watts: Int,
+  permitted: List<RunView>,
+  switch_off: List<RunView>,
+}
 
 pub Status is Json { writes_null = true }
 
@@ -24,13 +31,15 @@ pub fn status(state: State) -> Status {
     outage_until: state.outage.map(outage => kenyan_time(outage.until)),
     battery: battery_view(state),
     essential_watts: state.essential_watts(),
+    permitted: state.permitted.map(each => run(state, each.id)),
+    switch_off: state.withdrawn.map(each => run(state, each.id)),
   }
 }
 
 fn battery_view(state: State) -> BatteryView? {
   battery = try state.battery
   outlook = try state.outlook()
-  charges = outlook.charges([], outlook.planned_minutes([]))
+  charges = outlook.charges(state.permitted, outlook.planned_minutes(state.permitted))
   first_low = charges.find_where(charge => charge < outlook.system.floor())
   BatteryView {
     reported_percent: battery.reported_percent,
@@ -43,3 +52,46 @@ fn battery_view(state: State) -> BatteryView? {
 
 // A projection goes on below zero, where a real battery is just empty.
 fn stored_wh(charge: Int) -> Int { max(charge, 0) / 60 }
+
+pub type RunStatus = booked | running | finished | stopped | withdrawn | grid_restored
+
+pub data RunView is Json {
+  id: Text,
+  equipment: Text,
+  room: Text,
+  watts: Watts,
+  priority: Priority,
+  starts_at: Text,
+  ends_at: Text,
+  asked_by: Text,
+  status: RunStatus,
+  ended_early_at: Text?,
+  stopped_by: Text?,
+}
+
+pub fn run(state: State, id: Str) -> RunView {
+  record = state.records.get(id) else panic("every run has a record")
+  RunView {
+    id,
+    equipment: record.run.equipment,
+    room: record.run.room,
+    watts: record.run.watts,
+    priority: record.run.priority,
+    starts_at: kenyan_time(record.run.start),
+    ends_at: kenyan_time(record.run.end),
+    asked_by: record.asked_by,
+    status: run_status(state, record),
+    ended_early_at: record.ended.map(((at, _)) => kenyan_time(at)),
+    stopped_by: if record.ended is some((_, :stopped(name))) { name } else { none },
+  }
+}
+
+fn run_status(state: State, record: Record) -> RunStatus {
+  match record.ended {
+    some((_, :stopped(_))) => :stopped
+    some((_, :withdrawn)) => :withdrawn
+    some((_, :grid_restored)) => :grid_restored
+    none if not state.permitted.has(record.run) => :finished
+    none => if state.now < record.run.start { :booked } else { :running }
+  }
+}

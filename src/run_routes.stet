@@ -1,0 +1,57 @@
+// The routes by which nurses ask to run something, and say that they've switched it off.
+import error
+import json { Json }
+import server/http { Request, Response, SignedIn }
+import server/verbs { Verbs }
+import ./access { Nurse }
+import ./rations { Refusal }
+import ./state { database, Name, RunMinutes }
+import ./times { kenyan_time }
+import ./views { RunView }
+
+pub fn add_routes(edit router: http.Router<Text>) {
+  router.write("POST /requests", ask)
+  router.read("GET /runs/:id", show_run)
+  router.write("POST /runs/:id/stop", stop_run)
+}
+
+data NewRequest is Json { equipment: Name, minutes: RunMinutes, start_at: Moment? }
+
+type Reply = yes(Yes) | no(No)
+Reply is Json { tag = :member("answer") }
+
+data Yes { run: RunView }
+data No { reason: Refusal, grid_due_at: Text }
+
+fn ask(by: Nurse, request: Request, new: NewRequest) -> Response {
+  database.write(request, by.caller, (state, tx) => {
+    id = tx.new_id()
+    start = times.minute_of(new.start_at else tx.now)
+    answer = state.change(tx.now, present => {
+      present.ask(present.run_for(id, new.equipment, start, new.minutes), tx.user_id)
+    })
+
+    outage = state.outage else panic("requests are only answered during an outage")
+    reply: Reply = match answer {
+      :yes => :yes(Yes { run: views.run(state, id) })
+      :no(reason) => :no(No { reason, grid_due_at: kenyan_time(outage.until) })
+    }
+
+    http.json_of(if answer is :yes { 201 } else { 200 }, reply)
+  })
+}
+
+fn show_run(_: SignedIn<Text>, request: Request, id: Str) -> RunView {
+  clock = Clock.now()
+  database.read(request, state => {
+    if not state.records.has(id) { fail error.not_found() }
+    views.run(state.as_of(clock), id)
+  })
+}
+
+fn stop_run(by: Nurse, request: Request, id: Str) -> Response {
+  database.write(request, by.caller, (state, tx) => {
+    state.change(tx.now, present => present.stop(id, tx.user_id))
+    http.json_of(200, views.run(state, id))
+  })
+}
