@@ -28,8 +28,8 @@ pub fn State.as_of(self, clock: Moment) -> State {
   present
 }
 
-// Charges the battery's estimate for the minutes that have passed. Doing that before each change
-// means that a new setup never rewrites what has already been spent.
+// Charges the battery and the rooms for the minutes that have passed. Doing that before each
+// change means that a new setup never rewrites what has already been spent.
 fn State.catch_up(edit self, minute: Minute) {
   if minute < @now - 1 { return @restart_clock(minute) }
   if minute <= @now { return }
@@ -42,6 +42,12 @@ fn State.catch_up(edit self, minute: Minute) {
   if @outlook() is some(outlook) and edit @battery is some(battery) {
     elapsed = minute - outlook.now
     battery.charge = outlook.charges(@permitted, elapsed)[elapsed]
+  }
+
+  if edit @outage is some(outage) {
+    for run in @permitted {
+      outage.used.get_or_insert(run.room, 0) += shares.energy_between(run, @now, minute)
+    }
   }
 
   @now = minute
@@ -93,7 +99,7 @@ pub fn State.plan_outage(edit self, until: Minute) {
     fail error.bad_request("An outage has to end within the next 7 days.", code: "bad_until")
   }
 
-  @outage = Outage { until }
+  if edit @outage is some(outage) { outage.until = until } else { @outage = Outage { until } }
 }
 
 pub fn State.end_outage(edit self) {

@@ -316,3 +316,42 @@ test "a clock that's set back withdraws everything until the next reading" with 
     expect report(100).status() == 200 and ask("fan", 1).status() == 201
   })
 }
+
+fn add_lab(share: Int) {
+  expect technician().put("/rooms/lab", json.object().put("share", share).finish()).status() == 204
+  centrifuge = `{"room":"lab","watts":200,"priority":2}`
+  expect technician().put("/equipment/centrifuge", centrifuge).status() == 204
+}
+
+test "a room gets its share of the spare energy, however it asks" with scenarios {
+  with_server(() => {
+    begin_outage()
+    add_lab(share: 2)
+    expect ask("fan", 50).text_at("reason") == "over_room_share"
+    expect ask("fan", 29).status() == 201
+    rooms = nurse().get("/status")
+    expect rooms.json_at("rooms.ward") == `{"allowance_wh":100,"used_wh":0,"booked_wh":60}`
+    expect rooms.json_at("rooms.lab") == `{"allowance_wh":200,"used_wh":0,"booked_wh":0}`
+
+    // What the ward has used still counts once its run is over, and if the outage is planned again.
+    move_clock(30m)
+    later = plan_outage(nurse(), today_at("22:00"))
+    expect later.json_at("rooms.ward") == `{"allowance_wh":100,"used_wh":60,"booked_wh":0}`
+    expect ask("fan", 20).text_at("reason") == "over_room_share"
+    expect ask("fan", 19).status() == 201
+    expect ask("centrifuge", 59).status() == 201
+
+    expect technician().delete("/outage").json_at("rooms") == "null"
+    expect plan_outage(nurse(), today_at("22:00")).int_at("rooms.ward.used_wh") == 0
+  })
+}
+
+test "a room with no share gets nothing, even if no room has one" with scenarios {
+  with_server(() => {
+    begin_outage()
+    add_lab(share: 0)
+    expect ask("centrifuge", 1).text_at("reason") == "over_room_share"
+    expect technician().put("/rooms/ward", `{"share":0}`).status() == 204
+    expect ask("lamp", 1).text_at("reason") == "over_room_share"
+  })
+}

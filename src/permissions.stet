@@ -29,7 +29,9 @@ pub fn State.ask(edit self, wanted: Run, asked_by: Str) -> Answer {
     fail error.bad_request("The grid is due back by then.", code: "bad_start")
   }
 
-  answer = rations.answer(outlook, @permitted, wanted)
+  allowance = @allowances(outlook).get(wanted.room) else panic("all equipment is in a listed room")
+  budget = rations.Budget { outlook, unused_share: allowance - @used_by(wanted.room) }
+  answer = rations.answer(budget, @permitted, wanted)
   if answer is :yes {
     @permitted.push(wanted)
     @withdrawn.retain(run => not rations.clash(run, wanted))
@@ -38,6 +40,17 @@ pub fn State.ask(edit self, wanted: Run, asked_by: Str) -> Answer {
 
   answer
 }
+
+// Each room's part of the whole outage's spare energy. What has been used is shared out too, so
+// that a room can't get more by asking for a little at a time.
+pub fn State.allowances(self, outlook: Outlook) -> Map<Text, Int> {
+  rooms = @rooms.all().to_list()
+  pool = shares.spare_energy(outlook) + rooms.sum(((name, _)) => @used_by(name))
+  all_shares = rooms.sum(((_, room)) => Int(room.share))
+  Map.of(rooms, ((name, room)) => (name, shares.allowance(pool, room.share, all_shares)))
+}
+
+pub fn State.used_by(self, room: Str) -> Int { @outage?.used.get(room) else 0 }
 
 // Fails if a projection would rest on something that's missing or out of date.
 fn State.outlook_for_requests(self) -> Outlook {

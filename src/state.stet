@@ -7,6 +7,7 @@ import server/store
 import ./access
 import ./forecast { Minute, Outlook, Percent, Priority, Run, System, Watts }
 import ./rations { Answer }
+import ./shares
 import ./shedding
 import ./times
 
@@ -25,7 +26,8 @@ pub data Equipment { room: Text, watts: Watts, importance: Importance }
 // `charge` is in watt-minutes. It starts from the last reading, and follows the plan from there.
 pub data Battery { reported_percent: Percent, reported_at: Minute, charge: Int }
 
-pub data Outage { until: Minute }
+// `used` is the watt-minutes that each room's runs have taken since the outage was declared.
+pub data Outage { until: Minute, used: Map<Text, Int> = Map() }
 
 pub type RunMinutes = Int where 1 <= it <= 24 * 60
 

@@ -1,6 +1,7 @@
 // What callers are shown. Energy is in whole watt-hours, and times are Kenyan.
 import json { Json }
 import ./forecast { Percent, Priority, Watts }
+import ./shares
 import ./state { Record, State }
 import ./times { kenyan_time }
 
@@ -9,6 +10,7 @@ pub data Status {
   outage_until: Text?,
   battery: BatteryView?,
   essential_watts: Int,
+  rooms: Map<Text, RoomView>?,
   permitted: List<RunView>,
   switch_off: List<RunView>,
 }
@@ -31,6 +33,7 @@ pub fn status(state: State) -> Status {
     outage_until: state.outage.map(outage => kenyan_time(outage.until)),
     battery: battery_view(state),
     essential_watts: state.essential_watts(),
+    rooms: room_views(state),
     permitted: state.permitted.map(each => run(state, each.id)),
     switch_off: state.withdrawn.map(each => run(state, each.id)),
   }
@@ -52,6 +55,22 @@ fn battery_view(state: State) -> BatteryView? {
 
 // A projection goes on below zero, where a real battery is just empty.
 fn stored_wh(charge: Int) -> Int { max(charge, 0) / 60 }
+
+pub data RoomView { allowance_wh: Int, used_wh: Int, booked_wh: Int }
+
+fn room_views(state: State) -> Map<Text, RoomView>? {
+  if state.outage is none { return none }
+  var rooms = Map<Text, RoomView>()
+  for name, allowance in state.allowances(try state.outlook()) {
+    rooms[name] = RoomView {
+      allowance_wh: allowance / 60,
+      used_wh: state.used_by(name).ceil_div(60),
+      booked_wh: shares.booked_energy(name, state.permitted, state.now).ceil_div(60),
+    }
+  }
+
+  rooms
+}
 
 pub type RunStatus = booked | running | finished | stopped | withdrawn | grid_restored
 
