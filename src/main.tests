@@ -355,3 +355,45 @@ test "a room with no share gets nothing, even if no room has one" with scenarios
     expect ask("lamp", 1).text_at("reason") == "over_room_share"
   })
 }
+
+test "a nurse is told when the sun will have charged enough, and can book that time"
+    with scenarios {
+  with_server(() => {
+    set_up_clinic()
+    _ = technician().put("/system", system_with_sun(400))
+    _ = plan_outage(nurse(), today_at("22:00"))
+    _ = report(25)
+
+    // The cycle takes 225 Wh more than the sun gives, and the battery gains 350 Wh an hour.
+    advice = ask("sterilizer", 29)
+    expect advice.body
+      == `{"answer":"later","reason":"battery_too_low","start_at":"2027-03-01T12:30:00+03:00"}`
+    expect nurse().get("/status").int_at("permitted.size") == 0
+
+    booked = ask("sterilizer", 29, start_at: advice.text_at("start_at"))
+    expect status_of(booked) == "booked"
+    move_clock(30m)
+    expect status_of(booked) == "running"
+  })
+}
+
+test "a nurse is told what to switch off, and is then allowed" with scenarios {
+  with_server(() => {
+    begin_outage()
+    (fan, lamp) = (ask("fan", 39), ask("lamp", 39))
+    advice = ask("sterilizer", 9)
+    expect advice.text_at("answer") == "switch_off" and advice.text_at("reason") == "over_wattage"
+    expect advice.int_at("switch_off.size") == 1
+    expect advice.text_at("switch_off.0.equipment") == "fan"
+    expect advice.text_at("start_at") == today_at("12:45")
+    expect status_of(fan) == "running"
+
+    expect stop(advice.text_at("switch_off.0.id")).text_at("status") == "stopped"
+    expect ask("sterilizer", 9).text_at("answer") == "yes"
+    expect status_of(lamp) == "running"
+
+    // The fan can't push the others out, so it has to wait.
+    expect ask("fan", 9).text_at("answer") == "later"
+    expect ask("lamp", 9).text_at("reason") == "already_permitted"
+  })
+}

@@ -1,5 +1,5 @@
 // Answers a request to run something.
-import ./forecast { Outlook, Run, is_safe }
+import ./forecast { Minute, Outlook, Run, is_safe }
 import ./shares
 
 // All that a request is judged by, apart from the runs that are already permitted.
@@ -9,7 +9,12 @@ pub data Budget {
 }
 
 pub type Refusal = already_permitted | over_wattage | battery_too_low | over_room_share
-pub type Answer = yes | no(Refusal)
+
+pub type Answer =
+  | yes
+  | switch_off(Refusal, List<Run>, Minute?)  // with a later start too, if there's one
+  | later(Refusal, Minute)
+  | no(Refusal)
 
 pub fn clash(a: Run, b: Run) -> Bool {
   a.equipment == b.equipment and a.start < b.end and b.start < a.end
@@ -41,6 +46,111 @@ fn refusal(budget: Budget, permitted: [Run], wanted: Run) -> Refusal? {
 pub fn answer(budget: Budget, permitted: [Run], wanted: Run) -> Answer {
   claim (result is :yes) == is_allowed(budget, permitted, wanted)
 
+  // Rule 5 in NOTES.md.
+  claim if result is :later(_, start) { is_first_start(budget, permitted, wanted, start) }
+  claim if result is :switch_off(_, _, some(start)) {
+    is_first_start(budget, permitted, wanted, start)
+  }
+
+  claim if result is :switch_off(_, off, _) { makes_room(budget, permitted, wanted, off) }
+
+  // A no means that neither kind of advice would help.
+  claim if result is :no(_) {
+    not is_allowed(budget, as_important(permitted, wanted), wanted)
+      and has_no_start_before(budget, permitted, wanted, budget.outlook.until)
+  }
+
   reason = refusal(budget, permitted, wanted) else return :yes
-  :no(reason)
+  match (runs_to_switch_off(budget, permitted, wanted), later_start(budget, permitted, wanted)) {
+    (some(off), start) => :switch_off(reason, off, start)
+    (none, some(start)) => :later(reason, start)
+    (none, none) => :no(reason)
+  }
+}
+
+// Later starts are offered on the quarter hour.
+const start_step = 15
+
+fn moved_to(run: Run, start: Minute) -> Run {
+  Run { ..run, start, end: start + (run.end - run.start) }
+}
+
+spec fn differs_only_in_start(a: Run, b: Run) -> Bool {
+  b == Run { ..a, start: b.start, end: b.end } and b.end - b.start == a.end - a.start
+}
+
+spec fn has_no_start_before(budget: Budget, permitted: [Run], wanted: Run, end: Int) -> Bool {
+  every moved: Run {
+    is_candidate = wanted.start < moved.start < end and moved.start.floor_mod(15) == 0
+    if is_candidate and differs_only_in_start(wanted, moved) {
+      not is_allowed(budget, permitted, moved)
+    }
+  }
+}
+
+spec fn is_first_start(budget: Budget, permitted: [Run], wanted: Run, start: Minute) -> Bool {
+  wanted.start < start < budget.outlook.until
+    and has_no_start_before(budget, permitted, wanted, start)
+    and every moved: Run {
+      if moved.start == start and differs_only_in_start(wanted, moved) {
+        is_allowed(budget, permitted, moved)
+      }
+    }
+}
+
+fn later_start(budget: Budget, permitted: [Run], wanted: Run) -> Minute? {
+  claim match result {
+    some(start) => is_first_start(budget, permitted, wanted, start)
+    none => has_no_start_before(budget, permitted, wanted, budget.outlook.until)
+  }
+
+  var start = (wanted.start.floor_div(start_step) + 1) * start_step
+  while start < budget.outlook.until {
+    invariant wanted.start < start and start.floor_mod(15) == 0
+    invariant has_no_start_before(budget, permitted, wanted, start)
+
+    if refusal(budget, permitted, moved_to(wanted, start)) is none { return start }
+    start += start_step
+  }
+
+  none
+}
+
+spec fn as_important(permitted: [Run], wanted: Run) -> [Run] {
+  permitted.filter(run => run.priority <= wanted.priority)
+}
+
+spec fn makes_room(budget: Budget, permitted: [Run], wanted: Run, off: [Run]) -> Bool {
+  is_allowed(budget, permitted.filter(run => not off.has(run)), wanted)
+    and every run in off { permitted.has(run) and run.priority > wanted.priority }
+}
+
+// Starts with every less important run off, and then leaves on each one that isn't in the way,
+// trying the most important first.
+fn runs_to_switch_off(budget: Budget, permitted: [Run], wanted: Run) -> List<Run>? {
+  claim match result {
+    some(off) => makes_room(budget, permitted, wanted, off)
+    none => not is_allowed(budget, as_important(permitted, wanted), wanted)
+  }
+
+  lesser = permitted
+    .filter(run => run.priority > wanted.priority)
+    .sorted_by(run => (run.priority, run.start))
+  prove every run in permitted { lesser.has(run) == (run.priority > wanted.priority) }
+  prove permitted.filter(run => not lesser.has(run)) == as_important(permitted, wanted)
+  if not fits_without(budget, permitted, wanted, lesser) { return none }
+
+  var off = copy lesser
+  for spared in lesser {
+    invariant makes_room(budget, permitted, wanted, off)
+
+    fewer = off.filter(run => run != spared)
+    if fits_without(budget, permitted, wanted, fewer) { off = fewer }
+  }
+
+  off
+}
+
+fn fits_without(budget: Budget, permitted: [Run], wanted: Run, off: [Run]) -> Bool {
+  refusal(budget, permitted.filter(run => not off.has(run)), wanted) is none
 }

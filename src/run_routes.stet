@@ -17,10 +17,12 @@ pub fn add_routes(edit router: http.Router<Text>) {
 
 data NewRequest is Json { equipment: Name, minutes: RunMinutes, start_at: Moment? }
 
-type Reply = yes(Yes) | no(No)
+type Reply = yes(Yes) | switch_off(SwitchOff) | later(Later) | no(No)
 Reply is Json { tag = :member("answer") }
 
 data Yes { run: RunView }
+data SwitchOff { reason: Refusal, switch_off: List<RunView>, start_at: Text? }
+data Later { reason: Refusal, start_at: Text }
 data No { reason: Refusal, grid_due_at: Text }
 
 fn ask(by: Nurse, request: Request, new: NewRequest) -> Response {
@@ -34,6 +36,12 @@ fn ask(by: Nurse, request: Request, new: NewRequest) -> Response {
     outage = state.outage else panic("requests are only answered during an outage")
     reply: Reply = match answer {
       :yes => :yes(Yes { run: views.run(state, id) })
+      :switch_off(reason, off, later) => :switch_off(SwitchOff {
+        reason,
+        switch_off: off.map(run => views.run(state, run.id)),
+        start_at: later.map(minute => kenyan_time(minute)),
+      })
+      :later(reason, later) => :later(Later { reason, start_at: kenyan_time(later) })
       :no(reason) => :no(No { reason, grid_due_at: kenyan_time(outage.until) })
     }
 
