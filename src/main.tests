@@ -1,7 +1,10 @@
 // These tests run the real server on a simulated network, disk and clock.
 import json
+import tasks
+import server/access_test { Customer }
+import server/request_search
 import server/scenarios {
-  Reply, TestClient, anonymous, as_user, day, kill, move_clock, start, stored_rows,
+  Reply, TestClient, anonymous, as_user, day, kill, move_clock, power_loss, start, stored_rows,
 }
 
 const tokens: List<Text> = [
@@ -396,4 +399,94 @@ test "a nurse is told what to switch off, and is then allowed" with scenarios {
     expect ask("fan", 9).text_at("answer") == "later"
     expect ask("lamp", 9).text_at("reason") == "already_permitted"
   })
+}
+
+test "when two nurses ask at once for the last of the energy, one gets it" with scenarios {
+  with_server(() => {
+    begin_outage()
+    answers = simulate(only: [], () => tasks.map_index(2, i => {
+      reply = if i == 0 { ask("sterilizer", 14) } else { ask("fan", 99, by: signed_in("wanjiru")) }
+      reply.text_at("answer")
+    }))
+
+    expect answers.count(answer => answer == "yes") == 1
+    expect nurse().get("/status").int_at("permitted.size") == 1
+  })
+}
+
+test "a request that races a low reading doesn't end up permitted" with scenarios {
+  with_server(() => {
+    begin_outage()
+    _ = simulate(only: [], () => tasks.all(() => ask("sterilizer", 14), () => report(75)))
+    expect nurse().get("/status").int_at("permitted.size") == 0
+  })
+}
+
+fn ask_for_lamp() -> Reply {
+  ask("lamp", 9, by: nurse().with_header("idempotency-key", "lamp"))
+}
+
+test "whatever fails, a reported permission or withdrawal is kept" with scenarios {
+  with_server(() => {
+    begin_outage()
+    fan = ask("fan", 99)
+    (lamp, reading) = simulate(() => tasks.all(() => ask_for_lamp(), () => report(80)))
+    power_loss()
+    start([])
+
+    if lamp.end is :status(201) { expect status_of(lamp) == "running" }
+    if reading.end is :status(200) { expect status_of(fan) == "withdrawn" }
+
+    // A nurse who got no reply asks again, and the lamp is permitted once.
+    expect ask_for_lamp().status() == 201
+    expect report(80).int_at("permitted.size") == 1
+  })
+}
+
+test "each route is open only to its roles" with scenarios {
+  with_server(() => {
+    begin_outage()
+    id = ask("lamp", 9).text_at("run.id")
+    for (method, path, roles) in [
+      ("GET", "/status", "monitor nurse technician"),
+      ("GET", "/setup", "monitor nurse technician"),
+      ("GET", "/runs/{id}"[..], "monitor nurse technician"),
+      ("POST", "/readings", "monitor technician"),
+      ("POST", "/requests", "nurse technician"),
+      ("POST", "/runs/{id}/stop"[..], "nurse technician"),
+      ("PUT", "/outage", "nurse technician"),
+      ("DELETE", "/outage", "technician"),
+      ("PUT", "/system", "technician"),
+      ("PUT", "/rooms/lab", "technician"),
+      ("DELETE", "/rooms/lab", "technician"),
+      ("PUT", "/equipment/fan", "technician"),
+      ("DELETE", "/equipment/fan", "technician"),
+    ] {
+      expect anonymous().call(method, path, "").status() == 401
+      for (role, client) in [
+        ("monitor", monitor()),
+        ("nurse", nurse()),
+        ("technician", technician()),
+      ] {
+        expect (client.call(method, path, "").status() != 403) == roles.contains(role)
+      }
+    }
+  })
+}
+
+// The set-up passes through each state that's hard to reach by chance.
+fn set_up_for_search(_name: Str) -> Customer {
+  _ = technician().delete("/outage")
+  begin_outage()
+  add_lab(share: 1)
+  _ = technician().delete("/equipment/centrifuge")
+  _ = technician().delete("/rooms/lab")
+  _ = stop(ask("lamp", 9).text_at("run.id"))
+  _ = ask("fan", 99)
+  _ = ask("sterilizer", 9, start_at: today_at("13:00"))
+  Customer { people: [technician(), nurse(), monitor()] }
+}
+
+test "no sequence of requests breaks a rule" (seed: request_search.Seed) with scenarios {
+  request_search.run(with_server, seed, set_up_for_search)
 }

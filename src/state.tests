@@ -1,0 +1,141 @@
+import ./samples { dusk, run_of, small_system }
+
+fn at(minute: Minute) -> Moment { Moment.from_seconds(minute * 60) }
+
+const rationed: List<(Text, Equipment)> = [
+  ("sterilizer", Equipment { room: "ward", watts: 800, importance: :rationed(1) }),
+  ("centrifuge", Equipment { room: "lab", watts: 200, importance: :rationed(2) }),
+  ("lamp", Equipment { room: "ward", watts: 40, importance: :rationed(2) }),
+  ("fan", Equipment { room: "lab", watts: 120, importance: :rationed(3) }),
+]
+
+// An outage from 13:00 to 23:00, with a full battery. The ward has twice the lab's share.
+fn clinic_in_outage() -> State {
+  var state = State {}
+  state.change(at(dusk - 300), present => {
+    present.set_system(small_system())
+    present.rooms.put("ward", Room { share: 2 })
+    present.rooms.put("lab", Room { share: 1 })
+    present.equipment.put("fridge", Equipment { room: "ward", watts: 50, importance: :essential })
+    for (name, item) in rationed { present.equipment.put(name, item) }
+    present.plan_outage(dusk + 300)
+    present.record_reading(100)
+  })
+
+  state
+}
+
+// The routes never break most of the rules, so these tests do it on purpose.
+fn rules_allow(role: Int, make_edit: fn(edit State)) -> Bool {
+  before = clinic_in_outage()
+  var after = copy before, tx = saved_state.fake_tx("someone", at(before.now), role)
+  make_edit(edit after)
+  saved_state.run_rules(before, after, edit tx)
+  tx.broken_rule is none
+}
+
+test "only a technician changes the setup or cuts an outage short" {
+  role = each(access.monitor_role, access.nurse_role, access.technician_role)
+  may = role == access.technician_role
+  expect rules_allow(role, state => state.rooms.put("lab", Room { share: 9 })) == may
+  expect rules_allow(role, state => state.equipment.remove("fridge")) == may
+  expect rules_allow(role, state => state.system = System { ..small_system(), floor_percent: 0 })
+    == may
+  expect rules_allow(role, state => state.outage = Outage { until: dusk }) == may
+  expect rules_allow(role, state => state.outage = none) == may
+}
+
+test "an unsafe plan is never saved" {
+  role = access.technician_role
+  expect rules_allow(role, state => state.permitted = [run_of("sterilizer", 800, dusk, 10)])
+  expect not rules_allow(role, state => state.permitted = [run_of("sterilizer", 800, dusk, 60)])
+  expect not rules_allow(role, state => state.permitted = [run_of("sterilizer", 8, dusk, 10)])
+}
+
+type Pick = Int where 0 <= it <= 3
+type Span = Int where 1 <= it <= 90
+
+type Event =
+  | minutes_pass(Span)
+  | nurse_asks(Pick, Span, Span?)
+  | nurse_stops(Pick)
+  | battery_sags(Span)  // by this many watt-hours, which the monitor then reports
+  | outage_grows(Span)
+
+// The clinic itself, where staff run just what they're allowed to. It uses none of the planning
+// code.
+data World { minute: Int, charge: Int, until: Int, used: Map<Text, Int> = Map() }
+
+fn World.live_a_minute(edit self, allowed: [Run]) {
+  var watts = 50
+  for run in allowed {
+    if run.start <= @minute < run.end {
+      watts += run.watts
+      @used.get_or_insert(run.room, 0) += run.watts
+    }
+  }
+
+  expect watts <= 1_000
+  hour = (@minute / 60 + 3) % 24
+  @charge = min(@charge - watts + if 8 <= hour < 16 { 400 } else { 0 }, 60_000)
+  @minute += 1
+}
+
+fn World.ask(self, edit state: State, id: Str, pick: Pick, minutes: Span, delay: Span?) {
+  start = @minute + (delay else 0)
+  if start >= @until { return }
+  wanted = state.run_for(id, rationed[pick].0, start, minutes)
+  if state.ask(wanted, "amina") is not :yes { return }
+
+  // The room stays within its part of all that the outage could spare.
+  var idle = copy self, busy = copy self, spare = @charge - 12_000 + @used.values().sum()
+  while idle.minute < @until {
+    idle.charge = 30_000
+    idle.live_a_minute([])
+    spare += idle.charge - 30_000
+  }
+
+  while state.permitted.any(run => busy.minute < run.end) { busy.live_a_minute(state.permitted) }
+  expect busy.used.get(wanted.room) is some(total)
+    and total * 3 <= spare * if wanted.room == "ward" { 2 } else { 1 }
+}
+
+test "whatever happens, what's allowed never costs the refrigerator its power" (
+  events: [Event; 16],
+) {
+  var state = clinic_in_outage()
+  var world = World { minute: dusk - 300, charge: 60_000, until: dusk + 300 }
+  for i, event in events {
+    if event is :minutes_pass(minutes) {
+      for _ in 0..minutes { world.live_a_minute(state.permitted) }
+    }
+
+    if event is :battery_sags(wh) { world.charge -= wh * 60 }
+    if event is :outage_grows(minutes) { world.until = max(world.until, world.minute) + minutes }
+    state.change(at(world.minute), present => {
+      if event is :battery_sags(_) or not present.has_recent_reading(world.minute) {
+        present.record_reading(Percent.of(world.charge / 600) else 0)  // An empty battery reads 0.
+      }
+
+      if event is :outage_grows(_) { present.plan_outage(world.until) }
+    })
+
+    state.change(at(world.minute), present => {
+      if event is :nurse_asks(pick, minutes, delay) {
+        world.ask(edit present, "run-{i}", pick, minutes, delay)
+      }
+
+      if event is :nurse_stops(pick) and present.permitted.get(pick)?.id is some(id) {
+        present.stop(id, "amina")
+      }
+    })
+
+    expect ["ward", "lab"].all(room => state.used_by(room) == (world.used.get(room) else 0))
+    if state.permitted.is_empty() { continue }
+    var future = copy world
+    while future.minute < world.until or state.permitted.any(run => future.minute < run.end) {
+      future.live_a_minute(state.permitted)
+      expect future.charge >= 12_000
+    }
+  }
+}
