@@ -10,7 +10,8 @@ import ./times { kenyan_time }
 import ./views { RunView }
 
 pub fn add_routes(edit router: http.Router<Text>) {
-  router.write("POST /requests", ask)
+  // Trying every start in a week takes a sixth of a second, and a clinic's computer may be slow.
+  router.with(http.Options { cpu: 1s }, group => group.write("POST /requests", ask))
   router.read("GET /runs/:id", show_run)
   router.write("POST /runs/:id/stop", stop_run)
 }

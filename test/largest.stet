@@ -1,0 +1,107 @@
+// Runs the built server on the largest clinic that it takes: 100 rooms, 500 pieces of equipment,
+// a week's outage and 200 day-long permissions. It prints how long the hardest calls take.
+import error
+import exec
+import json
+import settings
+import web
+
+const token = "token-that-belongs-to-otieno"
+
+// Starts the server, and waits until it says that it's ready.
+fn start() -> exec.Child {
+  program = settings.program("PROGRAM") else panic("PROGRAM isn't set")
+  options = exec.Start {
+    output: :pipe,
+    error: :inherit,
+    overrides: exec.any_environment(),
+    settings: [
+      exec.EnvVar { name: "TECHNICIAN_TOKENS", value: "otieno:token-that-belongs-to-otieno" },
+      exec.EnvVar { name: "NURSE_TOKENS", value: "amina:token-that-belongs-to-amina" },
+      exec.EnvVar { name: "MONITOR_TOKENS", value: "meter:token-that-belongs-to-meter" },
+    ],
+  }
+
+  :started(server) = exec.start(program, options) else panic("the server didn't start")
+  if Exec.stream(server, :output)?.next() is none { panic("the server didn't start") }
+  server
+}
+
+fn put(api: web.Client, path: Url, body: Text) {
+  _ = api.request(path, web.Request { method: "PUT", body: :json(body) })
+}
+
+fn post(api: web.Client, path: Url, body: Text) -> json.Doc {
+  json.parse(api.post(path, :json(body)).body)
+}
+
+fn ask(api: web.Client, number: Int) -> json.Doc {
+  post(
+    api,
+    "/requests",
+    json.object().put("equipment", "item-{number}").put("minutes", 1_440).finish(),
+  )
+}
+
+fn count(doc: json.Doc, list: Str) -> Int { doc.at(list).items().count() }
+
+fn check(what: Literal, holds: fn() -> Bool fails error.Error | json.Error) {
+  began = Clock.monotonic()
+  if not holds() { panic("wrong answer: {what}") }
+  Console.print("{what}: {(Clock.monotonic() - began).ms()} ms")
+}
+
+// Room 0 has no share, so its requests pass every other test before they're refused.
+fn set_up(api: web.Client) {
+  system = json.object()
+    .put("capacity_wh", 10_000_000)
+    .put("floor_percent", 1)
+    .put("max_watts", 1_000_000)
+    .put("solar_watts", List.filled(24, 1_000_000))
+  put(api, "/system", system.finish())
+  for room in 0..100 {
+    put(
+      api,
+      "/rooms/room-{room}",
+      json.object()
+        .put("share", if room == 0 { 0 } else if room == 1 { 1_000 } else { 100 })
+        .finish(),
+    )
+  }
+
+  put(api, "/equipment/fridge", `{"room":"room-0","watts":100,"essential":true}`)
+  put(api, "/equipment/item-0", `{"room":"room-0","watts":1,"priority":1}`)
+  put(api, "/equipment/item-1", `{"room":"room-1","watts":250000,"priority":1}`)
+  for number in 2..499 {
+    item = json.object().put("room", "room-{2 + number % 98}").put("watts", 4_000)
+    put(api, "/equipment/item-{number}", item.put("priority", 2 + number % 99).finish())
+  }
+
+  put(api, "/outage", json.object().put("until", "{Clock.now() + 167h}").finish())
+  _ = post(api, "/readings", `{"percent":100}`)
+}
+
+fn main() {
+  url = settings.url("URL") else panic("URL isn't set")
+  var server = start()
+  api = web.Client { site: web.site(url), auth: web.bearer_from_secret(token, url) }
+  set_up(api)
+  check(
+    "200 permissions",
+    () => List.filled_by(200, i => i + 2).all(n => ask(api, n).at("answer").text() == "yes"),
+  )
+  check("a refusal after trying every start", () => ask(api, 0).at("answer").text() == "no")
+  check("a long list to switch off", () => count(ask(api, 1), "switch_off") == 13)
+
+  _ = exec.stop(server, :kill, 0s)
+  server = start()
+  check(
+    "the status after a kill",
+    () => count(json.parse(api.get("/status").body), "permitted") == 200,
+  )
+  check(
+    "withdrawing them all",
+    () => count(post(api, "/readings", `{"percent":0}`), "switch_off") == 200,
+  )
+  if exec.stop(server, :term, 10s) is not :exited(0) { panic("the server didn't stop cleanly") }
+}
