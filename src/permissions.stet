@@ -24,6 +24,12 @@ pub fn State.run_for(self, id: Str, name: Str, start: Minute, minutes: RunMinute
 
 // Answers a request, and gives the permission if that's a yes.
 pub fn State.ask(edit self, wanted: Run, asked_by: Str) -> Answer {
+  claim if succeeds and result is :yes {
+    @permitted == old @permitted + [wanted] and @is_plan_safe()
+  } else {
+    @permitted == old @permitted
+  }
+
   outlook = @outlook_for_requests()
   if wanted.start >= outlook.until {
     fail error.bad_request("The grid is due back by then.", code: "bad_start")
@@ -80,6 +86,14 @@ pub fn State.stop(edit self, id: Str, stopped_by: Str) {
 
 fn State.withdraw_unsafe_runs(edit self) {
   claim @is_plan_safe()
+  claim if (old self).outlook() is some(known) and forecast.is_safe(known, old @permitted) {
+    is_permutation(@permitted, old @permitted)
+  }
+
+  claim every run in old @permitted {
+    @permitted.has(run)
+      or (@withdrawn.has(run) and every kept in @permitted { kept.priority <= run.priority })
+  }
 
   verdict = match @outlook() {
     some(outlook) => shedding.shed(outlook, @permitted)

@@ -54,6 +54,10 @@ pub State is store.Tables
 pub const database = saved_state.Database<State>.new()
 
 pub fn State.essential_watts(self) -> Int {
+  claim every name: Text {
+    if @equipment.row(name) is some(item) and item.importance is :essential { item.watts <= result }
+  }
+
   @equipment.all()
     .values()
     .sum(item => if item.importance is :essential { Int(item.watts) } else { 0 })
