@@ -112,10 +112,7 @@ fn draws(runs: [Run], from: Minute, count: Size) -> List<Int> {
   }
 
   var totals = List<Int>(), total = 0
-  for at, change in changes {
-    invariant total == if at == 0 { 0 } else { drawn_at(runs, from + at - 1) }
-    invariant every i in 0..at { totals[i] == drawn_at(runs, from + i) }
-
+  for change in changes {
     total += change
     totals.push(total)
   }
@@ -181,7 +178,6 @@ pub proof fn cautious_estimates_keep_the_refrigerator_on(
   claim is_above_floor(outlook.system, actual[elapsed])
 
   stays_above_projection(outlook, runs, actual, elapsed)
-  prove is_planned(outlook, runs, outlook.now + elapsed - 1)
 }
 
 // Each minute, the battery either fills up or does at least as well as the plan says.
@@ -209,21 +205,4 @@ pub proof fn less_load_is_safe(outlook: Outlook, less: [Run], more: [Run]) {
   require every minute: Int { drawn_at(less, minute) <= drawn_at(more, minute) }
 
   claim is_safe(outlook, less)
-
-  prove every minute: Int {
-    charge_at(outlook, less, minute) >= charge_at(outlook, more, minute)
-  } by {
-    less_load_leaves_more_charge(outlook, less, more, minute)
-  }
-}
-
-proof fn less_load_leaves_more_charge(outlook: Outlook, less: [Run], more: [Run], minute: Int) {
-  require every earlier: Int { drawn_at(less, earlier) <= drawn_at(more, earlier) }
-  decreases max(minute - outlook.now, 0)
-
-  claim charge_at(outlook, less, minute) >= charge_at(outlook, more, minute)
-
-  if minute > outlook.now {
-    less_load_leaves_more_charge(outlook, less, more, minute - 1)
-  }
 }

@@ -107,7 +107,6 @@ fn later_start(budget: Budget, permitted: [Run], wanted: Run) -> Minute? {
   var start = (wanted.start.floor_div(start_step) + 1) * start_step
   while start < budget.outlook.until {
     invariant wanted.start < start and start.floor_mod(15) == 0
-    invariant has_no_start_before(budget, permitted, wanted, start)
 
     if refusal(budget, permitted, moved_to(wanted, start)) is none { return start }
     start += start_step

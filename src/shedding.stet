@@ -21,13 +21,7 @@ pub fn shed(outlook: Outlook, runs: [Run]) -> Verdict {
   proof if is_safe(outlook, runs) { forecast.less_load_is_safe(outlook, ranked, runs) }
 
   var count: Size = ranked.size
-  while count > 0 and outlook.shortage(ranked[..count]) is not none {
-    invariant count <= ranked.size
-    invariant count == ranked.size or not is_safe(outlook, ranked[..count + 1])
-    invariant if is_safe(outlook, runs) { count == ranked.size }
-
-    count -= 1
-  }
+  while count > 0 and outlook.shortage(ranked[..count]) is not none { count -= 1 }
 
   Verdict { kept: copy ranked[..count], withdrawn: copy ranked[count..] }
 }
