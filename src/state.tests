@@ -77,7 +77,7 @@ fn World.live_a_minute(edit self, allowed: [Run]) {
 
   expect watts <= 1_000
   hour = (@minute / 60 + 3) % 24
-  @charge = min(@charge - watts + if 8 <= hour < 16 { 400 } else { 0 }, 60_000)
+  @charge = (@charge - watts + if 8 <= hour < 16 { 400 } else { 0 }).clamp(0, 60_000)
   @minute += 1
 }
 
@@ -110,11 +110,11 @@ test "whatever happens, what's allowed never costs the refrigerator its power" (
       for _ in 0..minutes { world.live_a_minute(state.permitted) }
     }
 
-    if event is :battery_sags(wh) { world.charge -= wh * 60 }
+    if event is :battery_sags(wh) { world.charge = max(world.charge - wh * 60, 0) }
     if event is :outage_grows(minutes) { world.until = max(world.until, world.minute) + minutes }
     state.change(at(world.minute), present => {
       if event is :battery_sags(_) or not present.has_recent_reading(world.minute) {
-        present.record_reading(Percent.of(world.charge / 600) else 0)  // An empty battery reads 0.
+        present.record_reading(world.charge / 600)
       }
 
       if event is :outage_grows(_) { present.plan_outage(world.until) }
@@ -130,6 +130,7 @@ test "whatever happens, what's allowed never costs the refrigerator its power" (
       }
     })
 
+    expect state.battery is some(estimate) and estimate.charge <= world.charge
     expect ["ward", "lab"].all(room => state.used_by(room) == (world.used.get(room) else 0))
     if state.permitted.is_empty() { continue }
     var future = copy world
