@@ -8,6 +8,8 @@
 - **What if the battery can't carry even the essential loads?** Every permission is withdrawn, and
   the status says when the battery will reach its floor. The service doesn't choose between
   essential loads, so list as essential only what matters as much as the refrigerator.
+- **Is withdrawn equipment really off?** The projection assumes so at once, and the next reading
+  corrects it. Nobody is alerted, so a screen or a phone has to watch `GET /status`.
 
 ## Rules that must always hold
 1. Nothing is allowed to run unless the projected battery still carries the essential loads, such
@@ -17,8 +19,38 @@
 3. When the battery falls short, no equipment loses its permission while less important equipment
    keeps one, and withdrawing stops as soon as the rest is safe.
 4. No request takes a room over its share of the spare energy.
-5. Advice can be trusted: at the later start time, or with the listed things switched off, the
-   request is allowed. Nobody is told to switch off something as important as what they asked for.
+5. Advice can be trusted: if nothing else has changed, a request for the later start time, or with
+   the listed things switched off, is allowed. Nobody is told to switch off something as important
+   as what they asked for.
 6. Only a technician changes the equipment, the system or the shares, or cuts an outage short. A
    nurse can't report a battery level.
 7. A permission or a withdrawal that was reported is still there after the server loses power.
+
+## Other rules
+- Time goes in whole minutes. A permission lasts one minute more than was asked for, so that it can
+  start partway through the first. A run that's stopped isn't charged for its last part of a minute.
+- A `start_at` that has passed means now. A run has to start before the outage's planned end. If it
+  ends after that, the battery has to carry it and the essential loads until it does.
+- Requests get 409 when no outage is declared, the outage is past its planned end, nothing is listed
+  as essential, the equipment is itself essential, or the last reading is over 30 minutes old.
+- A reading counts as of when it arrives, and needs the system to be listed. From then on the
+  battery is taken to carry the essential loads, even before an outage is declared.
+- If the monitor goes silent, permissions stand on the estimate. Once the last reading is over 30
+  minutes old and nothing is permitted, the status shows no battery.
+- Any change that makes the plan unsafe withdraws as a low reading does. Among equal priorities, the
+  run that starts last goes first, and then the one that was asked for last.
+- A withdrawn permission never comes back by itself. It's listed under `switch_off` until someone
+  stops it, its time is up, the equipment is permitted again for that time, or the grid is back.
+- The spare energy is the charge above the floor, plus the estimated sun, less the essential loads,
+  until the planned end, plus what the rooms have used. It counts sun that a full battery would
+  lose, so an allowance is a ceiling and not a promise. Shares limit new requests, and never
+  withdraw a permission.
+- A room's use counts until the technician ends the outage. That also ends every permission.
+- Any nurse may ask for or stop any room's equipment. The energy counts against the equipment's room.
+- Equipment with a permission can't be changed or removed, nor can a room with equipment be removed.
+  A setup whose essential loads alone are over the wattage limit is refused.
+- Lowering the battery's capacity scales the estimate down. Raising it adds nothing until a reading.
+- If the server's clock goes back by more than about a minute, every permission is withdrawn, and a
+  new reading is needed.
+- The limits are 100 rooms, 500 pieces of equipment, 200 permissions at once, 24 hours for a run,
+  7 days ahead for an outage's end, 1,000,000 W and 10,000,000 Wh. Past permissions are kept for good.
