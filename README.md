@@ -77,12 +77,13 @@ These hold for every input, given the setup, the battery's estimate and the room
 - Nothing is withdrawn from a safe plan. No run is withdrawn while a less important one is kept, and
   the most important run that's withdrawn couldn't have been kept with the rest.
 - A later start is the first quarter hour that would be allowed. A list to switch off has only less
-  important runs, and without them the request is allowed. A `no` means that neither exists.
+  important runs, and without them the request is allowed. A `no` means that no quarter hour would
+  do, and nor would switching off all that's less important.
 
 ## What's only tested
-- Keeping the battery's estimate and each room's use up to date between readings, and putting each
-  room's allowance together, against a model of the clinic. (The sums for spare and booked energy
-  and the division by shares are proved.)
+- Keeping the battery's estimate and each room's use up to date between readings, and putting a
+  projection's inputs and each room's allowance together, against a model of the clinic. (The sums
+  for essential watts, spare energy and booked energy, and the division by shares, are proved.)
 - That everything on a list to switch off is really in the way.
 - Who may call each route. That only a technician changes the setup or shortens an outage, and that
   the essential loads alone are within the wattage limit, are also checked on every save.

@@ -17,6 +17,10 @@ pub type Answer =
   | no(Refusal)
 
 pub fn clash(a: Run, b: Run) -> Bool {
+  claim if a.start < a.end and b.start < b.end {
+    result == (a.equipment == b.equipment and max(a.start, b.start) < min(a.end, b.end))
+  }
+
   a.equipment == b.equipment and a.start < b.end and b.start < a.end
 }
 
@@ -90,6 +94,7 @@ spec fn has_no_start_before(budget: Budget, permitted: [Run], wanted: Run, end: 
 
 spec fn is_first_start(budget: Budget, permitted: [Run], wanted: Run, start: Minute) -> Bool {
   wanted.start < start < budget.outlook.until
+    and start.floor_mod(15) == 0
     and has_no_start_before(budget, permitted, wanted, start)
     and every moved: Run {
       if moved.start == start and differs_only_in_start(wanted, moved) {

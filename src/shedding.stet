@@ -16,6 +16,7 @@ pub fn shed(outlook: Outlook, runs: [Run]) -> Verdict {
   // Nothing is withdrawn without need.
   claim if is_safe(outlook, runs) { result.withdrawn.is_empty() }
   claim if result.withdrawn.size > 0 { not is_safe(outlook, result.kept + [result.withdrawn[0]]) }
+  claim every run in result.withdrawn { result.withdrawn[0].priority <= run.priority }
 
   ranked = runs.sorted_by(run => (run.priority, run.start))
   proof if is_safe(outlook, runs) { forecast.less_load_is_safe(outlook, ranked, runs) }

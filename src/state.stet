@@ -54,6 +54,9 @@ pub State is store.Tables
 pub const database = saved_state.Database<State>.new()
 
 pub fn State.essential_watts(self) -> Int {
+  claim result == @equipment.entries()
+    .sum(((_, item)) => if item.importance is :essential { Int(item.watts) } else { 0 })
+
   claim every name: Text {
     if @equipment.row(name) is some(item) and item.importance is :essential { item.watts <= result }
   }
