@@ -50,7 +50,8 @@
 - Equipment with a permission can't be changed or removed, nor can a room with equipment be removed.
   A setup whose essential loads alone are over the wattage limit is refused.
 - Lowering the battery's capacity scales the estimate down. Raising it adds nothing until a reading.
-- If the server's clock goes back by more than about a minute, every permission is withdrawn, and a
-  new reading is needed.
+- If the server's clock is found more than about a minute behind the last saved change, every
+  permission is withdrawn, and a new reading is needed. A GET that finds this saves it before it
+  answers, and fails if it can't.
 - The limits are 100 rooms, 500 pieces of equipment, 200 permissions at once, 24 hours for a run,
   7 days ahead for an outage's end, 1,000,000 W and 10,000,000 Wh. Past permissions are kept for good.

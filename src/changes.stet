@@ -15,13 +15,15 @@ pub fn State.change<T: Owned>(
 ) -> T {
   claim if succeeds { @is_plan_safe() }
 
-  @catch_up(times.minute_of(clock))
+  minute = times.minute_of(clock)
+  if @is_clock_set_back(minute) { @restart_clock(minute) } else { @catch_up(minute) }
   outcome = make_change(edit self)
   @withdraw_unsafe_runs()
   outcome
 }
 
-// The State as it would be if it were changed now.
+// The State with the time that has passed since its last change. This isn't saved, so it never
+// withdraws anything.
 pub fn State.as_of(self, clock: Moment) -> State {
   var present = copy self
   present.catch_up(times.minute_of(clock))
@@ -31,7 +33,6 @@ pub fn State.as_of(self, clock: Moment) -> State {
 // Charges the battery and the rooms for the minutes that have passed. Doing that before each
 // change means that a new setup never rewrites what has already been spent.
 fn State.catch_up(edit self, minute: Minute) {
-  if minute < @now - 1 { return @restart_clock(minute) }
   if minute <= @now { return }
 
   // An old reading is only kept for the sake of the permissions that rest on it.
@@ -54,6 +55,9 @@ fn State.catch_up(edit self, minute: Minute) {
   @permitted.retain(run => minute < run.end)
   @withdrawn.retain(run => minute < run.end)
 }
+
+// A small step back, as when a clock is adjusted, is waited out.
+pub fn State.is_clock_set_back(self, minute: Minute) -> Bool { minute < @now - 1 }
 
 // A clock that was set back, as can happen after a power cut, says nothing of the time that passed.
 fn State.restart_clock(edit self, minute: Minute) {

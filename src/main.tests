@@ -320,6 +320,35 @@ test "a clock that's set back withdraws everything until the next reading" with 
   })
 }
 
+test "a withdrawal that was shown stays when the clock is put right" with scenarios {
+  (step, is_in_status) = (each(2m, 1h, 10h), each(true, false))
+  with_server(() => {
+    begin_outage()
+    lamp = ask("lamp", 120)
+    move_clock(-step)
+    if is_in_status {
+      expect monitor().get("/status").text_at("switch_off.0.equipment") == "lamp"
+    } else {
+      expect status_of(lamp) == "withdrawn"
+    }
+
+    power_loss()
+    move_clock(step)
+    start([])
+    expect status_of(lamp) == "withdrawn"
+    expect ask("fan", 1).text_at("error") == "no_reading"
+  })
+}
+
+test "a clock that's set back by a minute withdraws nothing" with scenarios {
+  with_server(() => {
+    begin_outage()
+    lamp = ask("lamp", 120)
+    move_clock(-1m)
+    expect status_of(lamp) == "running" and ask("fan", 1).status() == 201
+  })
+}
+
 fn add_lab(share: Int) {
   expect technician().put("/rooms/lab", json.object().put("share", share).finish()).status() == 204
   centrifuge = `{"room":"lab","watts":200,"priority":2}`

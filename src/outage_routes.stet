@@ -5,20 +5,20 @@ import server/http { Request, Response, SignedIn }
 import server/verbs { Verbs }
 import ./access { Nurse, Reporter, Technician }
 import ./forecast { Percent }
+import ./live
 import ./state { database, State }
 import ./times
 import ./views { Status }
 
 pub fn add_routes(edit router: http.Router<Text>) {
-  router.read("GET /status", show_status)
+  router.write("GET /status", show_status)
   router.write("POST /readings", record_reading)
   router.write("PUT /outage", plan_outage)
   router.write("DELETE /outage", end_outage)
 }
 
-fn show_status(_: SignedIn<Text>, request: Request) -> Status {
-  clock = Clock.now()
-  database.read(request, state => views.status(state.as_of(clock)))
+fn show_status(caller: SignedIn<Text>, request: Request) -> Status {
+  live.read(caller, request, state => views.status(state))
 }
 
 data NewReading is Json { percent: Percent }

@@ -4,6 +4,7 @@ import json { Json }
 import server/http { Request, Response, SignedIn }
 import server/verbs { Verbs }
 import ./access { Nurse }
+import ./live
 import ./rations { Refusal }
 import ./state { database, Name, RunMinutes }
 import ./times { kenyan_time }
@@ -12,7 +13,7 @@ import ./views { RunView }
 pub fn add_routes(edit router: http.Router<Text>) {
   // Trying every start in a week takes a sixth of a second, and a clinic's computer may be slow.
   router.with(http.Options { cpu: 1s }, group => group.write("POST /requests", ask))
-  router.read("GET /runs/:id", show_run)
+  router.write("GET /runs/:id", show_run)
   router.write("POST /runs/:id/stop", stop_run)
 }
 
@@ -50,11 +51,10 @@ fn ask(by: Nurse, request: Request, new: NewRequest) -> Response {
   })
 }
 
-fn show_run(_: SignedIn<Text>, request: Request, id: Str) -> RunView {
-  clock = Clock.now()
-  database.read(request, state => {
+fn show_run(caller: SignedIn<Text>, request: Request, id: Str) -> RunView {
+  live.read(caller, request, state => {
     if not state.records.has(id) { fail error.not_found() }
-    views.run(state.as_of(clock), id)
+    views.run(state, id)
   })
 }
 
