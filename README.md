@@ -56,7 +56,7 @@ digits and hyphens, and a path with any other name gets 404. Times are RFC 3339.
 safely, send an `idempotency-key` header.
 
 A request's `answer` is one of these. All but the first have a `reason`: `battery_too_low`,
-`over_wattage`, `over_room_share` or `already_permitted`.
+`over_wattage`, `over_room_share`, `already_permitted` or `too_many_runs` (200 are permitted).
 
 | `answer` | Meaning |
 |-|-|

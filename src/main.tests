@@ -430,6 +430,25 @@ test "a nurse is told what to switch off, and is then allowed" with scenarios {
   })
 }
 
+test "advice can be trusted at the limit of 200 permissions" with scenarios {
+  with_server(() => {
+    begin_outage()
+    _ = technician().put("/equipment/radio", `{"room":"ward","watts":1,"priority":9}`)
+    for i in 0..200 {
+      expect ask("radio", 1, start_at: "{Clock.now() + 2m * i}").status() == 201
+    }
+
+    // A later start would be refused too, so none is offered.
+    expect ask("radio", 1).text_at("answer") == "no"
+    advice = ask("sterilizer", 1)
+    expect advice.text_at("reason") == "too_many_runs" and not advice.contains(`"start_at"`)
+    expect advice.int_at("switch_off.size") == 1
+
+    _ = stop(advice.text_at("switch_off.0.id"))
+    expect ask("sterilizer", 1).status() == 201
+  })
+}
+
 test "when two nurses ask at once for the last of the energy, one gets it" with scenarios {
   with_server(() => {
     begin_outage()

@@ -8,7 +8,14 @@ pub data Budget {
   unused_share: Int,  // the watt-minutes of its allowance that the asking room hasn't yet used
 }
 
-pub type Refusal = already_permitted | over_wattage | battery_too_low | over_room_share
+pub const max_permissions = 200
+
+pub type Refusal =
+  | already_permitted
+  | over_wattage
+  | battery_too_low
+  | over_room_share
+  | too_many_runs
 
 pub type Answer =
   | yes
@@ -24,12 +31,13 @@ pub fn clash(a: Run, b: Run) -> Bool {
   a.equipment == b.equipment and a.start < b.end and b.start < a.end
 }
 
-// Rules 1, 2 and 4 in NOTES.md, and that equipment can't be on twice at once.
+// Rules 1, 2 and 4 in NOTES.md, that equipment can't be on twice at once, and the limit on runs.
 pub spec fn is_allowed(budget: Budget, permitted: [Run], wanted: Run) -> Bool {
   is_safe(budget.outlook, permitted + [wanted])
     and shares.booked_by(wanted.room, permitted + [wanted], budget.outlook.now)
       <= budget.unused_share
     and every run in permitted { not clash(run, wanted) }
+    and permitted.size < 200
 }
 
 fn refusal(budget: Budget, permitted: [Run], wanted: Run) -> Refusal? {
@@ -42,7 +50,8 @@ fn refusal(budget: Budget, permitted: [Run], wanted: Run) -> Refusal? {
     some(:battery_too_low) => :battery_too_low
     none => {
       booked = shares.booked_energy(wanted.room, runs, budget.outlook.now)
-      if booked > budget.unused_share { :over_room_share } else { none }
+      if booked > budget.unused_share { return :over_room_share }
+      if runs.size > max_permissions { :too_many_runs } else { none }
     }
   }
 }

@@ -121,7 +121,7 @@ pub State is saved_state.Stored {
 
     tx.guard_rule(
       "there are at most 200 permissions",
-      permitted.size <= 200,
+      permitted.size <= rations.max_permissions,
       message: "At most 200 runs can be permitted at once.",
     )
 
