@@ -83,15 +83,40 @@ pub fn State.outlook(self) -> Outlook? {
 }
 
 pub fn State.set_system(edit self, system: System) {
+  claim identical(self, State { ..old self, system, battery: @battery })
+  claim @battery?.reported_at == (old @battery)?.reported_at
+
+  // A new setup never adds energy.
+  claim if old @battery is some(was) { @battery is some(battery) and battery.charge <= was.charge }
+
   // A smaller battery holds less at the same percentage. A larger one isn't assumed to hold more.
+  claim if old @system is some(previous) and old @battery is some(was) {
+    if system.capacity_wh < previous.capacity_wh and was.charge > 0 {
+      @battery?.charge == was.charge * system.capacity_wh / previous.capacity_wh
+    } else {
+      @battery == was
+    }
+  }
+
   if @system is some(previous) and edit @battery is some(battery) {
-    battery.charge = min(battery.charge, battery.charge * system.capacity_wh / previous.capacity_wh)
+    if system.capacity_wh < previous.capacity_wh and battery.charge > 0 {
+      battery.charge = battery.charge * system.capacity_wh / previous.capacity_wh
+    }
   }
 
   @system = system
 }
 
 pub fn State.record_reading(edit self, percent: Percent) {
+  claim succeeds == (old @system is not none)
+  claim identical(self, State { ..old self, battery: @battery })
+  claim if @system is some(system) {
+    @battery is some(battery)
+      and battery.reported_percent == percent
+      and battery.reported_at == @now
+      and battery.charge * 100 <= system.capacity_wh * 60 * percent < (battery.charge + 1) * 100
+  }
+
   system = @system else fail error.conflict("The system isn't listed yet.", code: "no_system")
   charge = system.capacity() * percent / 100
   @battery = Battery { reported_percent: percent, reported_at: @now, charge }

@@ -147,6 +147,31 @@ test "the estimate falls between readings, and a new setup doesn't rewrite the p
   })
 }
 
+fn resize_battery(wh: Int) -> Reply {
+  technician().put("/system", system_with_sun(0).replace(`_wh":1000`, `_wh":` + "{wh}"))
+}
+
+test "a larger battery isn't taken to hold more" with scenarios {
+  with_server(() => {
+    set_up_clinic()
+    _ = report(50)
+    expect resize_battery(2_000).status() == 204
+    expect nurse().get("/status").int_at("battery.estimated_wh") == 500
+    expect report(50).int_at("battery.estimated_wh") == 1_000
+  })
+}
+
+test "a battery that's estimated to have run out can be resized again and again" with scenarios {
+  with_server(() => {
+    set_up_clinic()
+    _ = report(0)
+    move_clock(10m)
+    for _ in 0..4 {
+      expect resize_battery(1).status() == 204 and resize_battery(10_000_000).status() == 204
+    }
+  })
+}
+
 test "a nurse may declare or extend an outage, but not shorten it or report a level"
     with scenarios {
   with_server(() => {
