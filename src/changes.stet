@@ -25,6 +25,8 @@ pub fn State.change<T: Owned>(
 // The State with the time that has passed since its last change. This isn't saved, so it never
 // withdraws anything.
 pub fn State.as_of(self, clock: Moment) -> State {
+  claim if @can_carry(@permitted) { result.can_carry(result.permitted) }
+
   var present = copy self
   present.catch_up(times.minute_of(clock))
   present
@@ -33,6 +35,42 @@ pub fn State.as_of(self, clock: Moment) -> State {
 // Charges the battery and the rooms for the minutes that have passed. Doing that before each
 // change means that a new setup never rewrites what has already been spent.
 fn State.catch_up(edit self, minute: Minute) {
+  claim if minute <= old @now { identical(self, old self) }
+  claim @has_setup_of(old self) and identical(@records, old @records)
+  claim @outage?.until == (old @outage)?.until
+
+  claim if minute > old @now {
+    @now == minute
+      and @permitted == (old @permitted).filter(run => minute < run.end)
+      and @withdrawn == (old @withdrawn).filter(run => minute < run.end)
+  }
+
+  // The estimate follows the plan, and is dropped once it's old and nothing rests on it.
+  claim if minute > old @now and old @battery is some(was) {
+    (@battery is none) == (minute - was.reported_at > 30 and @permitted.is_empty())
+  }
+
+  claim if @battery is some(battery) {
+    old @battery is some(was)
+      and battery.reported_at == was.reported_at
+      and battery.reported_percent == was.reported_percent
+      and if (old self).outlook() is some(known) {
+        battery.charge == forecast.charge_at(known, old @permitted, minute)
+      } else {
+        battery.charge == was.charge
+      }
+  }
+
+  claim if minute > old @now and @outage is not none {
+    every room: Text {
+      @used_by(room)
+        == (old self).used_by(room) + shares.taken_by(room, old @permitted, old @now, minute)
+    }
+  }
+
+  // So a plan that's shown between changes is safe too.
+  claim if (old self).can_carry(old @permitted) { @can_carry(@permitted) }
+
   if minute <= @now { return }
 
   // An old reading is only kept for the sake of the permissions that rest on it.
@@ -46,7 +84,13 @@ fn State.catch_up(edit self, minute: Minute) {
   }
 
   if edit @outage is some(outage) {
-    for run in @permitted {
+    spec used_before = outage.used
+    for at, run in @permitted {
+      invariant every room: Text {
+        (outage.used.get(room) else 0)
+          == (used_before.get(room) else 0) + shares.taken_by(room, @permitted[..at], @now, minute)
+      }
+
       outage.used.get_or_insert(run.room, 0) += shares.energy_between(run, @now, minute)
     }
   }
@@ -54,6 +98,13 @@ fn State.catch_up(edit self, minute: Minute) {
   @now = minute
   @permitted.retain(run => minute < run.end)
   @withdrawn.retain(run => minute < run.end)
+  prove @essential_load() == (old self).essential_load()
+  prove if (old @permitted).is_empty() { @permitted.is_empty() }
+  prove if @battery is none and old @battery is not none { @permitted.is_empty() }
+  proof if (old self).outlook() is some(earlier) and @outlook() is some(later) {
+    prove later.until <= max(earlier.until, later.now)
+    forecast.time_keeps_a_plan_safe(earlier, old @permitted, later, @permitted)
+  }
 }
 
 // A small step back, as when a clock is adjusted, is waited out.
@@ -73,6 +124,15 @@ pub fn State.has_recent_reading(self, minute: Minute) -> Bool {
 
 // None until the system and the battery's level are known.
 pub fn State.outlook(self) -> Outlook? {
+  claim (result is none) == (@system is none or @battery is none)
+  claim if result is some(outlook) {
+    outlook.system == @system
+      and outlook.essential_watts == @essential_load()
+      and outlook.now == @now
+      and outlook.charge == @battery?.charge
+      and outlook.until == if @outage is some(outage) { outage.until } else { @now }
+  }
+
   Outlook {
     system: try @system,
     essential_watts: @essential_watts(),

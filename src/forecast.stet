@@ -84,7 +84,11 @@ pub spec fn is_safe(outlook: Outlook, runs: [Run]) -> Bool {
 
 pub fn System.capacity(self) -> Int { @capacity_wh * 60 }
 
-pub fn System.floor(self) -> Int { (@capacity() * @floor_percent).ceil_div(100) }
+pub fn System.floor(self) -> Int {
+  claim is_above_floor(self, result) and not is_above_floor(self, result - 1)
+
+  (@capacity() * @floor_percent).ceil_div(100)
+}
 
 pub fn System.sun(self, minute: Minute) -> Watts {
   @solar_watts[(minute.floor_div(60) + 3).floor_mod(24)]
@@ -205,4 +209,55 @@ pub proof fn less_load_is_safe(outlook: Outlook, less: [Run], more: [Run]) {
   require every minute: Int { drawn_at(less, minute) <= drawn_at(more, minute) }
 
   claim is_safe(outlook, less)
+}
+
+// Whether `later` is what's projected from `earlier`, and `left` is the runs that aren't over then.
+pub spec fn follows_plan(earlier: Outlook, runs: [Run], later: Outlook, left: [Run]) -> Bool {
+  later.system == earlier.system
+    and later.essential_watts == earlier.essential_watts
+    and later.now >= earlier.now
+    and later.charge == charge_at(earlier, runs, later.now)
+    and later.until <= max(earlier.until, later.now)
+    and left == runs.filter(run => later.now < run.end)
+}
+
+// A safe plan stays safe as it's carried out.
+pub proof fn time_keeps_a_plan_safe(earlier: Outlook, runs: [Run], later: Outlook, left: [Run]) {
+  require follows_plan(earlier, runs, later, left)
+
+  claim if is_safe(earlier, runs) { is_safe(later, left) }
+
+  prove every minute: Int {
+    if minute >= later.now {
+      drawn_at(left, minute) == drawn_at(runs, minute)
+        and charge_at(later, left, minute + 1) == charge_at(earlier, runs, minute + 1)
+    }
+  } by {
+    finished_runs_draw_nothing(runs, later.now, minute)
+    projections_agree(earlier, runs, later, left, minute + 1)
+  }
+}
+
+proof fn projections_agree(
+  earlier: Outlook,
+  runs: [Run],
+  later: Outlook,
+  left: [Run],
+  minute: Int,
+) {
+  require follows_plan(earlier, runs, later, left) and minute >= later.now
+  decreases minute - later.now
+
+  claim charge_at(later, left, minute) == charge_at(earlier, runs, minute)
+
+  if minute > later.now {
+    projections_agree(earlier, runs, later, left, minute - 1)
+    finished_runs_draw_nothing(runs, later.now, minute - 1)
+  }
+}
+
+proof fn finished_runs_draw_nothing(runs: [Run], now: Int, minute: Int) {
+  require minute >= now
+
+  claim drawn_at(runs.filter(run => now < run.end), minute) == drawn_at(runs, minute)
 }

@@ -1,11 +1,13 @@
 // How permissions are given, given back and withdrawn.
 part of state
 
+spec fn State.can_carry(self, runs: [Run]) -> Bool {
+  runs.is_empty() or (@outlook() is some(known) and forecast.is_safe(known, runs))
+}
+
 // Whether the permitted runs are safe. It's what every saved State has to pass.
 pub fn State.is_plan_safe(self) -> Bool {
-  claim result
-    == (@permitted.is_empty()
-      or (@outlook() is some(known) and forecast.is_safe(known, @permitted)))
+  claim result == @can_carry(@permitted)
 
   @permitted.is_empty() or (@outlook() is some(outlook) and outlook.shortage(@permitted) is none)
 }

@@ -38,6 +38,15 @@ pub fn energy_between(run: Run, from: Minute, to: Minute) -> Int {
   run.watts * max(0, min(run.end, to) - max(run.start, from))
 }
 
+// The energy that a room's runs take from `from` until `to`.
+pub spec fn taken_by(room: Text, runs: [Run], from: Int, to: Int) -> Int {
+  runs.sum(run => if run.room == room {
+    run.watts * max(0, min(run.end, to) - max(run.start, from))
+  } else {
+    0
+  })
+}
+
 pub spec fn booked_by(room: Text, runs: [Run], now: Int) -> Int {
   runs.sum(run => if run.room == room {
     run.watts * max(0, run.end - max(run.start, now))

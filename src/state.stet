@@ -53,10 +53,19 @@ pub State is store.Tables
 
 pub const database = saved_state.Database<State>.new()
 
-pub fn State.essential_watts(self) -> Int {
-  claim result == @equipment.entries()
-    .sum(((_, item)) => if item.importance is :essential { Int(item.watts) } else { 0 })
+spec fn State.has_setup_of(self, other: State) -> Bool {
+  @system == other.system
+    and identical(@rooms, other.rooms)
+    and identical(@equipment, other.equipment)
+}
 
+spec fn State.essential_load(self) -> Int {
+  @equipment.entries()
+    .sum(((_, item)) => if item.importance is :essential { item.watts } else { 0 })
+}
+
+pub fn State.essential_watts(self) -> Int {
+  claim result == @essential_load()
   claim every name: Text {
     if @equipment.row(name) is some(item) and item.importance is :essential { item.watts <= result }
   }
