@@ -14,12 +14,42 @@ pub fn State.change<T: Owned>(
   make_change: fn(edit State) -> T fails error.Error,
 ) -> T {
   claim if succeeds { @is_plan_safe() }
+  claim if succeeds { @is_shed_from(proposed(old self, clock, make_change)) }
 
-  minute = times.minute_of(clock)
-  if @is_clock_set_back(minute) { @restart_clock(minute) } else { @catch_up(minute) }
+  @follow_clock(times.minute_of(clock))
   outcome = make_change(edit self)
   @withdraw_unsafe_runs()
   outcome
+}
+
+// What a change asks for, before anything is withdrawn to make it safe. Only claims call this.
+fn proposed<T: Owned>(
+  state: State,
+  clock: Moment,
+  make_change: fn(edit State) -> T fails error.Error,
+) -> State {
+  var present = copy state
+  present.follow_clock(times.minute_of(clock))
+  _ = make_change(edit present)
+  present
+}
+
+fn State.follow_clock(edit self, minute: Minute) {
+  claim @has_setup_of(old self)
+
+  // No permission or reading outlives a clock that's set back, and nothing else here withdraws.
+  claim if minute < old @now - 1 {
+    @now == minute
+      and @battery is none
+      and @permitted.is_empty()
+      and @withdrawn == old @withdrawn + old @permitted
+  } else {
+    @now == max(minute, old @now)
+      and (every run in old @permitted { run.end <= @now or @permitted.has(run) })
+      and every run in @withdrawn { (old @withdrawn).has(run) }
+  }
+
+  if @is_clock_set_back(minute) { @restart_clock(minute) } else { @catch_up(minute) }
 }
 
 // The State with the time that has passed since its last change. This isn't saved, so it never

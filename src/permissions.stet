@@ -86,8 +86,30 @@ pub fn State.stop(edit self, id: Str, stopped_by: Str) {
   @withdrawn.retain(run => run.id != id)
 }
 
+// Rule 3 in NOTES.md: this is `proposed`, less the runs that had to be withdrawn.
+spec fn State.is_shed_from(self, proposed: State) -> Bool {
+  if not proposed.withdrawn.is_prefix_of(@withdrawn) { return false }
+  lost = @withdrawn[proposed.withdrawn.size..]
+  identical(self, State {
+    ..proposed,
+    permitted: @permitted,
+    withdrawn: @withdrawn,
+    records: @records,
+  })
+    and is_permutation(@permitted + lost, proposed.permitted)
+    and (lost.is_empty() or not proposed.can_carry(proposed.permitted))
+    and (every kept in @permitted {
+      every run in lost { kept.priority <= run.priority }
+    })
+    and if lost.size > 0 and proposed.outlook() is some(known) {
+      not forecast.is_safe(known, @permitted + [lost[0]])
+        and every run in lost { lost[0].priority <= run.priority }
+    }
+}
+
 fn State.withdraw_unsafe_runs(edit self) {
   claim @is_plan_safe()
+  claim @is_shed_from(old self)
   claim if (old self).outlook() is some(known) and forecast.is_safe(known, old @permitted) {
     is_permutation(@permitted, old @permitted)
   }
