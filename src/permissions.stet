@@ -14,6 +14,19 @@ pub fn State.is_plan_safe(self) -> Bool {
 
 // Returns the run that a request stands for. A start that has passed means now.
 pub fn State.run_for(self, id: Str, name: Str, start: Minute, minutes: RunMinutes) -> Run {
+  claim succeeds == (@equipment.row(name)?.importance is some(:rationed(_)))
+  claim if succeeds {
+    result.id == id
+      and result.equipment == name
+      and @equipment.row(name) == Equipment {
+        room: result.room,
+        watts: result.watts,
+        importance: :rationed(result.priority),
+      }
+      and result.start == max(start, @now)
+      and result.end == result.start + minutes + 1
+  }
+
   item = @equipment.get(name) else fail error.not_found("that equipment isn't listed")
   :rationed(priority) =
     item.importance else fail error.conflict("Essential equipment is always on.", code: "essential")
@@ -26,10 +39,36 @@ pub fn State.run_for(self, id: Str, name: Str, start: Minute, minutes: RunMinute
 
 // Answers a request, and gives the permission if that's a yes.
 pub fn State.ask(edit self, wanted: Run, asked_by: Str) -> Answer {
+  claim succeeds == ((old self).takes_requests() and wanted.start < (old @outage?.until else 0))
+  claim if succeeds {
+    (old self).outlook() is some(known)
+      and rations.is_right_answer(
+        (old self).budget_of(wanted.room, known),
+        old @permitted,
+        wanted,
+        result,
+      )
+  }
+
   claim if succeeds and result is :yes {
-    @permitted == old @permitted + [wanted] and @is_plan_safe()
+    @permitted == old @permitted + [wanted]
+      and @is_plan_safe()
+      and @withdrawn == (old @withdrawn).filter(run => not rations.clash(run, wanted))
+      and @records.row(wanted.id) == Record { run: wanted, asked_by }
+      and identical(self, State {
+        ..old self,
+        permitted: @permitted,
+        withdrawn: @withdrawn,
+        records: @records,
+      })
   } else {
-    @permitted == old @permitted
+    identical(self, old self)
+  }
+
+  // Rule 4: no room ends up with a larger part of the energy than it has of the shares.
+  claim if succeeds and result is :yes and (old self).outlook() is some(known) {
+    total = (old self).used_by(wanted.room) + shares.booked_by(wanted.room, @permitted, known.now)
+    (old self).is_within_share(wanted.room, total, known)
   }
 
   outlook = @outlook_for_requests()
@@ -37,9 +76,7 @@ pub fn State.ask(edit self, wanted: Run, asked_by: Str) -> Answer {
     fail error.bad_request("The grid is due back by then.", code: "bad_start")
   }
 
-  allowance = @allowances(outlook).get(wanted.room) else panic("all equipment is in a listed room")
-  budget = rations.Budget { outlook, unused_share: allowance - @used_by(wanted.room) }
-  answer = rations.answer(budget, @permitted, wanted)
+  answer = rations.answer(@budget_of(wanted.room, outlook), @permitted, wanted)
   if answer is :yes {
     @permitted.push(wanted)
     @withdrawn.retain(run => not rations.clash(run, wanted))
@@ -49,19 +86,76 @@ pub fn State.ask(edit self, wanted: Run, asked_by: Str) -> Answer {
   answer
 }
 
-// Each room's part of the whole outage's spare energy. What has been used is shared out too, so
-// that a room can't get more by asking for a little at a time.
+fn State.budget_of(self, room: Text, outlook: Outlook) -> rations.Budget {
+  claim result.outlook == outlook
+  claim @rooms.row(room) is some(listed)
+    and result.unused_share == @allowance_for(listed.share, outlook) - @used_by(room)
+  claim every more: Int {
+    if more <= result.unused_share { @is_within_share(room, @used_by(room) + more, outlook) }
+  }
+
+  allowance = @allowances(outlook).get(room) else panic("all equipment is in a listed room")
+  prove @is_within_share(room, allowance, outlook) and @all_shares() >= 0
+  rations.Budget { outlook, unused_share: allowance - @used_by(room) }
+}
+
+// The whole outage's spare energy. What has been used is shared out too, so that a room can't get
+// more by asking for a little at a time.
+spec fn State.pool(self, outlook: Outlook) -> Int {
+  shares.spare_in(outlook) + @rooms.entries().sum(((name, _)) => @used_by(name))
+}
+
+spec fn State.all_shares(self) -> Int { @rooms.entries().sum(((_, room)) => room.share) }
+
+spec fn State.allowance_for(self, share: Int, outlook: Outlook) -> Int {
+  if @all_shares() == 0 { 0 } else { @pool(outlook) * share / @all_shares() }
+}
+
+spec fn State.is_within_share(self, room: Text, energy: Int, outlook: Outlook) -> Bool {
+  @rooms.row(room) is some(listed)
+    and if listed.share == 0 {
+      energy <= 0
+    } else {
+      energy * @all_shares() <= @pool(outlook) * listed.share
+    }
+}
+
+// Each room's part of the pool.
 pub fn State.allowances(self, outlook: Outlook) -> Map<Text, Int> {
+  claim every name: Text {
+    if @rooms.row(name) is not none { result.has(name) }
+  }
+
+  claim every name, part in result {
+    @rooms.row(name) is some(room) and part == @allowance_for(room.share, outlook)
+  }
+
+  claim every name, part in result { @is_within_share(name, part, outlook) }
+
   rooms = @rooms.all().to_list()
   pool = shares.spare_energy(outlook) + rooms.sum(((name, _)) => @used_by(name))
   all_shares = rooms.sum(((_, room)) => Int(room.share))
+  prove pool == @pool(outlook)
+  prove all_shares == @all_shares()
+  prove every (name, room) in rooms { @rooms.row(name) == room }
   Map.of(rooms, ((name, room)) => (name, shares.allowance(pool, room.share, all_shares)))
 }
 
 pub fn State.used_by(self, room: Str) -> Int { @outage?.used.get(room) else 0 }
 
+spec fn State.takes_requests(self) -> Bool {
+  @outage is some(outage)
+    and @now < outage.until
+    and @essential_load() > 0
+    and @battery is some(battery)
+    and @now - battery.reported_at <= 30
+}
+
 // Fails if a projection would rest on something that's missing or out of date.
 fn State.outlook_for_requests(self) -> Outlook {
+  claim succeeds == @takes_requests()
+  claim if succeeds { @outlook() == result }
+
   outage = @outage else fail error.conflict("No outage is declared.", code: "no_outage")
   if outage.until <= @now {
     fail error.conflict("The outage is past its planned end. Extend it.", code: "outage_overdue")

@@ -56,22 +56,21 @@ fn refusal(budget: Budget, permitted: [Run], wanted: Run) -> Refusal? {
   }
 }
 
-pub fn answer(budget: Budget, permitted: [Run], wanted: Run) -> Answer {
-  claim (result is :yes) == is_allowed(budget, permitted, wanted)
-
-  // Rule 5 in NOTES.md.
-  claim if result is :later(_, start) { is_first_start(budget, permitted, wanted, start) }
-  claim if result is :switch_off(_, _, some(start)) {
-    is_first_start(budget, permitted, wanted, start)
-  }
-
-  claim if result is :switch_off(_, off, _) { makes_room(budget, permitted, wanted, off) }
-
-  // A no means that neither kind of advice would help.
-  claim if result is :no(_) {
-    not is_allowed(budget, as_important(permitted, wanted), wanted)
+// A request gets a yes exactly when it's allowed. Advice can be trusted (rule 5 in NOTES.md), and a
+// no means that neither kind of advice would help.
+pub spec fn is_right_answer(budget: Budget, permitted: [Run], wanted: Run, given: Answer) -> Bool {
+  (given is :yes) == is_allowed(budget, permitted, wanted) and match given {
+    :yes => true
+    :later(_, start) => is_first_start(budget, permitted, wanted, start)
+    :switch_off(_, off, later) => makes_room(budget, permitted, wanted, off)
+      and if later is some(start) { is_first_start(budget, permitted, wanted, start) }
+    :no(_) => not is_allowed(budget, as_important(permitted, wanted), wanted)
       and has_no_start_before(budget, permitted, wanted, budget.outlook.until)
   }
+}
+
+pub fn answer(budget: Budget, permitted: [Run], wanted: Run) -> Answer {
+  claim is_right_answer(budget, permitted, wanted, result)
 
   reason = refusal(budget, permitted, wanted) else return :yes
   match (runs_to_switch_off(budget, permitted, wanted), later_start(budget, permitted, wanted)) {

@@ -2,9 +2,12 @@
 import ./forecast { Minute, Outlook, Run, sun_at }
 
 // What the battery has above its floor, plus the sun, less the essential loads, through the outage.
+pub spec fn spare_in(outlook: Outlook) -> Int {
+  max(0, outlook.charge - outlook.system.floor() + surplus_until(outlook, outlook.until))
+}
+
 pub fn spare_energy(outlook: Outlook) -> Int {
-  claim result
-    == max(0, outlook.charge - outlook.system.floor() + surplus_until(outlook, outlook.until))
+  claim result == spare_in(outlook)
 
   var surplus = 0
   for minute in outlook.now..outlook.until {
@@ -29,6 +32,8 @@ pub fn allowance(pool: Int, share: Int, all_shares: Int) -> Int {
   } else {
     result * all_shares <= pool * share < (result + 1) * all_shares
   }
+
+  claim result == if all_shares == 0 { 0 } else { pool * share / all_shares }
 
   if share == 0 { 0 } else { pool * share / all_shares }
 }
