@@ -214,6 +214,13 @@ pub fn State.record_reading(edit self, percent: Percent) {
 
 // Declares an outage, or changes when the present one is planned to end.
 pub fn State.plan_outage(edit self, until: Minute) {
+  claim succeeds == (old @now < until <= old @now + 7 * 24 * 60)
+  claim identical(self, State { ..old self, outage: @outage })
+  claim if succeeds { @outage?.until == until }
+
+  // Planning it again doesn't give a room back what it has used.
+  claim every room: Text { @used_by(room) == (old self).used_by(room) }
+
   if not (@now < until <= @now + longest_outage) {
     fail error.bad_request("An outage has to end within the next 7 days.", code: "bad_until")
   }
@@ -222,6 +229,21 @@ pub fn State.plan_outage(edit self, until: Minute) {
 }
 
 pub fn State.end_outage(edit self) {
+  claim succeeds == (old @outage is not none)
+  claim if succeeds {
+    identical(self, State {
+      ..old self,
+      outage: none,
+      permitted: [],
+      withdrawn: [],
+      records: @records,
+    })
+  }
+
+  claim if succeeds {
+    every run in old @permitted { @has_ended(run.id, :grid_restored) }
+  }
+
   if @outage is none { fail error.not_found("no outage is declared") }
   for id in @permitted.map(run => run.id) { @record_ending(id, :grid_restored) }
   @permitted = []

@@ -270,6 +270,44 @@ test "a lower reading withdraws the least important first" with scenarios {
   })
 }
 
+// The fan was to run from 12:00 to 12:30, and the battery is full again.
+fn withdraw_fan() {
+  begin_outage()
+  expect ask("fan", 29).status() == 201
+  expect report(20).text_at("switch_off.0.equipment") == "fan"
+  expect report(100).int_at("switch_off.size") == 1
+}
+
+fn count_to_switch_off() -> Int { nurse().get("/status").int_at("switch_off.size") }
+
+test "a withdrawn run is listed until its time is up" with scenarios {
+  with_server(() => {
+    withdraw_fan()
+    move_clock(29m)
+    expect count_to_switch_off() == 1
+    move_clock(1m)
+    expect count_to_switch_off() == 0
+  })
+}
+
+test "a withdrawn run is listed until the grid is back" with scenarios {
+  with_server(() => {
+    withdraw_fan()
+    expect technician().delete("/outage").int_at("switch_off.size") == 0
+  })
+}
+
+test "a withdrawn run is listed until that equipment is permitted for that time" with scenarios {
+  with_server(() => {
+    withdraw_fan()
+    expect ask("lamp", 29).status() == 201
+    expect ask("fan", 9, start_at: today_at("12:30")).status() == 201
+    expect count_to_switch_off() == 1
+    expect ask("fan", 9).status() == 201
+    expect count_to_switch_off() == 0
+  })
+}
+
 test "a longer outage, a new essential load or a lower limit also withdraws" with scenarios {
   with_server(() => {
     begin_outage()

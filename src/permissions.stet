@@ -174,6 +174,19 @@ fn State.outlook_for_requests(self) -> Outlook {
 
 // Records that a run has been switched off, or won't be started. Doing so again changes nothing.
 pub fn State.stop(edit self, id: Str, stopped_by: Str) {
+  claim succeeds == ((old @records).row(id) is not none)
+  claim identical(self, State {
+    ..old self,
+    permitted: @permitted,
+    withdrawn: @withdrawn,
+    records: @records,
+  })
+
+  claim if succeeds {
+    @permitted == (old @permitted).filter(run => run.id != id)
+      and @withdrawn == (old @withdrawn).filter(run => run.id != id)
+  }
+
   if not @records.has(id) { fail error.not_found() }
   if @permitted.any(run => run.id == id) { @record_ending(id, :stopped(stopped_by)) }
   @permitted.retain(run => run.id != id)
@@ -213,14 +226,25 @@ fn State.withdraw_unsafe_runs(edit self) {
       or (@withdrawn.has(run) and every kept in @permitted { kept.priority <= run.priority })
   }
 
+  claim every run in old @permitted { @permitted.has(run) or @has_ended(run.id, :withdrawn) }
+
   verdict = match @outlook() {
     some(outlook) => shedding.shed(outlook, @permitted)
     none => shedding.Verdict { kept: [], withdrawn: @permitted }
   }
 
-  for run in verdict.withdrawn { @record_ending(run.id, :withdrawn) }
+  for at, run in verdict.withdrawn {
+    invariant every done in verdict.withdrawn[..at] { @has_ended(done.id, :withdrawn) }
+
+    @record_ending(run.id, :withdrawn)
+  }
+
   @withdrawn.extend(verdict.withdrawn)
   @permitted = verdict.kept
+}
+
+spec fn State.has_ended(self, id: Text, ending: Ending) -> Bool {
+  @records.row(id)?.ended is some((_, how)) and how == ending
 }
 
 fn State.record_ending(edit self, id: Str, ending: Ending) {
