@@ -23,7 +23,7 @@
    the listed things switched off, is allowed. Nobody is told to switch off something as important
    as what they asked for.
 6. Only a technician changes the equipment, the system or the shares, or cuts an outage short. A
-   nurse can't report a battery level.
+   nurse can't report a battery level, or raise the estimate in any other way.
 7. A permission or a withdrawal that was reported is still there after the server loses power.
 
 ## Other rules

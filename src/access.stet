@@ -39,13 +39,17 @@ pub type Technician = verbs.HasRole<Text, technician_role>
 // A nurse, or a technician standing in for one.
 pub type Nurse = verbs.HasRole<Text, nurse_role>
 
+pub fn require_reporter(role: Int) {
+  if role != monitor_role and role != technician_role { fail error.forbidden() }
+}
+
 // The monitor, or a technician who reads the battery by hand.
 pub check Reporter { pub readonly caller: SignedIn<Text> }
 
 pub Reporter is verbs.Caller<Text> {
   checks = ["not a nurse"]
   fn admit(take by: SignedIn<Text>, _given: (), edit _tx: verbs.NoDatabase) -> Reporter {
-    if by.role != monitor_role and by.role != technician_role { fail error.forbidden() }
+    require_reporter(by.role)
     Reporter { caller: by }
   }
 }

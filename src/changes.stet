@@ -35,7 +35,7 @@ fn proposed<T: Owned>(
 }
 
 fn State.follow_clock(edit self, minute: Minute) {
-  claim @has_setup_of(old self)
+  claim @has_setup_of(old self) and @has_no_more_charge_than(old self)
 
   // No permission or reading outlives a clock that's set back, and nothing else here withdraws.
   claim if minute < old @now - 1 {

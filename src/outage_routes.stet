@@ -24,7 +24,12 @@ fn show_status(caller: SignedIn<Text>, request: Request) -> Status {
 data NewReading is Json { percent: Percent }
 
 fn record_reading(by: Reporter, request: Request, new: NewReading) -> Response {
-  change_and_report(by.caller, request, state => state.record_reading(new.percent))
+  database.write(request, by.caller, (state, tx) => {
+    // A proof doesn't know that the change is made in the Reporter's role.
+    access.require_reporter(tx.role)
+    state.change(tx.now, present => present.record_reading(new.percent))
+    http.json_of(200, views.status(state))
+  })
 }
 
 data NewOutage is Json { until: Moment }

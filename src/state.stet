@@ -75,6 +75,36 @@ pub fn State.essential_watts(self) -> Int {
     .sum(item => if item.importance is :essential { Int(item.watts) } else { 0 })
 }
 
+// Whether the battery has no new reading, and no more charge than the plan would have left it with.
+spec fn State.has_no_more_charge_than(self, before: State) -> Bool {
+  battery = @battery else return true
+  was = before.battery else return false
+  battery.reported_at == was.reported_at
+    and battery.reported_percent == was.reported_percent
+    and @now >= before.now
+    and battery.charge <= match before.outlook() {
+      some(known) => forecast.charge_at(known, before.permitted, @now)
+      none => was.charge
+    }
+}
+
+fn is_battery_raised(before: State, after: State) -> Bool {
+  claim result == not after.has_no_more_charge_than(before)
+
+  battery = after.battery else return false
+  was = before.battery else return true
+  if after.now < before.now { return true }
+  elapsed = after.now - before.now
+  planned = match before.outlook() {
+    some(outlook) => outlook.charges(before.permitted, elapsed)[elapsed]
+    none => was.charge
+  }
+
+  battery.reported_at != was.reported_at
+    or battery.reported_percent != was.reported_percent
+    or battery.charge > planned
+}
+
 pub State is saved_state.Stored {
   fn rules(before: State, after: State, edit tx: Tx) {
     State {
@@ -97,6 +127,18 @@ pub State is saved_state.Stored {
       and equipment.all_changes(before.equipment, (_, was, row) => was == row)
     is_technician = tx.role == access.technician_role
     tx.guard_rule("only a technician changes the setup", is_technician or same_setup)
+
+    // Moving the time would move the battery's estimate too.
+    follows_clock = now == before.now or now == times.minute_of(tx.now)
+    kept_follows_clock = tx.keeps_rule("the saved time comes from the clock", follows_clock)
+    proved require kept_follows_clock
+
+    may_report = is_technician or tx.role == access.monitor_role
+    kept_battery = tx.keeps_rule(
+      "only the monitor or a technician raises the battery's level",
+      may_report or not is_battery_raised(before, after),
+    )
+    proved require kept_battery
 
     // A request may break the rules below, and then gets 409 with the message.
     is_cut_short = before.outage is some(was)

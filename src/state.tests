@@ -26,12 +26,64 @@ fn clinic_in_outage() -> State {
 }
 
 // The routes never break most of the rules, so these tests do it on purpose.
-fn rules_allow(role: Int, make_edit: fn(edit State)) -> Bool {
-  before = clinic_in_outage()
-  var after = copy before, tx = saved_state.fake_tx("someone", at(before.now), role)
+fn broken_rule(before: State, minute: Minute, role: Int, make_edit: fn(edit State)) -> Text? {
+  var after = copy before, tx = saved_state.fake_tx("someone", at(minute), role)
   make_edit(edit after)
   saved_state.run_rules(before, after, edit tx)
-  tx.broken_rule is none
+  tx.broken_rule.map(e => "{e.text()}")
+}
+
+fn rules_allow(role: Int, make_edit: fn(edit State)) -> Bool {
+  before = clinic_in_outage()
+  broken_rule(before, before.now, role, make_edit) is none
+}
+
+// At 18:00 the battery is at 90%, and the lamp has just been permitted for an hour.
+fn clinic_at_dusk() -> State {
+  var state = clinic_in_outage()
+  state.change(at(dusk), present => {
+    present.record_reading(90)
+    expect present.ask(present.run_for("lamp", "lamp", dusk, 59), "amina") is :yes
+  })
+
+  state
+}
+
+// The rule that's broken by an edit at 18:10.
+fn broken_later(role: Int, make_edit: fn(edit State)) -> Text? {
+  broken_rule(clinic_at_dusk(), dusk + 10, role, state => {
+    state.catch_up(dusk + 10)
+    make_edit(edit state)
+  })
+}
+
+fn State.edit_battery(edit self, make_edit: fn(edit Battery)) {
+  if edit @battery is some(battery) { make_edit(edit battery) }
+}
+
+test "only the monitor or a technician raises the battery's level, or makes it look recent" {
+  role = each(0, access.monitor_role, access.nurse_role, access.technician_role)
+  rule: Text? = if role == 0 or role == access.nurse_role {
+    "only the monitor or a technician raises the battery's level"
+  } else {
+    none
+  }
+
+  expect broken_later(role, _ => {}) is none
+  expect broken_later(role, state => state.record_reading(100)) == rule
+  expect broken_later(role, state => state.edit_battery(it => it.charge += 1)) == rule
+  expect broken_later(role, state => state.edit_battery(it => it.reported_at += 1)) == rule
+  expect broken_later(role, state => state.edit_battery(it => it.reported_percent = 91)) == rule
+
+  // Nor may a nurse skip the minutes that have passed, or give the first reading.
+  expect broken_rule(clinic_at_dusk(), dusk + 10, role, state => state.now = dusk + 10) == rule
+  unread = State { ..clinic_in_outage(), battery: none }
+  expect broken_rule(unread, unread.now, role, state => state.record_reading(100)) == rule
+}
+
+test "the saved time comes from the clock" {
+  expect broken_later(access.technician_role, state => state.catch_up(dusk + 11))
+    == "the saved time comes from the clock"
 }
 
 test "only a technician changes the setup or cuts an outage short" {
