@@ -37,6 +37,9 @@ fn proposed<T: Owned>(
 fn State.follow_clock(edit self, minute: Minute) {
   claim @has_setup_of(old self) and @has_no_more_charge_than(old self)
 
+  claim (@outage is none) == (old @outage is none)
+  claim every room: Text { @used_by(room) >= (old self).used_by(room) }
+
   // No permission or reading outlives a clock that's set back, and nothing else here withdraws.
   claim if minute < old @now - 1 {
     @now == minute

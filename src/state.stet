@@ -105,19 +105,16 @@ fn is_battery_raised(before: State, after: State) -> Bool {
     or battery.charge > planned
 }
 
+fn State.is_room_within_allowance(self, room: Text) -> Bool {
+  outlook = @outlook() else return false
+  allowance = @allowances(outlook).get(room) else return false
+  @used_by(room) + shares.booked_energy(room, @permitted, @now) <= allowance
+}
+
 pub State is saved_state.Stored {
   fn rules(before: State, after: State, edit tx: Tx) {
-    State {
-      system,
-      rooms,
-      equipment,
-      records: _,
-      now,
-      battery: _,
-      outage,
-      permitted,
-      withdrawn: _,
-    } = after
+    State { system, rooms, equipment, records, now, battery: _, outage, permitted, withdrawn: _ } =
+      after
 
     is_plan_safe = tx.keeps_rule("the permitted runs are safe", after.is_plan_safe())
     proved require is_plan_safe
@@ -139,6 +136,34 @@ pub State is saved_state.Stored {
       may_report or not is_battery_raised(before, after),
     )
     proved require kept_battery
+
+    // Without an outage, a plan would only have to last as long as its runs.
+    tx.guard_rule(
+      "runs are only permitted in an outage",
+      permitted.is_empty() or outage is not none,
+    )
+
+    is_ending_final = permitted.all(run => records.get(run.id)?.ended is none)
+      and records.all_old_rows(before.records, was => {
+        was.ended is none and records.get(was.run.id)?.run == was.run
+      })
+
+    tx.guard_rule("a permission that has ended never comes back", is_ending_final)
+
+    is_use_kept = outage is none
+      or if before.outage is some(was) {
+        was.used.all((room, used) => after.used_by(room) >= used)
+      } else {
+        true
+      }
+
+    kept_use = tx.keeps_rule("a room's use counts until the outage ends", is_use_kept)
+    proved require kept_use
+
+    tx.guard_rule(
+      "a new permission keeps its room within its share",
+      permitted.all(run => before.permitted.has(run) or after.is_room_within_allowance(run.room)),
+    )
 
     // A request may break the rules below, and then gets 409 with the message.
     is_cut_short = before.outage is some(was)

@@ -104,6 +104,38 @@ test "an unsafe plan is never saved" {
   expect not rules_allow(role, state => state.permitted = [run_of("sterilizer", 8, dusk, 10)])
 }
 
+test "a permission needs an outage" {
+  expect broken_later(access.technician_role, state => state.outage = none)
+    == "runs are only permitted in an outage"
+}
+
+test "a permission that has ended never comes back, and its record is kept" {
+  (role, rule) = (access.technician_role, "a permission that has ended never comes back")
+  running = clinic_at_dusk()
+  var stopped = copy running
+  stopped.stop("lamp", "amina")
+  expect broken_rule(running, dusk, role, state => state.stop("lamp", "amina")) is none
+  expect broken_rule(running, dusk, role, state => state.records.remove("lamp")) == rule
+  expect broken_rule(stopped, dusk, role, state => state.permitted = running.permitted) == rule
+  expect broken_rule(stopped, dusk, role, state => state.records = copy running.records) == rule
+}
+
+test "a room's use isn't forgotten until the outage ends" {
+  before = clinic_at_dusk().as_of(at(dusk + 10))
+  role = access.technician_role
+  expect broken_rule(before, dusk + 10, role, state => state.outage = Outage { until: dusk + 300 })
+    == "a room's use counts until the outage ends"
+  expect broken_rule(before, dusk + 10, role, state => state.end_outage()) is none
+}
+
+test "a permission that takes a room over its share is never saved" {
+  // Of 450 Wh to spare, the lab has 150, which is 75 minutes of the fan.
+  (minutes, rule): (Int, Text?) =
+    each((75, none), (76, "a new permission keeps its room within its share"))
+  fan = Run { ..run_of("fan", 120, dusk + 10, minutes, priority: 3), room: "lab" }
+  expect broken_later(access.nurse_role, state => state.permitted.push(fan)) == rule
+}
+
 type Pick = Int where 0 <= it <= 3
 type Span = Int where 1 <= it <= 90
 
