@@ -1,11 +1,13 @@
 // These tests run the real server on a simulated network, disk and clock.
 import json
 import tasks
+import time
 import server/access_test { Customer }
 import server/request_search
 import server/scenarios {
   Reply, TestClient, anonymous, as_user, day, kill, move_clock, power_loss, start, stored_rows,
 }
+import ./model { Item, Model, Permit, Plant }
 
 const tokens: List<Text> = [
   "TECHNICIAN_TOKENS=otieno:token-that-belongs-to-otieno",
@@ -600,4 +602,250 @@ fn set_up_for_search(_name: Str) -> Customer {
 
 test "no sequence of requests breaks a rule" (seed: request_search.Seed) with scenarios {
   request_search.run(with_server, seed, set_up_for_search)
+}
+
+// The rest of this file compares the server with a model, in a clinic whose setup keeps changing.
+type Pick = Int where 0 <= it <= 3
+type Span = Int where 1 <= it <= 60
+type Device = sterilizer | centrifuge | lamp | fan
+data Wish { device: Device, minutes: Span, delay: Span?, takes_advice: Bool }
+
+type Event =
+  | minutes_pass(Span, Bool)  // and whether the monitor then stays silent
+  | monitor_reports(Pick, Pick)
+  | nurse_stops(Pick)
+  | outage_moves(Pick)
+  | grid_flickers
+  | plant_changes(Pick, Pick, Pick, Pick)
+  | fridge_changes(Pick)
+  | share_changes(Bool, Pick)
+  | device_changes(Device, Bool, Pick, Pick)
+  | clock_goes_back(Span)
+  | power_fails
+
+const room_names: List<Text> = ["ward", "lab"]
+
+fn time_of(minute: Int) -> Text { "{Moment.from_seconds(minute * 60)}" }
+
+fn minute_at(reply: Reply, path: Str) -> Int {
+  (time.parse(reply.text_at(path)) else panic("that isn't a time")).seconds() / 60
+}
+
+fn put_plant(plant: Plant) -> Reply {
+  body = json.object()
+    .put("capacity_wh", plant.capacity_wh)
+    .put("floor_percent", plant.floor_percent)
+    .put("max_watts", plant.max_watts)
+    .put("solar_watts", List.filled_by(24, hour => if 8 <= hour < 16 {
+      plant.sun_watts
+    } else {
+      0
+    }))
+
+  technician().put("/system", body.finish())
+}
+
+fn put_fridge(watts: Int) -> Reply {
+  body = json.object().put("room", "ward").put("watts", watts).put("essential", true)
+  technician().put("/equipment/fridge", body.finish())
+}
+
+fn put_share(room: Int, share: Int) {
+  body = json.object().put("share", share).finish()
+  expect technician().put("/rooms/{room_names[room]}", body).status() == 204
+}
+
+fn put_item(name: Str, item: Item) -> Reply {
+  body = json.object().put("room", room_names[item.room]).put("watts", item.watts)
+  technician().put("/equipment/{name}", body.put("priority", item.priority).finish())
+}
+
+fn start_model_clinic() -> Model {
+  now = Clock.now().seconds() / 60
+  var clinic = Model {
+    now,
+    plant: Plant { capacity_wh: 1_000, floor_percent: 20, max_watts: 1_000, sun_watts: 100 },
+    fridge_watts: 50,
+    shares: [2, 1],
+    items: Map.of_pairs([
+      ("sterilizer", Item { room: 0, watts: 800, priority: 1 }),
+      ("centrifuge", Item { room: 1, watts: 200, priority: 2 }),
+      ("lamp", Item { room: 0, watts: 40, priority: 2 }),
+      ("fan", Item { room: 1, watts: 120, priority: 3 }),
+    ]),
+    until: now + 300,
+  }
+
+  for room, share in clinic.shares { put_share(room, share) }
+  for name, item in clinic.items { expect put_item(name, item).status() == 204 }
+  expect put_plant(clinic.plant).status() == 204 and put_fridge(50).status() == 204
+  expect plan_outage(nurse(), time_of(clinic.until)).status() == 200
+  read_battery(edit clinic, 100)
+  clinic
+}
+
+fn read_battery(edit clinic: Model, percent: Int) {
+  expect report(percent).status() == 200
+  clinic.read_battery(percent)
+}
+
+fn live_through(edit clinic: Model, event: Event) {
+  match event {
+    :minutes_pass(minutes, is_silent) => {
+      move_clock(1m * minutes)
+      for _ in 0..minutes { clinic.pass_a_minute() }
+      full = clinic.plant.capacity_wh * 60
+      if not is_silent {
+        read_battery(edit clinic, max(clinic.charge else full, 0) * 100 / full)
+      }
+    }
+    :monitor_reports(coarse, fine) => read_battery(edit clinic, 100 - 25 * coarse - 8 * fine)
+    :nurse_stops(pick) => if (clinic.switch_off + clinic.permitted).get(pick)?.id is some(id) {
+      expect stop(id).status() == 200
+      clinic.stop(id)
+    }
+    :outage_moves(pick) => {
+      clinic.until = clinic.now + [480, 20, 120, 300][pick]
+      expect plan_outage(technician(), time_of(clinic.until)).status() == 200
+    }
+    :grid_flickers => {
+      expect technician().delete("/outage").status() == 200
+      clinic = Model {
+        ..clinic,
+        until: clinic.now + 300,
+        used: [0, 0],
+        permitted: [],
+        switch_off: [],
+      }
+
+      expect plan_outage(nurse(), time_of(clinic.until)).status() == 200
+    }
+    :plant_changes(capacity, floor, limit, sun) => {
+      plant = Plant {
+        capacity_wh: [2_000, 1_000, 777, 400][capacity],
+        floor_percent: [20, 0, 33, 60][floor],
+        max_watts: [1_000, 2_000, 250, 900][limit],
+        sun_watts: [0, 100, 400, 900][sun],
+      }
+
+      is_valid = clinic.fridge_watts <= plant.max_watts
+      expect put_plant(plant).status() == if is_valid { 204 } else { 409 }
+      if is_valid { clinic.set_plant(plant) }
+    }
+    :fridge_changes(pick) => {
+      watts = [130, 20, 50, 260][pick]
+      is_valid = watts <= clinic.plant.max_watts
+      expect put_fridge(watts).status() == if is_valid { 204 } else { 409 }
+      if is_valid { clinic.fridge_watts = watts }
+    }
+    :share_changes(is_lab, pick) => {
+      room = if is_lab { 1 } else { 0 }
+      clinic.shares[room] = [1, 0, 2, 7][pick]
+      put_share(room, clinic.shares[room])
+    }
+    :device_changes(device, is_in_lab, watts, priority) => {
+      room = if is_in_lab { 1 } else { 0 }
+      item = Item { room, watts: [40, 120, 200, 800][watts], priority: priority + 1 }
+      is_valid = clinic.permitted.all(run => run.name != device.name or run.item == item)
+      expect put_item(device.name, item).status() == if is_valid { 204 } else { 409 }
+      if is_valid { clinic.items[device.name] = item }
+    }
+    :clock_goes_back(minutes) => {
+      put_share(0, clinic.shares[0])  // The step is measured from the last saved change.
+      move_clock(-1m * (minutes + 1))
+      clinic.now -= minutes + 1
+      clinic.charge = none
+    }
+    :power_fails => {
+      power_loss()
+      start([])
+    }
+  }
+
+  clinic.withdraw_until_safe()
+}
+
+fn ask_for(run: Permit) -> Reply { ask(run.name, run.end - run.start - 1, time_of(run.start)) }
+
+fn expect_yes(edit clinic: Model, run: Permit, reply: Reply) {
+  expect reply.status() == 201 and reply.text_at("answer") == "yes"
+  expect minute_at(reply, "run.starts_at") == run.start
+  expect minute_at(reply, "run.ends_at") == run.end
+  clinic.permit(Permit { ..run, id: reply.text_at("run.id") })
+}
+
+fn ids_at(reply: Reply, list: Str) -> List<Text> {
+  List.filled_by(reply.int_at("{list}.size"), i => reply.text_at("{list}.{i}.id")).sorted()
+}
+
+fn make_request(edit clinic: Model, wish: Wish) {
+  (name, start) = (wish.device.name, clinic.now + (wish.delay else 0))
+  wanted = Permit { id: "", name, item: clinic.items[name], start, end: start + wish.minutes + 1 }
+  reply = if wish.delay is none { ask(name, wish.minutes) } else { ask_for(wanted) }
+  if not clinic.takes_requests() or start >= clinic.until {
+    expect reply.status() == if clinic.takes_requests() { 400 } else { 409 }
+    return
+  }
+
+  if clinic.allows(wanted, clinic.permitted) { return expect_yes(edit clinic, wanted, reply) }
+
+  later = clinic.later_start(wanted)
+  expect reply.contains(`"start_at"`) == (later is not none)
+  if later is some(minute) { expect minute_at(reply, "start_at") == minute }
+
+  as_important = clinic.permitted.filter(run => run.item.priority <= wanted.item.priority)
+  if clinic.allows(wanted, as_important) {
+    expect reply.text_at("answer") == "switch_off"
+    off = ids_at(reply, "switch_off")
+    expect as_important.all(run => not off.has(run.id))
+    if not wish.takes_advice { return }
+    for id in off {
+      expect stop(id).text_at("status") == "stopped"
+      clinic.stop(id)
+    }
+
+    expect clinic.allows(wanted, clinic.permitted)
+    expect_yes(edit clinic, wanted, ask_for(wanted))
+  } else if later is some(minute) {
+    expect reply.text_at("answer") == "later"
+    if wish.takes_advice {
+      expect_yes(edit clinic, wanted.at(minute), ask_for(wanted.at(minute)))
+    }
+  } else {
+    expect reply.text_at("answer") == "no"
+  }
+}
+
+fn expect_status_of(clinic: Model) {
+  status = monitor().get("/status")
+  expect minute_at(status, "now") == clinic.now
+  expect ids_at(status, "permitted") == clinic.permitted.map(run => run.id).sorted()
+  expect ids_at(status, "switch_off") == clinic.switch_off.map(run => run.id).sorted()
+  charge = clinic.charge else {
+    expect status.json_at("battery") == "null"
+    return
+  }
+
+  expect status.int_at("battery.estimated_wh") == max(charge, 0) / 60
+  for room, name in room_names {
+    expected = json.object()
+      .put("allowance_wh", clinic.allowance(room) / 60)
+      .put("used_wh", clinic.used[room].ceil_div(60))
+      .put("booked_wh", clinic.booked(clinic.permitted, room).ceil_div(60))
+    expect status.json_at("rooms.{name}") == expected.finish()
+  }
+}
+
+// A request comes before each event, so that there's usually something to withdraw.
+test "the server agrees with a model, however the clinic changes" (steps: [(Wish, Event); 16])
+    with scenarios {
+  with_server(() => {
+    var clinic = start_model_clinic()
+    for (wish, event) in steps {
+      make_request(edit clinic, wish)
+      expect_status_of(clinic)
+      live_through(edit clinic, event)
+      expect_status_of(clinic)
+    }
+  })
 }

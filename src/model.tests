@@ -1,0 +1,134 @@
+// A slow, plain clinic, written from NOTES.md, that main.tests compares the server with. It uses
+// none of the server's code. Energy is in watt-minutes, and a room is 0 or 1.
+pub data Item { room: Int, watts: Int, priority: Int }
+pub data Permit { id: Text, name: Text, item: Item, start: Int, end: Int }
+pub data Plant { capacity_wh: Int, floor_percent: Int, max_watts: Int, sun_watts: Int }
+
+pub data Model {
+  now: Int,
+  plant: Plant,
+  fridge_watts: Int,
+  shares: [Int; 2],
+  items: Map<Text, Item>,
+  until: Int,
+  charge: Int? = none,
+  read_at: Int = 0,
+  used: [Int; 2] = [0, 0],
+  permitted: List<Permit> = [],  // in the order that they were asked for
+  switch_off: List<Permit> = [],
+}
+
+fn Model.sun(self, minute: Int) -> Int {
+  if 8 <= (minute / 60 + 3) % 24 < 16 { @plant.sun_watts } else { 0 }
+}
+
+fn Model.floor(self) -> Int {
+  (@plant.capacity_wh * 60 * @plant.floor_percent).ceil_div(100)
+}
+
+fn Model.load(self, runs: [Permit], minute: Int) -> Int {
+  @fridge_watts + runs.sum(run => if run.start <= minute < run.end { run.item.watts } else { 0 })
+}
+
+fn Model.charge_after(self, charge: Int, runs: [Permit], minute: Int) -> Int {
+  min(charge + @sun(minute) - @load(runs, minute), @plant.capacity_wh * 60)
+}
+
+fn Model.is_safe(self, runs: [Permit]) -> Bool {
+  var charge = @charge else return false, minute = @now
+  while minute < @until or runs.any(run => minute < run.end) {
+    charge = @charge_after(charge, runs, minute)
+    if @load(runs, minute) > @plant.max_watts or charge < @floor() { return false }
+    minute += 1
+  }
+
+  true
+}
+
+pub fn Model.pass_a_minute(edit self) {
+  @charge = @charge.map(charge => @charge_after(charge, @permitted, @now))
+  for run in @permitted {
+    if run.start <= @now { @used[run.item.room] += run.item.watts }
+  }
+
+  @now += 1
+  now = @now
+  @permitted.retain(run => now < run.end)
+  @switch_off.retain(run => now < run.end)
+  if @now - @read_at > 30 and @permitted.is_empty() { @charge = none }
+}
+
+pub fn Model.read_battery(edit self, percent: Int) {
+  @charge = @plant.capacity_wh * 60 * percent / 100
+  @read_at = @now
+}
+
+pub fn Model.set_plant(edit self, plant: Plant) {
+  if @charge is some(charge) and charge > 0 and plant.capacity_wh < @plant.capacity_wh {
+    @charge = charge * plant.capacity_wh / @plant.capacity_wh
+  }
+
+  @plant = plant
+}
+
+pub fn Model.withdraw_until_safe(edit self) {
+  while not @permitted.is_empty() and not @is_safe(@permitted) {
+    var last = 0
+    for i, run in @permitted {
+      other = @permitted[last]
+      if (run.item.priority, run.start) >= (other.item.priority, other.start) { last = i }
+    }
+
+    @switch_off.push(@permitted.remove(last))
+  }
+}
+
+pub fn Model.allowance(self, room: Int) -> Int {
+  var spare = (@charge else panic("there's no reading")) - @floor()
+  for minute in @now..@until { spare += @sun(minute) - @fridge_watts }
+  pool = max(spare, 0) + @used.sum()
+  if @shares[room] == 0 { 0 } else { pool * @shares[room] / @shares.sum() }
+}
+
+pub fn Model.booked(self, runs: [Permit], room: Int) -> Int {
+  runs
+    .filter(run => run.item.room == room)
+    .sum(run => run.item.watts * (run.end - max(run.start, @now)))
+}
+
+fn overlap(a: Permit, b: Permit) -> Bool {
+  a.name == b.name and max(a.start, b.start) < min(a.end, b.end)
+}
+
+pub fn Model.takes_requests(self) -> Bool {
+  @now < @until and @charge is not none and @now - @read_at <= 30
+}
+
+pub fn Model.allows(self, wanted: Permit, beside: [Permit]) -> Bool {
+  (runs, room) = (beside + [wanted], wanted.item.room)
+  not beside.any(run => overlap(run, wanted))
+    and @used[room] + @booked(runs, room) <= @allowance(room)
+    and @is_safe(runs)
+}
+
+pub fn Permit.at(self, start: Int) -> Permit {
+  Permit { ..self, start, end: start + @end - @start }
+}
+
+pub fn Model.later_start(self, wanted: Permit) -> Int? {
+  for start in wanted.start + 1..@until {
+    if start % 15 == 0 and @allows(wanted.at(start), @permitted) { return start }
+  }
+
+  none
+}
+
+pub fn Model.permit(edit self, run: Permit) {
+  @permitted.push(run)
+  @switch_off.retain(other => not overlap(other, run))
+}
+
+pub fn Model.stop(edit self, id: Str) {
+  @permitted.retain(run => run.id != id)
+  @switch_off.retain(run => run.id != id)
+}
