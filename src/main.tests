@@ -40,6 +40,16 @@ test "only a technician adds a room, and it survives a crash" with scenarios {
   })
 }
 
+test "the server won't start if one token has two roles" with scenarios {
+  (taker, owner) = each(("MONITOR", "amina"), ("MONITOR", "otieno"), ("NURSE", "otieno"))
+  settings = tokens.filter(line => not line.starts_with(taker))
+    + ["{taker}_TOKENS=other:[REDACTED]{owner}"]
+  scenarios.run(main, autostart: false, settings: settings.map(line => line[..]), () => {
+    ended = scenarios.run_command("")
+    expect ended.exit_code == 2 and ended.stderr.contains("a token can't be listed for two roles")
+  })
+}
+
 // 1,000 Wh with a floor of 20%, a limit of 1,000 W, and this much sun from 08:00 to 16:00.
 fn system_with_sun(watts: Int, max_watts: Int = 1_000) -> Text {
   json.object()
@@ -189,6 +199,13 @@ test "a nurse may declare or extend an outage, but not shorten it or report a le
     expect plan_outage(technician(), today_at("13:00")).status() == 200
     expect technician().delete("/outage").json_at("outage_until") == "null"
     expect technician().delete("/outage").status() == 404
+  })
+}
+
+test "an outage that ends partway through a minute is planned to that minute's end" with scenarios {
+  with_server(() => {
+    planned = plan_outage(nurse(), "2027-03-01T18:00:01+03:00")
+    expect planned.text_at("outage_until") == today_at("18:01")
   })
 }
 
@@ -827,6 +844,7 @@ fn expect_status_of(clinic: Model) {
   }
 
   expect status.int_at("battery.estimated_wh") == max(charge, 0) / 60
+  expect status.int_at("battery.lowest_wh") == max(clinic.lowest_charge(charge), 0) / 60
   for room, name in room_names {
     expected = json.object()
       .put("allowance_wh", clinic.allowance(room) / 60)

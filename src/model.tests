@@ -45,6 +45,17 @@ fn Model.is_safe(self, runs: [Permit]) -> Bool {
   true
 }
 
+pub fn Model.lowest_charge(self, present_charge: Int) -> Int {
+  var charge = present_charge, lowest = present_charge, minute = @now
+  while minute < @until or @permitted.any(run => minute < run.end) {
+    charge = @charge_after(charge, @permitted, minute)
+    lowest = min(lowest, charge)
+    minute += 1
+  }
+
+  lowest
+}
+
 pub fn Model.pass_a_minute(edit self) {
   @charge = @charge.map(charge => @charge_after(charge, @permitted, @now))
   for run in @permitted {

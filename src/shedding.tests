@@ -24,6 +24,11 @@ test "of two runs that are alike, the one that was asked for last is withdrawn" 
   expect shed(outlook_at(dusk, 400, hours: 2), runs).kept == [runs[0]]
 }
 
+test "among equals, the run that starts last is withdrawn, even if it ends first" {
+  runs = [run_of("short", 100, dusk + 10, 30), run_of("long", 100, dusk, 60)]
+  expect shed(outlook_at(dusk, 400, hours: 2), runs).kept == [runs[1]]
+}
+
 test "a small, unimportant run isn't kept in place of a large, important one" {
   runs = [
     run_of("sterilizer", 900, dusk, 60, priority: 1),

@@ -136,6 +136,24 @@ test "a permission that takes a room over its share is never saved" {
   expect broken_later(access.nurse_role, state => state.permitted.push(fan)) == rule
 }
 
+test "the limits on rooms, equipment and permissions are exact" {
+  extra = each(0, 1)
+  role = access.technician_role
+  radio = Equipment { room: "ward", watts: 1, importance: :rationed(1) }
+  expect rules_allow(role, state => {
+    for i in 2..100 + extra { state.rooms.put("room-{i}", Room { share: 1 }) }
+  }) == (extra == 0)
+
+  expect rules_allow(role, state => {
+    for i in 5..500 + extra { state.equipment.put("radio-{i}", radio) }
+  }) == (extra == 0)
+
+  expect rules_allow(role, state => {
+    state.equipment.put("radio", radio)
+    state.permitted = List.filled_by(200 + extra, i => run_of("radio", 1, dusk + i, 1))
+  }) == (extra == 0)
+}
+
 type Pick = Int where 0 <= it <= 3
 type Span = Int where 1 <= it <= 90
 
