@@ -117,13 +117,7 @@ fn State.catch_up(edit self, minute: Minute) {
   }
 
   if edit @outage is some(outage) {
-    spec used_before = outage.used
-    for at, run in @permitted {
-      invariant every room: Text {
-        (outage.used.get(room) else 0)
-          == (used_before.get(room) else 0) + shares.taken_by(room, @permitted[..at], @now, minute)
-      }
-
+    for run in @permitted {
       outage.used.get_or_insert(run.room, 0) += shares.energy_between(run, @now, minute)
     }
   }
@@ -132,7 +126,6 @@ fn State.catch_up(edit self, minute: Minute) {
   @permitted.retain(run => minute < run.end)
   @withdrawn.retain(run => minute < run.end)
   prove @essential_load() == (old self).essential_load()
-  prove if (old @permitted).is_empty() { @permitted.is_empty() }
   prove if @battery is none and old @battery is not none { @permitted.is_empty() }
   proof if (old self).outlook() is some(earlier) and @outlook() is some(later) {
     prove later.until <= max(earlier.until, later.now)

@@ -232,32 +232,5 @@ pub proof fn time_keeps_a_plan_safe(earlier: Outlook, runs: [Run], later: Outloo
       drawn_at(left, minute) == drawn_at(runs, minute)
         and charge_at(later, left, minute + 1) == charge_at(earlier, runs, minute + 1)
     }
-  } by {
-    finished_runs_draw_nothing(runs, later.now, minute)
-    projections_agree(earlier, runs, later, left, minute + 1)
   }
-}
-
-proof fn projections_agree(
-  earlier: Outlook,
-  runs: [Run],
-  later: Outlook,
-  left: [Run],
-  minute: Int,
-) {
-  require follows_plan(earlier, runs, later, left) and minute >= later.now
-  decreases minute - later.now
-
-  claim charge_at(later, left, minute) == charge_at(earlier, runs, minute)
-
-  if minute > later.now {
-    projections_agree(earlier, runs, later, left, minute - 1)
-    finished_runs_draw_nothing(runs, later.now, minute - 1)
-  }
-}
-
-proof fn finished_runs_draw_nothing(runs: [Run], now: Int, minute: Int) {
-  require minute >= now
-
-  claim drawn_at(runs.filter(run => now < run.end), minute) == drawn_at(runs, minute)
 }

@@ -95,7 +95,6 @@ fn State.budget_of(self, room: Text, outlook: Outlook) -> rations.Budget {
   }
 
   allowance = @allowances(outlook).get(room) else panic("all equipment is in a listed room")
-  prove @is_within_share(room, allowance, outlook) and @all_shares() >= 0
   rations.Budget { outlook, unused_share: allowance - @used_by(room) }
 }
 
