@@ -16,7 +16,7 @@ pub fn State.change<T: Owned>(
   claim if succeeds { @is_plan_safe() }
   claim if succeeds { @is_shed_from(proposed(old self, clock, make_change)) }
 
-  @follow_clock(times.minute_of(clock))
+  @follow_clock(clock)
   outcome = make_change(edit self)
   @withdraw_unsafe_runs()
   outcome
@@ -29,29 +29,31 @@ fn proposed<T: Owned>(
   make_change: fn(edit State) -> T fails error.Error,
 ) -> State {
   var present = copy state
-  present.follow_clock(times.minute_of(clock))
+  present.follow_clock(clock)
   _ = make_change(edit present)
   present
 }
 
-fn State.follow_clock(edit self, minute: Minute) {
+fn State.follow_clock(edit self, clock: Moment) {
+  spec clock_minute = times.minute_of(clock)
   claim @has_setup_of(old self) and @has_no_more_charge_than(old self)
-
   claim (@outage is none) == (old @outage is none)
   claim every room: Text { @used_by(room) >= (old self).used_by(room) }
 
   // No permission or reading outlives a clock that's set back, and nothing else here withdraws.
-  claim if minute < old @now - 1 {
-    @now == minute
+  claim if clock_minute < old @now - 1 {
+    @now == clock_minute
       and @battery is none
       and @permitted.is_empty()
       and @withdrawn == old @withdrawn + old @permitted
   } else {
-    @now == max(minute, old @now)
+    identical(self, (old self).as_of(clock))
+      and @now == max(clock_minute, old @now)
       and (every run in old @permitted { run.end <= @now or @permitted.has(run) })
       and every run in @withdrawn { (old @withdrawn).has(run) }
   }
 
+  minute = times.minute_of(clock)
   if @is_clock_set_back(minute) { @restart_clock(minute) } else { @catch_up(minute) }
 }
 
