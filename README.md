@@ -66,27 +66,52 @@ A request's `answer` is one of these. All but the first have a `reason`: `batter
 | `no` | Neither would help before `grid_due_at` |
 
 ## What's proved
-These hold for every input, given the setup, the battery's estimate and the room's allowance:
-- A request gets a yes exactly when the projected battery stays at or above its floor through the
-  outage with the essential loads on, the total draw stays within the wattage limit in every minute,
-  the room stays within what's left of its allowance, and the equipment isn't already permitted then.
-- No route can save a set of permissions that breaks the floor or the wattage limit. That's also
-  checked on every save.
-- Under such a plan, a real battery that starts no lower than the estimate, gets no less sun and
-  gives no more power than planned stays at or above its floor until the planned end.
-- Nothing is withdrawn from a safe plan. No run is withdrawn while a less important one is kept, and
-  the most important run that's withdrawn couldn't have been kept with the rest.
-- A later start is the first quarter hour that would be allowed. A list to switch off has only less
-  important runs, and without them the request is allowed. A `no` means that no quarter hour would
-  do, and nor would switching off all that's less important.
+No route, including one that's added later, can save any of these. They're also checked on every save.
+- Permissions that take the projected battery below its floor during the outage, or the total draw
+  over the wattage limit in any minute. The projection is proved to use the saved system, essential
+  equipment, estimate and planned end.
+- A new reading, or more charge than the plan would have left, from anyone but the monitor or a
+  technician. Nor can a route save a time that isn't the clock's.
+- A room's use going down before the outage ends.
+
+These hold for every input, of the functions that the routes call:
+- **Answers.** A request is answered exactly when an outage is under way, something is essential,
+  the reading is recent and the run starts before the planned end. It gets a yes exactly when the
+  floor and the wattage limit hold with it, the room stays within its share of the spare energy, the
+  equipment isn't already permitted then, and fewer than 200 runs are. Only a yes adds a permission.
+- **Advice.** A later start is the first quarter hour that would be allowed. A list to switch off
+  has only less important runs, and without them the request is allowed. A `no` means that no
+  quarter hour would do, and nor would switching off all that's less important.
+- **Withdrawal.** A change withdraws nothing from a safe plan, unless the clock was set back. No run
+  is withdrawn while a less important one is kept, and the most important run that's withdrawn
+  couldn't have been kept with the rest. A clock that's two or more minutes behind the last saved
+  change withdraws everything and drops the estimate.
+- **Time.** Between readings, the estimate and each room's use follow the plan exactly, and a safe
+  plan stays safe. A reading is rounded down, and a new system never adds charge.
+- **`switch_off`.** A withdrawn run is put on the list. The passing of time, a stop, a yes and the
+  grid's return each take off just the runs that NOTES.md says.
+- **The refrigerator.** Under a safe plan, a real battery that starts no lower than the estimate,
+  gets no less sun and gives no more power than planned stays at or above its floor until the
+  planned end.
+
+The proofs cover calls that don't panic, and take the store's word for its tables. They stop at the
+State: they don't show that a route passes on what it was sent, or that a reply shows what was saved.
+
+## What's checked on every save, but not proved
+- Only a technician changes the setup or shortens an outage.
+- A permission that has ended never comes back, and its record is kept.
+- Runs are only permitted in an outage, and a new one keeps its room within its share, whichever
+  route adds it.
+- The essential loads alone are within the wattage limit, permitted equipment isn't changed,
+  equipment is in a listed room, and the clinic is within its limits of size.
 
 ## What's only tested
-- Keeping the battery's estimate and each room's use up to date between readings, and putting a
-  projection's inputs and each room's allowance together, against a model of the clinic. (The sums
-  for essential watts, spare energy and booked energy, and the division by shares, are proved.)
-- That everything on a list to switch off is really in the way.
-- Who may call each route. That only a technician changes the setup or shortens an outage, and that
-  the essential loads alone are within the wattage limit, are also checked on every save.
-- The JSON and its times, requests that race, and keeping what was reported through crashes, power
-  cuts and disk faults.
+- What the routes read and reply, including the status, the JSON and turning times into minutes. The
+  server is compared with a model clinic whose system, equipment, shares, outage and clock change.
+- Which `reason` is given, that everything on a list to switch off is really in the way, and the
+  order of withdrawal among equal priorities.
+- That the estimate is never above a simulated real battery.
+- Who may call each route, and that no token has two roles.
+- That a GET saves what a clock that was set back withdraws, before showing it.
+- Requests that race, and keeping what was reported through crashes, power cuts and disk faults.
 - The largest clinic, whose slowest request took about 0.2 s.
