@@ -3,37 +3,8 @@
 import error
 import exec
 import json
-import settings
 import web
-
-const token = "token-that-belongs-to-otieno"
-
-// Starts the server, and waits until it says that it's ready.
-fn start() -> exec.Child {
-  program = settings.program("PROGRAM") else panic("PROGRAM isn't set")
-  options = exec.Start {
-    output: :pipe,
-    error: :inherit,
-    overrides: exec.any_environment(),
-    settings: [
-      exec.EnvVar { name: "TECHNICIAN_TOKENS", value: "otieno:token-that-belongs-to-otieno" },
-      exec.EnvVar { name: "NURSE_TOKENS", value: "amina:token-that-belongs-to-amina" },
-      exec.EnvVar { name: "MONITOR_TOKENS", value: "meter:token-that-belongs-to-meter" },
-    ],
-  }
-
-  :started(server) = exec.start(program, options) else panic("the server didn't start")
-  if Exec.stream(server, :output)?.next() is none { panic("the server didn't start") }
-  server
-}
-
-fn put(api: web.Client, path: Url, body: Text) {
-  _ = api.request(path, web.Request { method: "PUT", body: :json(body) })
-}
-
-fn post(api: web.Client, path: Url, body: Text) -> json.Doc {
-  json.parse(api.post(path, :json(body)).body)
-}
+import ./built { post, put, start }
 
 fn ask(api: web.Client, number: Int) -> json.Doc {
   post(
@@ -82,9 +53,8 @@ fn set_up(api: web.Client) {
 }
 
 fn main() {
-  url = settings.url("URL") else panic("URL isn't set")
   var server = start()
-  api = web.Client { site: web.site(url), auth: web.bearer_from_secret(token, url) }
+  api = built.technician()
   set_up(api)
   check(
     "200 permissions",

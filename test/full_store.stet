@@ -1,0 +1,64 @@
+// Fills the built server's memory, and checks that permissions can still be taken away. A scene has
+// no memory limit, and its full disk has no reserve, so this takes the real program.
+import exec
+import json
+import web
+import ./built { post, put, start }
+
+// Returns the status. A key is saved with its reply, so even a reading takes up room.
+fn write(api: web.Client, key: Str, method: Str, path: Url, body: Text) -> Int {
+  request = web.Request { method, headers: [("idempotency-key", key)], body: :json(body) }
+  :response(response) = api.send(path, request) else panic("the server didn't answer")
+  response.status
+}
+
+fn system(max_watts: Int) -> Text {
+  json.object()
+    .put("capacity_wh", 1_000)
+    .put("floor_percent", 20)
+    .put("max_watts", max_watts)
+    .put("solar_watts", List.filled(24, 0))
+    .finish()
+}
+
+fn outage_of(length: Duration) -> Text {
+  json.object().put("until", "{Clock.now() + length}").finish()
+}
+
+// Permits six lamps, of 100 W for about an hour each, and returns their runs' ids.
+fn set_up(api: web.Client) -> List<Text> {
+  put(api, "/system", system(max_watts: 1_000))
+  put(api, "/rooms/ward", `{"share":1}`)
+  put(api, "/equipment/fridge", `{"room":"ward","watts":50,"essential":true}`)
+  put(api, "/outage", outage_of(2h))
+  _ = post(api, "/readings", `{"percent":100}`)
+  List.filled_by(6, i => {
+    lamp = json.object().put("room", "ward").put("watts", 100).put("priority", i + 1)
+    put(api, "/equipment/lamp-{i}", lamp.finish())
+    wish = json.object().put("equipment", "lamp-{i}").put("minutes", 59)
+    copy post(api, "/requests", wish.finish()).at("run").at("id").text()
+  })
+}
+
+fn fill_memory(api: web.Client) {
+  for i in 0..100_000 {
+    if write(api, "filler-{i}", "POST", "/readings", `{"percent":100}`) == 507 { return }
+  }
+
+  panic("the memory never filled")
+}
+
+fn count(api: web.Client, list: Str) -> Int {
+  json.parse(api.get("/status").body).at(list).items().count()
+}
+
+fn main() {
+  server = start([exec.EnvVar { name: "STET_MEMORY", value: "16M" }])
+  api = built.technician()
+  _ = set_up(api)
+  fill_memory(api)
+
+  status = write(api, "low", "POST", "/readings", `{"percent":10}`)
+  if status != 200 or count(api, "permitted") != 0 { panic("a low reading got {status}") }
+  if exec.stop(server, :term, 10s) is not :exited(0) { panic("the server didn't stop cleanly") }
+}
