@@ -52,13 +52,37 @@ fn count(api: web.Client, list: Str) -> Int {
   json.parse(api.get("/status").body).at(list).items().count()
 }
 
+// A call, its status, and how many runs are then permitted and to be switched off.
+type Step = (Text, Url, Text, Int, Int, Int)
+
+fn steps(ids: [Text]) -> List<Step> {
+  [
+    ("POST", "/readings", `{"percent":85}`, 200, 5, 1),
+    ("POST", "/requests", `{"equipment":"lamp-5","minutes":1}`, 507, 5, 1),
+    ("POST", "/runs/{ids[5]}/stop", "", 200, 5, 0),
+    ("POST", "/runs/{ids[4]}/stop", "", 200, 4, 0),
+    ("PUT", "/outage", outage_of(6h), 200, 3, 1),
+    ("PUT", "/system", system(max_watts: 299), 204, 2, 2),
+    ("PUT", "/equipment/oxygen", `{"room":"ward","watts":30,"essential":true}`, 204, 1, 3),
+    ("DELETE", "/outage", "", 200, 0, 0),
+  ]
+}
+
 fn main() {
   server = start([exec.EnvVar { name: "STET_MEMORY", value: "16M" }])
   api = built.technician()
-  _ = set_up(api)
+  ids = set_up(api)
   fill_memory(api)
 
-  status = write(api, "low", "POST", "/readings", `{"percent":10}`)
-  if status != 200 or count(api, "permitted") != 0 { panic("a low reading got {status}") }
+  // No permission is given, and each kind of change that takes one away goes through.
+  for step, (method, path, body, status, permitted, to_switch_off) in steps(ids) {
+    got = (
+      write(api, "step-{step}", method, path, body),
+      count(api, "permitted"),
+      count(api, "switch_off"),
+    )
+    if got != (status, permitted, to_switch_off) { panic("step {step} got {got}") }
+  }
+
   if exec.stop(server, :term, 10s) is not :exited(0) { panic("the server didn't stop cleanly") }
 }
