@@ -28,6 +28,8 @@
 6. Only a technician changes the equipment, the system or the shares, or cuts an outage short. A
    nurse can't report a battery level, or raise the estimate in any other way.
 7. A permission or a withdrawal that was reported is still there after the server loses power.
+8. A change that withdraws or stops a run is still saved when memory or the disk is full, for as
+   long as the store's reserve lasts. Other changes may then get 507.
 
 ## Other rules
 - Time goes in whole minutes. A permission lasts one minute more than was asked for, so that it can

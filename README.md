@@ -51,7 +51,7 @@ In another shell:
 | `GET /setup`, `GET /runs/:id` | all three | What the technician listed, and what became of a permission |
 | `GET /healthz` | anyone | Whether the server is up |
 
-Readings and changes to the outage answer with the status. Names have up to 40 lower-case letters,
+Readings and changes to the outage answer with the status, as it is then. Names have up to 40 lower-case letters,
 digits and hyphens, and a path with any other name gets 404. Times are RFC 3339. To retry a write
 safely, send an `idempotency-key` header.
 
@@ -114,4 +114,5 @@ State: they don't show that a route passes on what it was sent, or that a reply 
 - Who may call each route, and that no token has two roles.
 - That a GET saves what a clock that was set back withdraws, before showing it.
 - Requests that race, and keeping what was reported through crashes, power cuts and disk faults.
+- That runs can be withdrawn and stopped when memory is full. A full disk isn't tested for that.
 - The largest clinic, whose slowest request took about 0.2 s.

@@ -573,6 +573,20 @@ test "whatever fails, a reported permission or withdrawal is kept" with scenario
   })
 }
 
+test "a reading that's sent again counts once, and gets the status as it is now" with scenarios {
+  with_server(() => {
+    begin_outage()
+    retrying = monitor().with_header("idempotency-key", "reading")
+    expect ask("fan", 99).status() == 201
+    expect report(100, by: retrying).int_at("permitted.size") == 1
+    _ = report(30)
+
+    repeat = report(100, by: retrying)
+    expect repeat.int_at("battery.reported_percent") == 30 and repeat.int_at("permitted.size") == 0
+    expect report(99, by: retrying).text_at("error") == "key_reused"
+  })
+}
+
 test "each route is open only to its roles" with scenarios {
   with_server(() => {
     begin_outage()

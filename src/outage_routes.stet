@@ -24,12 +24,14 @@ fn show_status(caller: SignedIn<Text>, request: Request) -> Status {
 data NewReading is Json { percent: Percent }
 
 fn record_reading(by: Reporter, request: Request, new: NewReading) -> Response {
-  database.write(request, by.caller, (state, tx) => {
+  saved = database.write(request, by.caller, (state, tx) => {
     // A proof doesn't know that the change is made in the Reporter's role.
     access.require_reporter(tx.role)
     state.change(tx.now, present => present.record_reading(new.percent))
-    http.json_of(200, views.status(state))
+    http.empty(204)
   })
+
+  report(by.caller, request, saved)
 }
 
 data NewOutage is Json { until: Moment }
@@ -49,8 +51,17 @@ fn change_and_report(
   request: Request,
   change: fn(edit State) fails error.Error,
 ) -> Response {
-  database.write(request, caller, (state, tx) => {
+  saved = database.write(request, caller, (state, tx) => {
     state.change(tx.now, change)
-    http.json_of(200, views.status(state))
+    http.empty(204)
   })
+
+  report(caller, request, saved)
+}
+
+// The status is read after the change, since a change's own reply is saved with its idempotency
+// key. There it would go out of date, and make the change too large for a full store's reserve.
+fn report(caller: SignedIn<Text>, request: Request, take saved: Response) -> Response {
+  if saved.status != 204 { return saved }
+  http.json_of(200, show_status(caller, request))
 }

@@ -111,7 +111,19 @@ fn State.is_room_within_allowance(self, room: Text) -> Bool {
   @used_by(room) + shares.booked_energy(room, @permitted, @now) <= allowance
 }
 
+// Whether a list of runs has lost one whose time isn't up.
+fn has_shrunk(before: [Run], after: [Run], now: Minute) -> Bool {
+  after.size < before.count(run => now < run.end)
+}
+
 pub State is saved_state.Stored {
+  // Rule 8 in NOTES.md. The store's reserve is small, so no other change may use it up.
+  fn add_to_change(before: State, edit after: State, edit tx: Tx) {
+    ends_a_run = has_shrunk(before.permitted, after.permitted, after.now)
+      or has_shrunk(before.withdrawn, after.withdrawn, after.now)
+    if ends_a_run and after.records.size() == before.records.size() { tx.allow_when_full() }
+  }
+
   fn rules(before: State, after: State, edit tx: Tx) {
     State { system, rooms, equipment, records, now, battery: _, outage, permitted, withdrawn: _ } =
       after

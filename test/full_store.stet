@@ -7,7 +7,12 @@ import ./built { post, put, start }
 
 // Returns the status. A key is saved with its reply, so even a reading takes up room.
 fn write(api: web.Client, key: Str, method: Str, path: Url, body: Text) -> Int {
-  request = web.Request { method, headers: [("idempotency-key", key)], body: :json(body) }
+  request = web.Request {
+    method,
+    headers: [("idempotency-key", key)],
+    body: if body.is_empty() { :empty } else { :json(body) },
+  }
+
   :response(response) = api.send(path, request) else panic("the server didn't answer")
   response.status
 }
@@ -33,16 +38,19 @@ fn set_up(api: web.Client) -> List<Text> {
   put(api, "/outage", outage_of(2h))
   _ = post(api, "/readings", `{"percent":100}`)
   List.filled_by(6, i => {
-    lamp = json.object().put("room", "ward").put("watts", 100).put("priority", i + 1)
+    lamp = json.object().put("room", "ward").put("watts", 100).put("priority", i + 2)
     put(api, "/equipment/lamp-{i}", lamp.finish())
     wish = json.object().put("equipment", "lamp-{i}").put("minutes", 59)
     copy post(api, "/requests", wish.finish()).at("run").at("id").text()
   })
 }
 
+// Each of these requests is told to switch off all six lamps, which is a long reply to keep.
 fn fill_memory(api: web.Client) {
+  put(api, "/equipment/kettle", `{"room":"ward","watts":950,"priority":1}`)
+  wish = `{"equipment":"kettle","minutes":1}`
   for i in 0..100_000 {
-    if write(api, "filler-{i}", "POST", "/readings", `{"percent":100}`) == 507 { return }
+    if write(api, "filler-{i}", "POST", "/requests", wish) == 507 { return }
   }
 
   panic("the memory never filled")
@@ -69,7 +77,8 @@ fn steps(ids: [Text]) -> List<Step> {
 }
 
 fn main() {
-  server = start([exec.EnvVar { name: "STET_MEMORY", value: "16M" }])
+  // With less than eight times the size of its code, a full server may answer 503 to anything.
+  server = start([exec.EnvVar { name: "STET_MEMORY", value: "48M" }])
   api = built.technician()
   ids = set_up(api)
   fill_memory(api)
