@@ -344,6 +344,30 @@ test "a longer outage, a new essential load or a lower limit also withdraws" wit
   })
 }
 
+const essential_sterilizer = `{"room":"ward","watts":800,"essential":true}`
+
+test "equipment can't be made essential while it has a permission" with scenarios {
+  with_server(() => {
+    begin_outage()
+    (sterilizer, lamp) = (ask("sterilizer", 11), ask("lamp", 29))
+    expect technician().put("/equipment/sterilizer", essential_sterilizer).status() == 409
+    expect status_of(sterilizer) == "running" and status_of(lamp) == "running"
+  })
+}
+
+test "equipment that's made essential is no longer to be switched off" with scenarios {
+  with_server(() => {
+    begin_outage()
+    expect ask("sterilizer", 11).status() == 201 and ask("lamp", 29).status() == 201
+    expect report(20).int_at("switch_off.size") == 2
+    expect technician().put("/equipment/sterilizer", essential_sterilizer).status() == 204
+
+    status = nurse().get("/status")
+    expect status.int_at("switch_off.size") == 1
+    expect status.text_at("switch_off.0.equipment") == "lamp"
+  })
+}
+
 test "stopping a run frees the rest of its energy, and the grid's return ends all" with scenarios {
   with_server(() => {
     begin_outage()
