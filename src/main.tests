@@ -675,6 +675,7 @@ type Event =
   | fridge_changes(Pick)
   | share_changes(Bool, Pick)
   | device_changes(Device, Bool, Pick, Pick)
+  | device_becomes_essential(Device)
   | clock_goes_back(Span)
   | power_fails
 
@@ -712,7 +713,17 @@ fn put_share(room: Int, share: Int) {
 
 fn put_item(name: Str, item: Item) -> Reply {
   body = json.object().put("room", room_names[item.room]).put("watts", item.watts)
-  technician().put("/equipment/{name}", body.put("priority", item.priority).finish())
+  ranked = if item.priority == 0 {
+    body.put("essential", true)
+  } else {
+    body.put("priority", item.priority)
+  }
+
+  technician().put("/equipment/{name}", ranked.finish())
+}
+
+fn change_item(edit clinic: Model, name: Text, item: Item) {
+  expect put_item(name, item).status() == if clinic.set_item(name, item) { 204 } else { 409 }
 }
 
 fn start_model_clinic() -> Model {
@@ -783,13 +794,13 @@ fn live_through(edit clinic: Model, event: Event) {
         sun_watts: [0, 100, 400, 900][sun],
       }
 
-      is_valid = clinic.fridge_watts <= plant.max_watts
+      is_valid = clinic.essential_watts() <= plant.max_watts
       expect put_plant(plant).status() == if is_valid { 204 } else { 409 }
       if is_valid { clinic.set_plant(plant) }
     }
     :fridge_changes(pick) => {
       watts = [130, 20, 50, 260][pick]
-      is_valid = watts <= clinic.plant.max_watts
+      is_valid = clinic.essential_watts() - clinic.fridge_watts + watts <= clinic.plant.max_watts
       expect put_fridge(watts).status() == if is_valid { 204 } else { 409 }
       if is_valid { clinic.fridge_watts = watts }
     }
@@ -801,9 +812,10 @@ fn live_through(edit clinic: Model, event: Event) {
     :device_changes(device, is_in_lab, watts, priority) => {
       room = if is_in_lab { 1 } else { 0 }
       item = Item { room, watts: [40, 120, 200, 800][watts], priority: priority + 1 }
-      is_valid = clinic.permitted.all(run => run.name != device.name or run.item == item)
-      expect put_item(device.name, item).status() == if is_valid { 204 } else { 409 }
-      if is_valid { clinic.items[device.name] = item }
+      change_item(edit clinic, device.name, item)
+    }
+    :device_becomes_essential(device) => {
+      change_item(edit clinic, device.name, Item { ..clinic.items[device.name], priority: 0 })
     }
     :clock_goes_back(minutes) => {
       put_share(0, clinic.shares[0])  // The step is measured from the last saved change.
@@ -837,6 +849,11 @@ fn make_request(edit clinic: Model, wish: Wish) {
   (name, start) = (wish.device.name, clinic.now + (wish.delay else 0))
   wanted = Permit { id: "", name, item: clinic.items[name], start, end: start + wish.minutes + 1 }
   reply = if wish.delay is none { ask(name, wish.minutes) } else { ask_for(wanted) }
+  if wanted.item.priority == 0 {
+    expect reply.text_at("error") == "essential"
+    return
+  }
+
   if not clinic.takes_requests() or start >= clinic.until {
     expect reply.status() == if clinic.takes_requests() { 400 } else { 409 }
     return

@@ -1,6 +1,6 @@
 // A slow, plain clinic, written from NOTES.md, that main.tests compares the server with. It uses
 // none of the server's code. Energy is in watt-minutes, and a room is 0 or 1.
-pub data Item { room: Int, watts: Int, priority: Int }
+pub data Item { room: Int, watts: Int, priority: Int }  // A priority of 0 is essential.
 pub data Permit { id: Text, name: Text, item: Item, start: Int, end: Int }
 pub data Plant { capacity_wh: Int, floor_percent: Int, max_watts: Int, sun_watts: Int }
 
@@ -26,8 +26,13 @@ fn Model.floor(self) -> Int {
   (@plant.capacity_wh * 60 * @plant.floor_percent).ceil_div(100)
 }
 
+pub fn Model.essential_watts(self) -> Int {
+  @fridge_watts + @items.values().sum(item => if item.priority == 0 { item.watts } else { 0 })
+}
+
 fn Model.load(self, runs: [Permit], minute: Int) -> Int {
-  @fridge_watts + runs.sum(run => if run.start <= minute < run.end { run.item.watts } else { 0 })
+  @essential_watts()
+    + runs.sum(run => if run.start <= minute < run.end { run.item.watts } else { 0 })
 }
 
 fn Model.charge_after(self, charge: Int, runs: [Permit], minute: Int) -> Int {
@@ -82,6 +87,18 @@ pub fn Model.set_plant(edit self, plant: Plant) {
   @plant = plant
 }
 
+// Returns false if the change is refused.
+pub fn Model.set_item(edit self, name: Text, item: Item) -> Bool {
+  if @permitted.any(run => run.name == name and run.item != item) { return false }
+  var changed = copy self
+  changed.items[name] = item
+  if changed.essential_watts() > @plant.max_watts { return false }
+
+  @items[name] = item
+  if item.priority == 0 { @switch_off.retain(run => run.name != name) }
+  true
+}
+
 pub fn Model.withdraw_until_safe(edit self) {
   while not @permitted.is_empty() and not @is_safe(@permitted) {
     var last = 0
@@ -96,7 +113,7 @@ pub fn Model.withdraw_until_safe(edit self) {
 
 pub fn Model.allowance(self, room: Int) -> Int {
   var spare = (@charge else panic("there's no reading")) - @floor()
-  for minute in @now..@until { spare += @sun(minute) - @fridge_watts }
+  for minute in @now..@until { spare += @sun(minute) - @essential_watts() }
   pool = max(spare, 0) + @used.sum()
   if @shares[room] == 0 { 0 } else { pool * @shares[room] / @shares.sum() }
 }

@@ -111,6 +111,10 @@ fn State.is_room_within_allowance(self, room: Text) -> Bool {
   @used_by(room) + shares.booked_energy(room, @permitted, @now) <= allowance
 }
 
+fn State.is_essential(self, name: Str) -> Bool {
+  @equipment.get(name)?.importance is some(:essential)
+}
+
 // Whether a list of runs has lost one whose time isn't up.
 fn has_shrunk(before: [Run], after: [Run], now: Minute) -> Bool {
   after.size < before.count(run => now < run.end)
@@ -125,7 +129,7 @@ pub State is saved_state.Stored {
   }
 
   fn rules(before: State, after: State, edit tx: Tx) {
-    State { system, rooms, equipment, records, now, battery: _, outage, permitted, withdrawn: _ } =
+    State { system, rooms, equipment, records, now, battery: _, outage, permitted, withdrawn } =
       after
 
     is_plan_safe = tx.keeps_rule("the permitted runs are safe", after.is_plan_safe())
@@ -175,6 +179,15 @@ pub State is saved_state.Stored {
     tx.guard_rule(
       "a new permission keeps its room within its share",
       permitted.all(run => before.permitted.has(run) or after.is_room_within_allowance(run.room)),
+    )
+
+    // Data from before this rule may break it, until that run's time is up.
+    tx.guard_rule(
+      "essential equipment is never to be switched off",
+      withdrawn.all(
+        run => not after.is_essential(run.equipment)
+          or before.is_essential(run.equipment) and before.withdrawn.has(run)
+      ),
     )
 
     // A request may break the rules below, and then gets 409 with the message.

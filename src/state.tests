@@ -120,6 +120,20 @@ test "a permission that has ended never comes back, and its record is kept" {
   expect broken_rule(stopped, dusk, role, state => state.records = copy running.records) == rule
 }
 
+test "essential equipment is never put on the list to switch off, or left there" {
+  (role, rule) = (access.technician_role, "essential equipment is never to be switched off")
+  essential = Equipment { room: "ward", watts: 40, importance: :essential }
+  var low = clinic_at_dusk()
+  low.change(at(dusk), present => present.record_reading(0))
+  expect broken_rule(low, dusk, role, state => state.equipment.put("lamp", essential)) == rule
+  expect broken_rule(low, dusk, role, state => state.withdrawn.push(run_of("fridge", 50, dusk, 9)))
+    == rule
+
+  // Older data that breaks the rule doesn't hold up other changes.
+  low.equipment.put("lamp", essential)
+  expect broken_rule(low, dusk, role, state => state.record_reading(50)) is none
+}
+
 test "a room's use isn't forgotten until the outage ends" {
   before = clinic_at_dusk().as_of(at(dusk + 10))
   role = access.technician_role
