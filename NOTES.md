@@ -30,6 +30,7 @@
 7. A permission or a withdrawal that was reported is still there after the server loses power.
 8. A change that withdraws or stops a run is still saved when memory or the disk is full, for as
    long as the store's reserve lasts. Other changes may then get 507.
+9. Essential equipment is never listed to be switched off.
 
 ## Other rules
 - Time goes in whole minutes. A permission lasts one minute more than was asked for, so that it can
@@ -45,8 +46,8 @@
 - Any change that makes the plan unsafe withdraws as a low reading does. Among equal priorities, the
   run that starts last goes first, and then the one that was asked for last.
 - A withdrawn permission never comes back by itself. It's listed under `switch_off` until someone
-  stops it, its time is up, the equipment is permitted again for any of that time, or the grid is
-  back.
+  stops it, its time is up, the equipment is permitted again for any of that time or is made
+  essential, or the grid is back.
 - The spare energy is the charge above the floor, plus the estimated sun, less the essential loads,
   until the planned end, plus what the rooms have used. It counts sun that a full battery would
   lose, so an allowance is a ceiling and not a promise. Shares limit new requests, and never

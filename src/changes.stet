@@ -195,6 +195,16 @@ pub fn State.set_system(edit self, system: System) {
   @system = system
 }
 
+pub fn State.put_equipment(edit self, name: Text, item: Equipment) {
+  // `rules` would see this too late if the change itself had withdrawn those runs.
+  if @permitted.any(run => run.equipment == name) and @equipment.get(name) != item {
+    fail error.conflict("Stop this equipment's runs before changing it.")
+  }
+
+  if item.importance is :essential { @withdrawn.retain(run => run.equipment != name) }
+  @equipment.put(name, item)
+}
+
 pub fn State.record_reading(edit self, percent: Percent) {
   claim succeeds == (old @system is not none)
   claim identical(self, State { ..old self, battery: @battery })

@@ -78,7 +78,7 @@ fn put_equipment(by: Technician, request: Request, name: Name, new: NewEquipment
   }
 
   change_setup(by, request, state => {
-    state.equipment.put(name, Equipment { room: new.room, watts: new.watts, importance })
+    state.put_equipment(name, Equipment { room: new.room, watts: new.watts, importance })
   })
 }
 
