@@ -327,6 +327,30 @@ test "a withdrawn run is listed until that equipment is permitted for that time"
   })
 }
 
+test "booking withdrawn equipment for later doesn't stop the call to switch it off now"
+    with scenarios {
+  with_server(() => {
+    withdraw_fan()
+    expect ask("fan", 4, start_at: today_at("12:15")).status() == 201
+    expect count_to_switch_off() == 1
+    move_clock(14m)
+    expect count_to_switch_off() == 1
+    move_clock(1m)
+    expect count_to_switch_off() == 0
+    move_clock(10m)
+    expect count_to_switch_off() == 0
+  })
+}
+
+test "a withdrawn run stays listed if a later booking for it is given back" with scenarios {
+  with_server(() => {
+    withdraw_fan()
+    _ = stop(ask("fan", 4, start_at: today_at("12:15")).text_at("run.id"))
+    move_clock(20m)
+    expect count_to_switch_off() == 1
+  })
+}
+
 test "a longer outage, a new essential load or a lower limit also withdraws" with scenarios {
   with_server(() => {
     begin_outage()
