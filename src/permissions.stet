@@ -65,6 +65,17 @@ pub fn State.ask(edit self, wanted: Run, asked_by: Str) -> Answer {
     identical(self, old self)
   }
 
+  // Equipment that may be on without a permission isn't forgotten: a run only leaves the list to
+  // switch off if the equipment is now permitted for the next minute of that run.
+  claim if old @now <= wanted.start < wanted.end {
+    every run in old @withdrawn {
+      next = max(run.start, @now)
+      @withdrawn.has(run) or any other in @permitted {
+        other.equipment == run.equipment and other.start <= next < other.end
+      }
+    }
+  }
+
   // Rule 4: no room ends up with a larger part of the energy than it has of the shares.
   claim if succeeds and result is :yes and (old self).outlook() is some(known) {
     total = (old self).used_by(wanted.room) + shares.booked_by(wanted.room, @permitted, known.now)
