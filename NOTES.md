@@ -10,9 +10,6 @@
   essential loads, so list as essential only what matters as much as the refrigerator.
 - **Is withdrawn equipment really off?** The projection assumes so at once, and the next reading
   corrects it. Nobody is alerted, so a screen or a phone has to watch `GET /status`.
-- **Should a permission for part of a withdrawn run's time take it off `switch_off`?** Here any
-  overlap does, since staff have asked for that equipment again. So a booking for the last minutes
-  of a withdrawn run stops the reminder, though the equipment may still be on now.
 
 ## Rules that must always hold
 1. Nothing is allowed to run unless the projected battery still carries the essential loads, such
@@ -46,8 +43,8 @@
 - Any change that makes the plan unsafe withdraws as a low reading does. Among equal priorities, the
   run that starts last goes first, and then the one that was asked for last.
 - A withdrawn permission never comes back by itself. It's listed under `switch_off` until someone
-  stops it, its time is up, the equipment is permitted again for any of that time or is made
-  essential, or the grid is back.
+  stops it, its time is up, the equipment is made essential or is permitted again for the run's next
+  minute, or the grid is back. So a booking for later in that time clears it only when it starts.
 - The spare energy is the charge above the floor, plus the estimated sun, less the essential loads,
   until the planned end, plus what the rooms have used. It counts sun that a full battery would
   lose, so an allowance is a ceiling and not a promise. Shares limit new requests, and never

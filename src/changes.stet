@@ -77,7 +77,7 @@ fn State.catch_up(edit self, minute: Minute) {
   claim if minute > old @now {
     @now == minute
       and @permitted == (old @permitted).filter(run => minute < run.end)
-      and @withdrawn == (old @withdrawn).filter(run => minute < run.end)
+      and @withdrawn == (old @withdrawn).filter(run => is_still_listed(run, old @permitted, minute))
   }
 
   // The estimate follows the plan, and is dropped once it's old and nothing rests on it.
@@ -125,14 +125,18 @@ fn State.catch_up(edit self, minute: Minute) {
   }
 
   @now = minute
+  @withdrawn = @withdrawn.filter(run => is_still_listed(run, @permitted, minute))
   @permitted.retain(run => minute < run.end)
-  @withdrawn.retain(run => minute < run.end)
   prove @essential_load() == (old self).essential_load()
   prove if @battery is none and old @battery is not none { @permitted.is_empty() }
   proof if (old self).outlook() is some(earlier) and @outlook() is some(later) {
     prove later.until <= max(earlier.until, later.now)
     forecast.time_keeps_a_plan_safe(earlier, old @permitted, later, @permitted)
   }
+}
+
+fn is_still_listed(withdrawn: Run, permitted: [Run], minute: Minute) -> Bool {
+  minute < withdrawn.end and not permitted.any(run => takes_over(run, withdrawn, minute))
 }
 
 // A small step back, as when a clock is adjusted, is waited out.

@@ -71,6 +71,7 @@ pub fn Model.pass_a_minute(edit self) {
   now = @now
   @permitted.retain(run => now < run.end)
   @switch_off.retain(run => now < run.end)
+  @forget_what_may_be_on()
   if @now - @read_at > 30 and @permitted.is_empty() { @charge = none }
 }
 
@@ -153,7 +154,15 @@ pub fn Model.later_start(self, wanted: Permit) -> Int? {
 
 pub fn Model.permit(edit self, run: Permit) {
   @permitted.push(run)
-  @switch_off.retain(other => not overlap(other, run))
+  @forget_what_may_be_on()
+}
+
+// Drops each withdrawn run whose equipment is permitted in that run's next minute.
+fn Model.forget_what_may_be_on(edit self) {
+  @switch_off = @switch_off.filter(off => {
+    next = max(off.start, @now)
+    not @permitted.any(run => run.name == off.name and run.start <= next < run.end)
+  })
 }
 
 pub fn Model.stop(edit self, id: Str) {

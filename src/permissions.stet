@@ -53,7 +53,7 @@ pub fn State.ask(edit self, wanted: Run, asked_by: Str) -> Answer {
   claim if succeeds and result is :yes {
     @permitted == old @permitted + [wanted]
       and @is_plan_safe()
-      and @withdrawn == (old @withdrawn).filter(run => not rations.clash(run, wanted))
+      and @withdrawn == (old @withdrawn).filter(run => not takes_over(wanted, run, @now))
       and @records.row(wanted.id) == Record { run: wanted, asked_by }
       and identical(self, State {
         ..old self,
@@ -90,11 +90,17 @@ pub fn State.ask(edit self, wanted: Run, asked_by: Str) -> Answer {
   answer = rations.answer(@budget_of(wanted.room, outlook), @permitted, wanted)
   if answer is :yes {
     @permitted.push(wanted)
-    @withdrawn.retain(run => not rations.clash(run, wanted))
+    @withdrawn.retain(run => not takes_over(wanted, run, outlook.now))
     @records.insert(wanted.id, Record { run: wanted, asked_by })
   }
 
   answer
+}
+
+// Whether a permission has replaced a withdrawn run by this minute. One that starts partway through
+// that run doesn't until it starts, since the equipment has to be off until then.
+fn takes_over(permission: Run, withdrawn: Run, minute: Minute) -> Bool {
+  rations.clash(withdrawn, permission) and permission.start <= max(withdrawn.start, minute)
 }
 
 fn State.budget_of(self, room: Text, outlook: Outlook) -> rations.Budget {
