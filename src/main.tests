@@ -621,6 +621,15 @@ test "whatever fails, a reported permission or withdrawal is kept" with scenario
   })
 }
 
+test "a request that's sent again doesn't get a yes that has since been withdrawn" with scenarios {
+  with_server(() => {
+    begin_outage()
+    expect ask_for_lamp().status() == 201
+    expect report(30).int_at("permitted.size") == 0
+    expect ask_for_lamp().status() == 409
+  })
+}
+
 test "a reading that's sent again counts once, and gets the status as it is now" with scenarios {
   with_server(() => {
     begin_outage()
