@@ -630,6 +630,46 @@ test "a request that's sent again doesn't get a yes that has since been withdraw
   })
 }
 
+type Meanwhile =
+  | nothing
+  | restart
+  | low_reading
+  | longer_outage
+  | stopped
+  | grid_back
+  | time_up
+  | clock_back
+
+test "whatever came between, a retry gets its yes exactly if the permission stands" with scenarios {
+  meanwhile = each(Meanwhile.all)
+  with_server(() => {
+    begin_outage()
+    first = ask_for_lamp()
+    match meanwhile {
+      :nothing => {}
+      :restart => {
+        power_loss()
+        start([])
+      }
+      :low_reading => _ = report(30)
+      :longer_outage => _ = plan_outage(nurse(), "2027-03-03T12:00:00+03:00")
+      :stopped => _ = stop(first.text_at("run.id"))
+      :grid_back => _ = technician().delete("/outage")
+      :time_up => move_clock(10m)
+      :clock_back => move_clock(-1h)
+    }
+
+    retry = ask_for_lamp()
+    if meanwhile is :nothing | :restart {
+      expect retry.status() == 201 and retry.body == first.body and status_of(first) == "running"
+    } else {
+      expect retry.status() == 409 and retry.text_at("error") == "permission_ended"
+    }
+
+    expect stored_rows("records").size == 1
+  })
+}
+
 test "a reading that's sent again counts once, and gets the status as it is now" with scenarios {
   with_server(() => {
     begin_outage()
