@@ -53,7 +53,8 @@ In another shell:
 
 Readings and changes to the outage answer with the status, as it is then. Names have up to 40 lower-case letters,
 digits and hyphens, and a path with any other name gets 404. Times are RFC 3339. To retry a write
-safely, send an `idempotency-key` header.
+safely, send an `idempotency-key` header. A retried request gets its first answer, except that a yes
+whose permission has since ended gets 409 `permission_ended`.
 
 A request's `answer` is one of these. All but the first have a `reason`: `battery_too_low`,
 `over_wattage`, `over_room_share`, `already_permitted` or `too_many_runs` (200 are permitted).

@@ -28,7 +28,7 @@ data Later { reason: Refusal, start_at: Text }
 data No { reason: Refusal, grid_due_at: Text }
 
 fn ask(by: Nurse, request: Request, new: NewRequest) -> Response {
-  database.write(request, by.caller, (state, tx) => {
+  response = database.write(request, by.caller, (state, tx) => {
     id = tx.new_id()
     start = times.minute_of(new.start_at else tx.now)
     answer = state.change(tx.now, present => {
@@ -49,6 +49,24 @@ fn ask(by: Nurse, request: Request, new: NewRequest) -> Response {
 
     http.json_of(if answer is :yes { 201 } else { 200 }, reply)
   })
+
+  if response.is_repeat and response.status == 201 {
+    require_still_permitted(by.caller, request, response)
+  }
+
+  response
+}
+
+// A retry gets the reply that was saved with its idempotency key, which may be a day old.
+fn require_still_permitted(caller: SignedIn<Text>, request: Request, yes: Response) {
+  saved = json.parse(yes.bytes() else panic("a yes has a body")) catch _ { panic("a yes is JSON") }
+  id = saved.at("run").at("id").as_text() else panic("a yes names its run")
+  if not live.read(caller, request, state => state.permitted.any(run => run.id == id)) {
+    fail error.conflict(
+      "That permission has ended. Ask again with a new key.",
+      code: "permission_ended",
+    )
+  }
 }
 
 fn show_run(caller: SignedIn<Text>, request: Request, id: Str) -> RunView {
