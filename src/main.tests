@@ -470,6 +470,19 @@ test "a withdrawal that was shown stays when the clock is put right" with scenar
   })
 }
 
+test "a clock that's set back and put right leaves the outage as long as it was" with scenarios {
+  step = each(day * 6 + 18h, day * 3_650)
+  with_server(() => {
+    begin_outage()
+    expect ask("sterilizer", 22).text_at("answer") == "no"
+    move_clock(-step)
+    expect monitor().get("/status").status() == 200
+    move_clock(step)
+    expect report(100).text_at("outage_until") == today_at("22:00")
+    expect ask("sterilizer", 22).text_at("answer") == "no"
+  })
+}
+
 test "a clock that's set back by a minute withdraws nothing" with scenarios {
   with_server(() => {
     begin_outage()
