@@ -37,7 +37,7 @@ fn proposed<T: Owned>(
 fn State.follow_clock(edit self, clock: Moment) {
   spec clock_minute = times.minute_of(clock)
   claim @has_setup_of(old self) and @has_no_more_charge_than(old self)
-  claim (@outage is none) == (old @outage is none)
+  claim @outage?.until == (old @outage)?.until
   claim every room: Text { @used_by(room) >= (old self).used_by(room) }
 
   // No permission or reading outlives a clock that's set back, and nothing else here withdraws.

@@ -191,8 +191,7 @@ pub State is saved_state.Stored {
     )
 
     // A request may break the rules below, and then gets 409 with the message.
-    is_cut_short = before.outage is some(was)
-      and (outage?.until else Int.min_value()) < min(was.until, now + longest_outage)
+    is_cut_short = before.outage is some(was) and (outage?.until else Int.min_value()) < was.until
     tx.guard_rule(
       "only a technician cuts an outage short",
       is_technician or not is_cut_short,
