@@ -57,5 +57,7 @@
 - If the server's clock is found more than about a minute behind the last saved change, every
   permission is withdrawn, and a new reading is needed. A GET that finds this saves it before it
   answers, and fails if it can't. A step back that stays after that change isn't noticed.
+- The clock never moves an outage's planned end. While that's over 7 days ahead, readings get 409
+  `clock_behind`, until the clock is put right or a technician plans the outage again.
 - The limits are 100 rooms, 500 pieces of equipment, 200 permissions at once, 24 hours for a run,
   7 days ahead for an outage's end, 1,000,000 W and 10,000,000 Wh. Past permissions are kept for good.

@@ -146,7 +146,6 @@ pub fn State.is_clock_set_back(self, minute: Minute) -> Bool { minute < @now - 1
 fn State.restart_clock(edit self, minute: Minute) {
   @now = minute
   @battery = none
-  if edit @outage is some(outage) { outage.until = min(outage.until, minute + longest_outage) }
   @withdraw_unsafe_runs()
 }
 
@@ -210,9 +209,10 @@ pub fn State.put_equipment(edit self, name: Text, item: Equipment) {
 }
 
 pub fn State.record_reading(edit self, percent: Percent) {
-  claim succeeds == (old @system is not none)
+  claim succeeds
+    == (old @system is not none and ((old @outage)?.until else old @now) <= old @now + 7 * 24 * 60)
   claim identical(self, State { ..old self, battery: @battery })
-  claim if @system is some(system) {
+  claim if succeeds and @system is some(system) {
     @battery is some(battery)
       and battery.reported_percent == percent
       and battery.reported_at == @now
@@ -220,6 +220,15 @@ pub fn State.record_reading(edit self, percent: Percent) {
   }
 
   system = @system else fail error.conflict("The system isn't listed yet.", code: "no_system")
+
+  // Only a clock that was set back gets here. With no reading, nothing is projected over years.
+  if @outage is some(outage) and outage.until > @now + longest_outage {
+    fail error.conflict(
+      "The outage ends over 7 days from now. Check the server's clock.",
+      code: "clock_behind",
+    )
+  }
+
   charge = system.capacity() * percent / 100
   @battery = Battery { reported_percent: percent, reported_at: @now, charge }
 }

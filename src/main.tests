@@ -441,7 +441,8 @@ test "a clock that's set back withdraws everything until the next reading" with 
     move_clock(-day * 3_650)
     expect status_of(lamp) == "withdrawn"
     expect ask("fan", 1).text_at("error") == "no_reading"
-    expect report(100).text_at("switch_off.0.equipment") == "lamp"
+    expect report(100).text_at("error") == "clock_behind"
+    expect monitor().get("/status").text_at("switch_off.0.equipment") == "lamp"
 
     move_clock(day * 3_650)
     expect nurse().get("/status").json_at("battery") == "null"
@@ -480,6 +481,20 @@ test "a clock that's set back and put right leaves the outage as long as it was"
     move_clock(step)
     expect report(100).text_at("outage_until") == today_at("22:00")
     expect ask("sterilizer", 22).text_at("answer") == "no"
+  })
+}
+
+test "once a clock that was far ahead is put right, only a technician brings the outage back"
+    with scenarios {
+  with_server(() => {
+    set_up_clinic()
+    move_clock(day * 30)
+    expect plan_outage(nurse(), "2027-03-31T22:00:00+03:00").status() == 200
+    move_clock(-day * 30)
+    expect report(100).text_at("error") == "clock_behind"
+    expect plan_outage(nurse(), "2027-03-08T12:00:00+03:00").status() == 409
+    expect plan_outage(technician(), "2027-03-08T12:00:00+03:00").status() == 200
+    expect report(100).status() == 200
   })
 }
 
