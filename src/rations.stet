@@ -56,14 +56,17 @@ fn refusal(budget: Budget, permitted: [Run], wanted: Run) -> Refusal? {
   }
 }
 
-// A request gets a yes exactly when it's allowed. Advice can be trusted (rule 5 in NOTES.md), and a
-// no means that neither kind of advice would help.
+// A request gets a yes exactly when it's allowed. Advice can be trusted (rule 5 in NOTES.md), and
+// each kind of advice is given whenever it would help.
 pub spec fn is_right_answer(budget: Budget, permitted: [Run], wanted: Run, given: Answer) -> Bool {
   (given is :yes) == is_allowed(budget, permitted, wanted) and match given {
     :yes => true
     :later(_, start) => is_first_start(budget, permitted, wanted, start)
-    :switch_off(_, off, later) => makes_room(budget, permitted, wanted, off)
-      and if later is some(start) { is_first_start(budget, permitted, wanted, start) }
+      and not is_allowed(budget, as_important(permitted, wanted), wanted)
+    :switch_off(_, off, later) => makes_room(budget, permitted, wanted, off) and match later {
+      some(start) => is_first_start(budget, permitted, wanted, start)
+      none => has_no_start_before(budget, permitted, wanted, budget.outlook.until)
+    }
     :no(_) => not is_allowed(budget, as_important(permitted, wanted), wanted)
       and has_no_start_before(budget, permitted, wanted, budget.outlook.until)
   }
