@@ -9,7 +9,29 @@
   the status says when the battery will reach its floor. The service doesn't choose between
   essential loads, so list as essential only what matters as much as the refrigerator.
 - **Is withdrawn equipment really off?** The projection assumes so at once, and the next reading
-  corrects it. Nobody is alerted, so a screen or a phone has to watch `GET /status`.
+  corrects it. So an 800 W kettle gets a yes on a 1,000 W system while a withdrawn 800 W sterilizer
+  is still listed to be switched off. It could be counted until someone stops it, which would hold
+  up others. Nobody is alerted, so a screen or a phone has to watch `GET /status`.
+- **Should a room's share be kept for it?** Here it's only a ceiling. A 1 W radio that's permitted
+  for 13 hours past the planned end makes the battery carry the refrigerator that long too, and left
+  a room with 630 Wh of allowance refused 37. A nurse who extends the outage over more sunny days
+  also raises what their room may take now. Runs could be made to end with the outage, and the
+  energy shared out a day at a time.
+- **Should a permission outlive the monitor?** Here a booking starts on a reading that's nine hours
+  old, though a new request would be refused. Withdrawing would be safer for the refrigerator, and
+  would stop other equipment whenever the monitor fails.
+- **Should the plan keep a margin in case the grid is late?** Here all the energy above the floor
+  may be gone at the planned end, and after that the status projects only as far as the permitted
+  runs. Until that's decided, plan the outage longer than expected.
+- **Should a battery that's below its floor allow bookings for when the sun has filled it?** Here
+  the answer is `no`, though asking again once it has charged gets a yes.
+- **Should a stopped run pay for its last part of a minute?** Here it doesn't, so 25 runs of 55
+  seconds at 800 W cost their room nothing, and left the estimate 305 Wh high until a reading.
+  Charging it would make "switch off, and ask again" take up to a minute.
+- **Can the server's clock be trusted?** Here it has to be. With the clock set from 18:00 back to
+  10:00, the next reading lets requests count on sun that won't come. A step back that stays after
+  the last saved change makes an old reading recent again, and a finished run running. Readings
+  could carry the monitor's time, or a technician could have to confirm the clock.
 
 ## Rules that must always hold
 1. Nothing is allowed to run unless the projected battery still carries the essential loads, such
@@ -50,7 +72,8 @@
   lose, so an allowance is a ceiling and not a promise. Shares limit new requests, and never
   withdraw a permission.
 - A room's use counts until the technician ends the outage. That also ends every permission.
-- Any nurse may ask for or stop any room's equipment. The energy counts against the equipment's room.
+- Any nurse may ask for or stop any room's equipment. The energy counts against the equipment's
+  room.
 - Equipment with a permission can't be changed or removed, nor can a room with equipment be removed.
   A setup whose essential loads alone are over the wattage limit is refused.
 - Lowering the battery's capacity scales the estimate down. Raising it adds nothing until a reading.
@@ -59,5 +82,5 @@
   answers, and fails if it can't. A step back that stays after that change isn't noticed.
 - The clock never moves an outage's planned end. While that's over 7 days ahead, readings get 409
   `clock_behind`, until the clock is put right or a technician plans the outage again.
-- The limits are 100 rooms, 500 pieces of equipment, 200 permissions at once, 24 hours for a run,
-  7 days ahead for an outage's end, 1,000,000 W and 10,000,000 Wh. Past permissions are kept for good.
+- The limits are 100 rooms, 500 pieces of equipment, 200 permissions at once, 24 hours for a run, 7
+  days ahead for an outage's end, 1,000,000 W and 10,000,000 Wh. Past permissions are kept for good.

@@ -51,10 +51,10 @@ In another shell:
 | `GET /setup`, `GET /runs/:id` | all three | What the technician listed, and what became of a permission |
 | `GET /healthz` | anyone | Whether the server is up |
 
-Readings and changes to the outage answer with the status, as it is then. Names have up to 40 lower-case letters,
-digits and hyphens, and a path with any other name gets 404. Times are RFC 3339. To retry a write
-safely, send an `idempotency-key` header. A retried request gets its first answer, except that a yes
-whose permission has since ended gets 409 `permission_ended`.
+Readings and changes to the outage answer with the status, as it is then. Names have up to 40
+lower-case letters, digits and hyphens, and a path with any other name gets 404. Times are RFC 3339.
+To retry a write safely, send an `idempotency-key` header. A retried request gets its first answer,
+except that a yes whose permission has since ended gets 409 `permission_ended`.
 
 A request's `answer` is one of these. All but the first have a `reason`: `battery_too_low`,
 `over_wattage`, `over_room_share`, `already_permitted` or `too_many_runs` (200 are permitted).
@@ -64,7 +64,7 @@ A request's `answer` is one of these. All but the first have a `reason`: `batter
 | `yes` (201) | Go ahead. `run` has the permission's `id` and its times |
 | `switch_off` | Stop the listed runs, and ask again. If waiting would also do, `start_at` says until when |
 | `later` | It fits at `start_at`. Nothing is held until you ask again with that `start_at` |
-| `no` | Neither would help before `grid_due_at` |
+| `no` | As things stand, neither would help before `grid_due_at`. A higher reading may change that |
 
 ## What's proved
 No route, including one that's added later, can save any of these. They're also checked on every save.
@@ -81,19 +81,19 @@ These hold for every input, of the functions that the routes call:
   floor and the wattage limit hold with it, the room stays within its share of the spare energy, the
   equipment isn't already permitted then, and fewer than 200 runs are. Only a yes adds a permission.
 - **Advice.** A later start is the first quarter hour that would be allowed. A list to switch off
-  has only less important runs, and without them the request is allowed. A `no` means that no
-  quarter hour would do, and nor would switching off all that's less important.
+  has only less important runs, and without them the request is allowed. Each is given whenever
+  it would do, so a `no` means that neither would alone.
 - **Withdrawal.** A change withdraws nothing from a safe plan, unless the clock was set back. No run
   is withdrawn while a less important one is kept, and the most important run that's withdrawn
   couldn't have been kept with the rest. A clock that's two or more minutes behind the last saved
-  change withdraws everything and drops the estimate.
+  change withdraws everything and drops the estimate, and leaves the outage's planned end alone.
 - **Time.** Between readings, the estimate and each room's use follow the plan exactly, and a safe
   plan stays safe. A reading is rounded down, and a new system never adds charge.
-- **`switch_off`.** A withdrawn run is put on the list. The passing of time, a stop, a yes and the
-  grid's return each take off just the runs that NOTES.md says.
+- **`switch_off`.** A withdrawn run is put on the list. A yes takes it off only if the equipment is
+  then permitted for that run's next minute, and a stop takes off only the run that's stopped.
 - **The refrigerator.** Under a safe plan, a real battery that starts no lower than the estimate,
   gets no less sun and gives no more power than planned stays at or above its floor until the
-  planned end.
+  planned end. The plan counts whole minutes, and takes withdrawn equipment to be off.
 
 The proofs cover calls that don't panic, and take the store's word for its tables. They stop at the
 State: they don't show that a route passes on what it was sent, or that a reply shows what was saved.
@@ -112,7 +112,8 @@ State: they don't show that a route passes on what it was sent, or that a reply 
   server is compared with a model clinic whose system, equipment, shares, outage and clock change.
 - Which `reason` is given, that everything on a list to switch off is really in the way, and the
   order of withdrawal among equal priorities.
-- That the estimate is never above a simulated real battery.
+- That the estimate is never above a simulated real battery, where runs stop on the minute.
+- When time takes a run off `switch_off`, and that a retry never gets a yes that has ended.
 - Who may call each route, and that no token has two roles.
 - That a GET saves what a clock that was set back withdraws, before showing it.
 - Requests that race, and keeping what was reported through crashes, power cuts and disk faults.
