@@ -1,37 +1,10 @@
 # Notes
 
 ## Open questions about the spec
-- **What if none of the three answers is true?** A nurse then gets a fourth, `no`, with the reason
-  and the time that the grid is due back.
-- **May a room go over its share while other rooms leave theirs unused?** Here it may not, however
-  important its equipment is. The technician can change the shares at any time.
-- **What if the battery can't carry even the essential loads?** Every permission is withdrawn, and
-  the status says when the battery will reach its floor. The service doesn't choose between
-  essential loads, so list as essential only what matters as much as the refrigerator.
 - **Is withdrawn equipment really off?** The projection assumes so at once, and the next reading
   corrects it. So an 800 W kettle gets a yes on a 1,000 W system while a withdrawn 800 W sterilizer
   is still listed to be switched off. It could be counted until someone stops it, which would hold
   up others. Nobody is alerted, so a screen or a phone has to watch `GET /status`.
-- **Should a room's share be kept for it?** Here it's only a ceiling. A 1 W radio that's permitted
-  for 13 hours past the planned end makes the battery carry the refrigerator that long too, and left
-  a room with 630 Wh of allowance refused 37. A nurse who extends the outage over more sunny days
-  also raises what their room may take now. Runs could be made to end with the outage, and the
-  energy shared out a day at a time.
-- **Should a permission outlive the monitor?** Here a booking starts on a reading that's nine hours
-  old, though a new request would be refused. Withdrawing would be safer for the refrigerator, and
-  would stop other equipment whenever the monitor fails.
-- **Should the plan keep a margin in case the grid is late?** Here all the energy above the floor
-  may be gone at the planned end, and after that the status projects only as far as the permitted
-  runs. Until that's decided, plan the outage longer than expected.
-- **Should a battery that's below its floor allow bookings for when the sun has filled it?** Here
-  the answer is `no`, though asking again once it has charged gets a yes.
-- **Should a stopped run pay for its last part of a minute?** Here it doesn't, so 25 runs of 55
-  seconds at 800 W cost their room nothing, and left the estimate 305 Wh high until a reading.
-  Charging it would make "switch off, and ask again" take up to a minute.
-- **Can the server's clock be trusted?** Here it has to be. With the clock set from 18:00 back to
-  10:00, the next reading lets requests count on sun that won't come. A step back that stays after
-  the last saved change makes an old reading recent again, and a finished run running. Readings
-  could carry the monitor's time, or a technician could have to confirm the clock.
 
 ## Rules that must always hold
 1. Nothing is allowed to run unless the projected battery still carries the essential loads, such
@@ -53,15 +26,23 @@
 
 ## Other rules
 - Time goes in whole minutes. A permission lasts one minute more than was asked for, so that it can
-  start partway through the first. A run that's stopped isn't charged for its last part of a minute.
+  start partway through the first. A run that's stopped isn't charged for its last part of a minute,
+  so many short runs can leave the estimate high until the next reading.
 - A `start_at` that has passed means now. A run has to start before the outage's planned end. If it
   ends after that, the battery has to carry it and the essential loads until it does.
 - Requests get 409 when no outage is declared, the outage is past its planned end, nothing is listed
   as essential, the equipment is itself essential, or the last reading is over 30 minutes old.
+- When neither waiting nor switching things off would help, the answer is `no`. So it is while the
+  battery is below its floor, even for a start after the sun would have filled it.
+- The plan has no margin beyond the floor and the planned end. All the energy above the floor may be
+  gone by then.
+- The service doesn't choose between essential loads. If the battery can't carry them all, every
+  permission is withdrawn, and the status says when it will reach its floor.
 - A reading counts as of when it arrives, and needs the system to be listed. From then on the
   battery is taken to carry the essential loads, even before an outage is declared.
-- If the monitor goes silent, permissions stand on the estimate. Once the last reading is over 30
-  minutes old and nothing is permitted, the status shows no battery.
+- If the monitor goes silent, permissions stand on the estimate, and bookings still start, since its
+  failure shouldn't stop planned care. Once the last reading is over 30 minutes old and nothing is
+  permitted, the status shows no battery.
 - Any change that makes the plan unsafe withdraws as a low reading does. Among equal priorities, the
   run that starts last goes first, and then the one that was asked for last.
 - A withdrawn permission never comes back by itself. It's listed under `switch_off` until someone
@@ -71,12 +52,16 @@
   until the planned end, plus what the rooms have used. It counts sun that a full battery would
   lose, so an allowance is a ceiling and not a promise. Shares limit new requests, and never
   withdraw a permission.
+- For now a share is a ceiling. A room can't go over it, however important its equipment is and
+  whatever the others leave unused. It isn't kept for its room either: another room's run, such as
+  one that ends after the outage, can leave the battery unable to give it.
 - A room's use counts until the technician ends the outage. That also ends every permission.
 - Any nurse may ask for or stop any room's equipment. The energy counts against the equipment's
   room.
 - Equipment with a permission can't be changed or removed, nor can a room with equipment be removed.
   A setup whose essential loads alone are over the wattage limit is refused.
 - Lowering the battery's capacity scales the estimate down. Raising it adds nothing until a reading.
+- The server's clock is trusted. A wrong one can count on sun that won't come.
 - If the server's clock is found more than about a minute behind the last saved change, every
   permission is withdrawn, and a new reading is needed. A GET that finds this saves it before it
   answers, and fails if it can't. A step back that stays after that change isn't noticed.

@@ -17,6 +17,12 @@ random tokens of at least 16 characters, and restart to change them.
 It listens on `HOST`:`PORT` (127.0.0.1:8080), and keeps its data in the folder `DATA` (data). It
 speaks plain HTTP, so put a proxy with TLS in front of it before others can reach it.
 
+- **Plan each outage longer than you expect.** The plan keeps no margin for a grid that's late.
+- **Keep the server's clock right.** It decides when the sun is counted on, and how old a reading is.
+- **Give the server at least 48 MB of memory.** With less, a full server may refuse even a reading.
+- **Past permissions are kept for good,** so the data only grows. Once memory or the disk is full,
+  new requests get 507.
+
 In another shell:
 
     as() { curl -s -w '\n' -H "Authorization: Bearer [REDACTED]" -X "$2" "127.0.0.1:8080$3" ${4:+--json "$4"}; }
