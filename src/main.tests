@@ -588,6 +588,61 @@ test "a nurse is told what to switch off, and is then allowed" with scenarios {
   })
 }
 
+// 5,000 Wh with a floor of 20%, a limit of 2,000 W, and this much sun in every hour.
+fn put_large_system(sun_watts: Int) {
+  body = json.object()
+    .put("capacity_wh", 5_000)
+    .put("floor_percent", 20)
+    .put("max_watts", 2_000)
+    .put("solar_watts", List.filled(24, sun_watts))
+  expect technician().put("/system", body.finish()).status() == 204
+}
+
+fn set_up_large_clinic_at_dusk() {
+  move_clock(6h)
+  put_large_system(sun_watts: 0)
+  for (path, body) in [
+    ("/rooms/ward", `{"share":1}`),
+    ("/equipment/fridge", `{"room":"ward","watts":80,"essential":true}`),
+    ("/equipment/sterilizer", `{"room":"ward","watts":1800,"priority":2}`),
+    ("/equipment/kettle", `{"room":"ward","watts":1500,"priority":5}`),
+    ("/equipment/fan", `{"room":"ward","watts":60,"priority":8}`),
+    ("/equipment/heater", `{"room":"ward","watts":500,"priority":9}`),
+  ] {
+    expect technician().put(path, body).status() == 204
+  }
+}
+
+fn tomorrow_at(clock: Str) -> Text { "2027-03-02T{clock}:00+03:00" }
+
+// The sterilizer was to run from 18:00 to 18:41, and nobody has stopped it. Returns that run's id.
+fn withdraw_sterilizer() -> Text {
+  set_up_large_clinic_at_dusk()
+  expect plan_outage(nurse(), tomorrow_at("06:00")).status() == 200
+  expect report(70).status() == 200
+  expect ask("sterilizer", 40).text_at("run.ends_at") == today_at("18:41")
+  report(60).text_at("switch_off.0.id")
+}
+
+fn expect_over_wattage(advice: Reply, switch_off: [Text], start_at: Str) {
+  expect advice.text_at("answer") == "switch_off" and advice.text_at("reason") == "over_wattage"
+  expect List.filled_by(advice.int_at("switch_off.size"), i => advice.text_at("switch_off.{i}.id"))
+    == switch_off
+  expect advice.text_at("start_at") == today_at(start_at)
+}
+
+test "a withdrawn sterilizer has to be switched off before the kettle goes on" with scenarios {
+  with_server(() => {
+    sterilizer = withdraw_sterilizer()
+    advice = ask("kettle", 5)
+    expect_over_wattage(advice, [sterilizer], start_at: "18:45")
+    expect advice.text_at("switch_off.0.status") == "withdrawn"
+
+    expect stop(sterilizer).status() == 200
+    expect ask("kettle", 5).text_at("answer") == "yes"
+  })
+}
+
 test "advice can be trusted at the limit of 200 permissions" with scenarios {
   with_server(() => {
     begin_outage()
