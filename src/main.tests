@@ -624,10 +624,13 @@ fn withdraw_sterilizer() -> Text {
   report(60).text_at("switch_off.0.id")
 }
 
+fn listed_ids(reply: Reply, list: Str) -> List<Text> {
+  List.filled_by(reply.int_at("{list}.size"), i => reply.text_at("{list}.{i}.id"))
+}
+
 fn expect_over_wattage(advice: Reply, switch_off: [Text], start_at: Str) {
   expect advice.text_at("answer") == "switch_off" and advice.text_at("reason") == "over_wattage"
-  expect List.filled_by(advice.int_at("switch_off.size"), i => advice.text_at("switch_off.{i}.id"))
-    == switch_off
+  expect listed_ids(advice, "switch_off") == switch_off
   expect advice.text_at("start_at") == today_at(start_at)
 }
 
@@ -997,9 +1000,7 @@ fn expect_yes(edit clinic: Model, run: Permit, reply: Reply) {
   clinic.permit(Permit { ..run, id: reply.text_at("run.id") })
 }
 
-fn ids_at(reply: Reply, list: Str) -> List<Text> {
-  List.filled_by(reply.int_at("{list}.size"), i => reply.text_at("{list}.{i}.id")).sorted()
-}
+fn ids_at(reply: Reply, list: Str) -> List<Text> { listed_ids(reply, list).sorted() }
 
 fn make_request(edit clinic: Model, wish: Wish) {
   (name, start) = (wish.device.name, clinic.now + (wish.delay else 0))
@@ -1015,24 +1016,33 @@ fn make_request(edit clinic: Model, wish: Wish) {
     return
   }
 
-  if clinic.allows(wanted, clinic.permitted) { return expect_yes(edit clinic, wanted, reply) }
+  if clinic.allows(wanted) { return expect_yes(edit clinic, wanted, reply) }
 
   later = clinic.later_start(wanted)
   expect reply.contains(`"start_at"`) == (later is not none)
   if later is some(minute) { expect minute_at(reply, "start_at") == minute }
 
   as_important = clinic.permitted.filter(run => run.item.priority <= wanted.item.priority)
-  if clinic.allows(wanted, as_important) {
+  if clinic.fits(wanted, as_important) {
     expect reply.text_at("answer") == "switch_off"
-    off = ids_at(reply, "switch_off")
+    off = listed_ids(reply, "switch_off")
     expect as_important.all(run => not off.has(run.id))
+
+    overlapping = clinic.withdrawn_during(wanted)
+    withdrawn = listed_ids(nurse().get("/status"), "switch_off").filter(id => overlapping.has(id))
+    expect off.first_items(withdrawn.size) == withdrawn
+    expect off[withdrawn.size..].all(id => clinic.permitted.any(run => run.id == id))
+    if clinic.fits(wanted, clinic.permitted) {
+      expect off == withdrawn and reply.text_at("reason") == "over_wattage"
+    }
+
     if not wish.takes_advice { return }
     for id in off {
-      expect stop(id).text_at("status") == "stopped"
+      expect stop(id).text_at("status") == if withdrawn.has(id) { "withdrawn" } else { "stopped" }
       clinic.stop(id)
     }
 
-    expect clinic.allows(wanted, clinic.permitted)
+    expect clinic.allows(wanted)
     expect_yes(edit clinic, wanted, ask_for(wanted))
   } else if later is some(minute) {
     expect reply.text_at("answer") == "later"
@@ -1074,6 +1084,34 @@ test "the server agrees with a model, however the clinic changes" (steps: [(Wish
       make_request(edit clinic, wish)
       expect_status_of(clinic)
       live_through(edit clinic, event)
+      expect_status_of(clinic)
+    }
+  })
+}
+
+// The test above seldom has several runs to switch off and energy to spare. Here a dip in the
+// readings withdraws everything, and the equipment may then be listed with other watts.
+test "the server agrees with the model while withdrawn equipment may be on" (
+  steps: [(Wish, Wish, Device, Pick?, Pick); 8],
+) with scenarios {
+  with_server(() => {
+    var clinic = start_model_clinic()
+    clinic.set_plant(Plant { ..clinic.plant, capacity_wh: 20_000 })
+    expect put_plant(clinic.plant).status() == 204
+    read_battery(edit clinic, 100)
+    for (first, second, device, watts, pause) in steps {
+      make_request(edit clinic, first)
+      make_request(edit clinic, second)
+      for percent in [0, 100] {
+        read_battery(edit clinic, percent)
+        clinic.withdraw_until_safe()
+      }
+
+      if watts is some(pick) {
+        live_through(edit clinic, :device_changes(device, true, pick, pick))
+      }
+
+      live_through(edit clinic, :minutes_pass(1 + pause * 3, false))
       expect_status_of(clinic)
     }
   })

@@ -133,11 +133,41 @@ pub fn Model.takes_requests(self) -> Bool {
   @now < @until and @charge is not none and @now - @read_at <= 30
 }
 
-pub fn Model.allows(self, wanted: Permit, beside: [Permit]) -> Bool {
+// Whether the run would be allowed beside these, once everything that's withdrawn is off.
+pub fn Model.fits(self, wanted: Permit, beside: [Permit]) -> Bool {
   (runs, room) = (beside + [wanted], wanted.item.room)
   not beside.any(run => overlap(run, wanted))
     and @used[room] + @booked(runs, room) <= @allowance(room)
     and @is_safe(runs)
+}
+
+// The watts in a minute of this run, if all other equipment is on at the most that it's listed for.
+fn Model.worst_load(self, wanted: Permit, minute: Int) -> Int {
+  var watts = Map<Text, Int>()
+  for run in @permitted + @switch_off {
+    if run.start <= minute < run.end {
+      watts[run.name] = max(watts.get(run.name) else 0, run.item.watts)
+    }
+  }
+
+  watts[wanted.name] = wanted.item.watts
+  @essential_watts() + watts.values().sum()
+}
+
+pub fn Model.allows(self, wanted: Permit) -> Bool {
+  for minute in wanted.start..wanted.end {
+    if @worst_load(wanted, minute) > @plant.max_watts { return false }
+  }
+
+  @fits(wanted, @permitted)
+}
+
+pub fn Model.withdrawn_during(self, wanted: Permit) -> List<Text> {
+  @switch_off
+    .filter(
+      run => run.name != wanted.name and max(run.start, wanted.start) < min(run.end, wanted.end)
+    )
+    .map(run => run.id)
 }
 
 pub fn Permit.at(self, start: Int) -> Permit {
@@ -146,7 +176,7 @@ pub fn Permit.at(self, start: Int) -> Permit {
 
 pub fn Model.later_start(self, wanted: Permit) -> Int? {
   for start in wanted.start + 1..@until {
-    if start % 15 == 0 and @allows(wanted.at(start), @permitted) { return start }
+    if start % 15 == 0 and @allows(wanted.at(start)) { return start }
   }
 
   none

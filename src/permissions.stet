@@ -82,6 +82,18 @@ pub fn State.ask(edit self, wanted: Run, asked_by: Str) -> Answer {
     (old self).is_within_share(wanted.room, total, known)
   }
 
+  // No yes trips the inverter, whichever of the other equipment is on while it runs.
+  claim if succeeds and result is :yes and (old self).outlook() is some(known) {
+    every on: List<Run> {
+      if (old self).may_be_on_beside(wanted, on) {
+        every minute in max(wanted.start, known.now)..wanted.end {
+          known.essential_watts + wanted.watts + forecast.drawn_at(on, minute)
+            <= known.system.max_watts
+        }
+      }
+    }
+  }
+
   outlook = @outlook_for_requests()
   if wanted.start >= outlook.until {
     fail error.bad_request("The grid is due back by then.", code: "bad_start")
@@ -95,6 +107,15 @@ pub fn State.ask(edit self, wanted: Run, asked_by: Str) -> Answer {
   }
 
   answer
+}
+
+// Whether these runs, each of different equipment, are permitted or still to be switched off.
+// Equipment that's now essential is already among the essential loads.
+spec fn State.may_be_on_beside(self, wanted: Run, on: [Run]) -> Bool {
+  on.all_distinct(run => run.equipment) and every run in on {
+    run.equipment != wanted.equipment
+      and (@permitted.has(run) or (@withdrawn.has(run) and not @is_essential(run.equipment)))
+  }
 }
 
 // Whether a permission has replaced a withdrawn run by this minute. One that starts partway through
