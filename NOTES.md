@@ -1,10 +1,7 @@
 # Notes
 
 ## Open questions about the spec
-- **Is withdrawn equipment really off?** The projection assumes so at once, and the next reading
-  corrects it. So an 800 W kettle gets a yes on a 1,000 W system while a withdrawn 800 W sterilizer
-  is still listed to be switched off. It could be counted until someone stops it, which would hold
-  up others. Nobody is alerted, so a screen or a phone has to watch `GET /status`.
+None.
 
 ## Rules that must always hold
 1. Nothing is allowed to run unless the projected battery still carries the essential loads, such
@@ -15,14 +12,16 @@
    keeps one, and withdrawing stops as soon as the rest is safe.
 4. No request takes a room over its share of the spare energy.
 5. Advice can be trusted: if nothing else has changed, a request for the later start time, or with
-   the listed things switched off, is allowed. Nobody is told to switch off something as important
-   as what they asked for.
+   the listed things switched off, is allowed. Nobody is told to switch off permitted equipment as
+   important as what they asked for.
 6. Only a technician changes the equipment, the system or the shares, or cuts an outage short. A
    nurse can't report a battery level, or raise the estimate in any other way.
 7. A permission or a withdrawal that was reported is still there after the server loses power.
 8. A change that withdraws or stops a run is still saved when memory or the disk is full, for as
    long as the store's reserve lasts. Other changes may then get 507.
 9. Essential equipment is never listed to be switched off.
+10. No yes takes the system over its wattage limit, even if all other equipment that's still to be
+    switched off is on.
 
 ## Other rules
 - Time goes in whole minutes. A permission lasts one minute more than was asked for, so that it can
@@ -48,6 +47,19 @@
 - A withdrawn permission never comes back by itself. It's listed under `switch_off` until someone
   stops it, its time is up, the equipment is made essential or is permitted again for the run's next
   minute, or the grid is back. So a booking for later in that time clears it only when it starts.
+  Nobody is alerted, so a screen or a phone has to watch `GET /status`.
+- While a run is listed under `switch_off`, a request for other equipment counts it against the
+  wattage limit, from that run's start to its end. Only the minutes of the new run matter, or of the
+  later start that's offered. A piece of equipment counts once in a minute, at the highest watts of
+  its runs then, whether they're permitted or withdrawn. One that's now essential counts only as that.
+- A request that only withdrawn runs refuse gets `switch_off`, with the reason `over_wattage`. Any
+  other refusal has the reason that it would have without them.
+- Every `switch_off` answer lists first all withdrawn runs of other equipment that are still to be
+  switched off and overlap the time asked for, whatever their priority, in the status's order. Then
+  come the less important permitted runs that are in the way once those are off. Stopping a withdrawn
+  run leaves any permission that its equipment has for another time.
+- Withdrawn runs cost no energy, in the estimate or in a room's use, and never cause another
+  withdrawal. If one was left on, the next reading shows it.
 - The spare energy is the charge above the floor, plus the estimated sun, less the essential loads,
   until the planned end, plus what the rooms have used. It counts sun that a full battery would
   lose, so an allowance is a ceiling and not a promise. Shares limit new requests, and never

@@ -68,7 +68,7 @@ A request's `answer` is one of these. All but the first have a `reason`: `batter
 | `answer` | Meaning |
 |-|-|
 | `yes` (201) | Go ahead. `run` has the permission's `id` and its times |
-| `switch_off` | Stop the listed runs, and ask again. If waiting would also do, `start_at` says until when |
+| `switch_off` | Stop the listed runs, and ask again. Withdrawn runs that may still be on come first. If waiting would also do, `start_at` says until when |
 | `later` | It fits at `start_at`. Nothing is held until you ask again with that `start_at` |
 | `no` | As things stand, neither would help before `grid_due_at`. A higher reading may change that |
 
@@ -86,9 +86,14 @@ These hold for every input, of the functions that the routes call:
   the reading is recent and the run starts before the planned end. It gets a yes exactly when the
   floor and the wattage limit hold with it, the room stays within its share of the spare energy, the
   equipment isn't already permitted then, and fewer than 200 runs are. Only a yes adds a permission.
+- **Withdrawn equipment.** In each minute of a run that gets a yes, the wattage limit holds whichever
+  other equipment is on, of all that's permitted or still to be switched off for that minute. Each
+  piece counts once, at its highest watts. If nothing else is in the way, the answer is `switch_off`
+  for `over_wattage`, and lists only withdrawn runs.
 - **Advice.** A later start is the first quarter hour that would be allowed. A list to switch off
-  has only less important runs, and without them the request is allowed. Each is given whenever
-  it would do, so a `no` means that neither would alone.
+  has every withdrawn run of other equipment in the time asked for, and then only less important
+  permitted runs. Without them the request is allowed. Each is given whenever it would do, so a `no`
+  means that neither would alone.
 - **Withdrawal.** A change withdraws nothing from a safe plan, unless the clock was set back. No run
   is withdrawn while a less important one is kept, and the most important run that's withdrawn
   couldn't have been kept with the rest. A clock that's two or more minutes behind the last saved
@@ -99,7 +104,7 @@ These hold for every input, of the functions that the routes call:
   then permitted for that run's next minute, and a stop takes off only the run that's stopped.
 - **The refrigerator.** Under a safe plan, a real battery that starts no lower than the estimate,
   gets no less sun and gives no more power than planned stays at or above its floor until the
-  planned end. The plan counts whole minutes, and takes withdrawn equipment to be off.
+  planned end. The plan counts whole minutes, and takes withdrawn equipment to use no energy.
 
 The proofs cover calls that don't panic, and take the store's word for its tables. They stop at the
 State: they don't show that a route passes on what it was sent, or that a reply shows what was saved.
@@ -116,8 +121,8 @@ State: they don't show that a route passes on what it was sent, or that a reply 
 ## What's only tested
 - What the routes read and reply, including the status, the JSON and turning times into minutes. The
   server is compared with a model clinic whose system, equipment, shares, outage and clock change.
-- Which `reason` is given, that everything on a list to switch off is really in the way, and the
-  order of withdrawal among equal priorities.
+- Which `reason` any other refusal has, that each permitted run on a list to switch off is really in
+  the way, and the order of withdrawal among equal priorities.
 - That the estimate is never above a simulated real battery, where runs stop on the minute.
 - When time takes a run off `switch_off`, and that a retry never gets a yes that has ended.
 - Who may call each route, and that no token has two roles.

@@ -358,6 +358,7 @@ test "a longer outage, a new essential load or a lower limit also withdraws" wit
     expect technician().put("/system", system_with_sun(0, max_watts: 969)).status() == 204
     expect status_of(fan) == "withdrawn" and status_of(sterilizer) == "running"
 
+    _ = stop(fan.text_at("run.id"))
     lamp = ask("lamp", 59)
     expect plan_outage(nurse(), "2027-03-02T00:01:00+03:00").status() == 200
     expect status_of(lamp) == "withdrawn" and status_of(sterilizer) == "running"
@@ -643,6 +644,55 @@ test "a withdrawn sterilizer has to be switched off before the kettle goes on" w
 
     expect stop(sterilizer).status() == 200
     expect ask("kettle", 5).text_at("answer") == "yes"
+  })
+}
+
+test "what fits beside a withdrawn run gets a yes, and so does its own equipment" with scenarios {
+  with_server(() => {
+    sterilizer = withdraw_sterilizer()
+    expect ask("fan", 60).text_at("answer") == "yes"
+    expect listed_ids(nurse().get("/status"), "switch_off") == [sterilizer]
+    expect ask("sterilizer", 20).text_at("answer") == "yes"
+    expect count_to_switch_off() == 0
+  })
+}
+
+test "a withdrawn run counts up to its end, and no further" with scenarios {
+  with_server(() => {
+    sterilizer = withdraw_sterilizer()
+    advice = ask("kettle", 5, start_at: today_at("18:40"))
+    expect_over_wattage(advice, [sterilizer], start_at: "18:45")
+    expect ask("kettle", 5, start_at: today_at("18:41")).text_at("answer") == "yes"
+  })
+}
+
+test "withdrawn runs are listed before the less important permitted ones" with scenarios {
+  with_server(() => {
+    sterilizer = withdraw_sterilizer()
+    heater = ask("heater", 20, start_at: today_at("18:41")).text_at("run.id")
+    advice = ask("kettle", 10, start_at: today_at("18:35"))
+    expect_over_wattage(advice, [sterilizer, heater], start_at: "19:15")
+
+    expect stop(sterilizer).status() == 200 and stop(heater).status() == 200
+    expect ask("kettle", 10, start_at: today_at("18:35")).text_at("answer") == "yes"
+  })
+}
+
+test "a withdrawn run doesn't change the reason for another refusal" with scenarios {
+  with_server(() => {
+    _ = withdraw_sterilizer()
+    refused = ask("kettle", 60)
+    expect refused.text_at("answer") == "no" and refused.text_at("reason") == "battery_too_low"
+  })
+}
+
+test "a request that races a withdrawal never gets a yes beside that equipment" with scenarios {
+  with_server(() => {
+    _ = stop(withdraw_sterilizer())
+    expect report(70).status() == 200 and ask("sterilizer", 40).status() == 201
+    (kettle, _) = simulate(only: [], () => tasks.all(() => ask("kettle", 5), () => report(60)))
+    expect kettle.text_at("reason") == "over_wattage"
+      and kettle.text_at("start_at") == today_at("18:45")
   })
 }
 

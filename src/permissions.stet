@@ -99,8 +99,10 @@ pub fn State.ask(edit self, wanted: Run, asked_by: Str) -> Answer {
     fail error.bad_request("The grid is due back by then.", code: "bad_start")
   }
 
-  answer = rations.answer(@budget_of(wanted.room, outlook), @permitted, wanted)
+  budget = @budget_of(wanted.room, outlook)
+  answer = rations.answer(budget, @permitted, wanted)
   if answer is :yes {
+    proof wattage.no_choice_overloads(outlook, @permitted + budget.withdrawn, wanted)
     @permitted.push(wanted)
     @withdrawn.retain(run => not takes_over(wanted, run, outlook.now))
     @records.insert(wanted.id, Record { run: wanted, asked_by })
@@ -126,6 +128,7 @@ fn takes_over(permission: Run, withdrawn: Run, minute: Minute) -> Bool {
 
 fn State.budget_of(self, room: Text, outlook: Outlook) -> rations.Budget {
   claim result.outlook == outlook
+  claim result.withdrawn == @withdrawn.filter(run => not @is_essential(run.equipment))
   claim @rooms.row(room) is some(listed)
     and result.unused_share == @allowance_for(listed.share, outlook) - @used_by(room)
   claim every more: Int {
@@ -133,7 +136,10 @@ fn State.budget_of(self, room: Text, outlook: Outlook) -> rations.Budget {
   }
 
   allowance = @allowances(outlook).get(room) else panic("all equipment is in a listed room")
-  rations.Budget { outlook, unused_share: allowance - @used_by(room) }
+
+  // Data from before rule 9 may list essential equipment, which is counted already and stays on.
+  withdrawn = @withdrawn.filter(run => not @is_essential(run.equipment))
+  rations.Budget { outlook, unused_share: allowance - @used_by(room), withdrawn }
 }
 
 // The whole outage's spare energy. What has been used is shared out too, so that a room can't get

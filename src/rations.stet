@@ -1,11 +1,13 @@
 // Answers a request to run something.
 import ./forecast { Minute, Outlook, Run, is_safe }
 import ./shares
+import ./wattage
 
 // All that a request is judged by, apart from the runs that are already permitted.
 pub data Budget {
   outlook: Outlook,
   unused_share: Int,  // the watt-minutes of its allowance that the asking room hasn't yet used
+  withdrawn: List<Run> = [],  // still to be switched off, so they may be on
 }
 
 pub const max_permissions = 200
@@ -32,7 +34,7 @@ pub fn clash(a: Run, b: Run) -> Bool {
 }
 
 // Rules 1, 2 and 4 in NOTES.md, that equipment can't be on twice at once, and the limit on runs.
-pub spec fn is_allowed(budget: Budget, permitted: [Run], wanted: Run) -> Bool {
+spec fn fits_plan(budget: Budget, permitted: [Run], wanted: Run) -> Bool {
   is_safe(budget.outlook, permitted + [wanted])
     and shares.booked_by(wanted.room, permitted + [wanted], budget.outlook.now)
       <= budget.unused_share
@@ -40,8 +42,15 @@ pub spec fn is_allowed(budget: Budget, permitted: [Run], wanted: Run) -> Bool {
     and permitted.size < 200
 }
 
+// Rule 10 in NOTES.md adds the withdrawn runs.
+pub spec fn is_allowed(budget: Budget, permitted: [Run], wanted: Run) -> Bool {
+  fits_plan(budget, permitted, wanted)
+    and wattage.cannot_overload(budget.outlook, permitted + budget.withdrawn, wanted)
+}
+
+// Why the run would be refused even with everything that's withdrawn switched off.
 fn refusal(budget: Budget, permitted: [Run], wanted: Run) -> Refusal? {
-  claim (result is none) == is_allowed(budget, permitted, wanted)
+  claim (result is none) == fits_plan(budget, permitted, wanted)
 
   if permitted.any(run => clash(run, wanted)) { return :already_permitted }
   runs = permitted + [wanted]
@@ -62,12 +71,12 @@ pub spec fn is_right_answer(budget: Budget, permitted: [Run], wanted: Run, given
   (given is :yes) == is_allowed(budget, permitted, wanted) and match given {
     :yes => true
     :later(_, start) => is_first_start(budget, permitted, wanted, start)
-      and not is_allowed(budget, as_important(permitted, wanted), wanted)
-    :switch_off(_, off, later) => makes_room(budget, permitted, wanted, off) and match later {
+      and not fits_plan(budget, as_important(permitted, wanted), wanted)
+    :switch_off(_, off, later) => is_right_list(budget, permitted, wanted, off) and match later {
       some(start) => is_first_start(budget, permitted, wanted, start)
       none => has_no_start_before(budget, permitted, wanted, budget.outlook.until)
     }
-    :no(_) => not is_allowed(budget, as_important(permitted, wanted), wanted)
+    :no(_) => not fits_plan(budget, as_important(permitted, wanted), wanted)
       and has_no_start_before(budget, permitted, wanted, budget.outlook.until)
   }
 }
@@ -75,12 +84,27 @@ pub spec fn is_right_answer(budget: Budget, permitted: [Run], wanted: Run, given
 pub fn answer(budget: Budget, permitted: [Run], wanted: Run) -> Answer {
   claim is_right_answer(budget, permitted, wanted, result)
 
-  reason = refusal(budget, permitted, wanted) else return :yes
+  // If only withdrawn runs are in the way, nothing that's permitted has to go.
+  claim if fits_plan(budget, permitted, wanted) and result is not :yes {
+    result is :switch_off(:over_wattage, off, _) and every run in off { budget.withdrawn.has(run) }
+  }
+
+  reason = refusal(budget, permitted, wanted) else {
+    if overloaded_minutes(budget, permitted, wanted, wanted.end).is_empty() { return :yes }
+    off = list_to_switch_off(budget, permitted, wanted, [])
+    return :switch_off(:over_wattage, off, later_start(budget, permitted, wanted))
+  }
+
   match (runs_to_switch_off(budget, permitted, wanted), later_start(budget, permitted, wanted)) {
-    (some(off), start) => :switch_off(reason, off, start)
+    (some(lesser), start) =>
+      :switch_off(reason, list_to_switch_off(budget, permitted, wanted, lesser), start)
     (none, some(start)) => :later(reason, start)
     (none, none) => :no(reason)
   }
+}
+
+fn overloaded_minutes(budget: Budget, permitted: [Run], wanted: Run, end: Minute) -> List<Minute> {
+  wattage.overloaded_minutes(budget.outlook, permitted + budget.withdrawn, wanted, end)
 }
 
 // Later starts are offered on the quarter hour.
@@ -120,11 +144,15 @@ fn later_start(budget: Budget, permitted: [Run], wanted: Run) -> Minute? {
     none => has_no_start_before(budget, permitted, wanted, budget.outlook.until)
   }
 
+  latest = moved_to(wanted, budget.outlook.until)
+  overloaded = overloaded_minutes(budget, permitted, wanted, latest.end)
   var start = (wanted.start.floor_div(start_step) + 1) * start_step
   while start < budget.outlook.until {
     invariant wanted.start < start and start.floor_mod(15) == 0
 
-    if refusal(budget, permitted, moved_to(wanted, start)) is none { return start }
+    moved = moved_to(wanted, start)
+    is_clear = not overloaded.any(minute => moved.start <= minute < moved.end)
+    if is_clear and refusal(budget, permitted, moved) is none { return start }
     start += start_step
   }
 
@@ -135,8 +163,44 @@ spec fn as_important(permitted: [Run], wanted: Run) -> [Run] {
   permitted.filter(run => run.priority <= wanted.priority)
 }
 
+// The list has each withdrawn run of other equipment in that time, and then less important
+// permitted ones. With them all stopped, the request is allowed.
+spec fn is_right_list(budget: Budget, permitted: [Run], wanted: Run, off: [Run]) -> Bool {
+  first = budget.withdrawn.filter(
+    run => run.equipment != wanted.equipment and run.start < wanted.end and wanted.start < run.end
+  )
+  if not first.is_prefix_of(off) { return false }
+  lesser = off[first.size..]
+  left = permitted.filter(run => not lesser.has(run))
+    + budget.withdrawn.filter(run => not first.has(run))
+  makes_room(budget, permitted, wanted, lesser)
+    and wattage.cannot_overload(budget.outlook, left, wanted)
+}
+
+fn list_to_switch_off(budget: Budget, permitted: [Run], wanted: Run, lesser: [Run]) -> List<Run> {
+  claim if makes_room(budget, permitted, wanted, lesser) {
+    is_right_list(budget, permitted, wanted, result)
+  }
+
+  claim every run in result { budget.withdrawn.has(run) or lesser.has(run) }
+
+  first = budget.withdrawn.filter(
+    run => run.equipment != wanted.equipment and run.start < wanted.end and wanted.start < run.end
+  )
+  proof if makes_room(budget, permitted, wanted, lesser) {
+    wattage.safe_runs_cannot_overload(
+      budget.outlook,
+      permitted.filter(run => not lesser.has(run)),
+      budget.withdrawn.filter(run => not first.has(run)),
+      wanted,
+    )
+  }
+
+  first + lesser
+}
+
 spec fn makes_room(budget: Budget, permitted: [Run], wanted: Run, off: [Run]) -> Bool {
-  is_allowed(budget, permitted.filter(run => not off.has(run)), wanted)
+  fits_plan(budget, permitted.filter(run => not off.has(run)), wanted)
     and every run in off { permitted.has(run) and run.priority > wanted.priority }
 }
 
@@ -145,7 +209,7 @@ spec fn makes_room(budget: Budget, permitted: [Run], wanted: Run, off: [Run]) ->
 fn runs_to_switch_off(budget: Budget, permitted: [Run], wanted: Run) -> List<Run>? {
   claim match result {
     some(off) => makes_room(budget, permitted, wanted, off)
-    none => not is_allowed(budget, as_important(permitted, wanted), wanted)
+    none => not fits_plan(budget, as_important(permitted, wanted), wanted)
   }
 
   lesser = permitted

@@ -16,6 +16,7 @@ test "everything on a list to switch off is really in the way" (
   budget = Budget {
     outlook: outlook_at(dusk - 180, 800, hours: 4),
     unused_share: (share + 1) * 6_000,
+    withdrawn: [],
   }
 
   var permitted = List<Run>()
@@ -33,7 +34,7 @@ test "everything on a list to switch off is really in the way" (
 }
 
 test "when either of two runs would make room, the less important one is listed" {
-  budget = Budget { outlook: outlook_at(dusk, 1_000, hours: 1), unused_share: 60_000 }
+  budget = budget_beside([])
   fan = run_of("fan", 100, dusk, 60, priority: 3)
   lamp = run_of("lamp", 100, dusk, 60, priority: 2)
   wanted = run_of("sterilizer", 800, dusk, 10, priority: 1)
@@ -42,4 +43,43 @@ test "when either of two runs would make room, the less important one is listed"
 
   // Equals don't give way to each other.
   expect answer(budget, [fan, lamp], Run { ..wanted, priority: 3 }) == :no(:over_wattage)
+}
+
+// Of the limit of 1,000 W, the refrigerator takes 50.
+fn budget_beside(withdrawn: [Run]) -> Budget {
+  Budget { outlook: outlook_at(dusk, 1_000, hours: 1), unused_share: 60_000, withdrawn }
+}
+
+test "equipment counts once in a minute, at the highest watts of its runs" {
+  (first, second) = each((500, 300), (300, 500), (500, 500))
+  withdrawn = run_of("heater", first, dusk, 30)
+  again = Run { ..run_of("heater", second, dusk + 5, 5), id: "again" }
+  (off, permitted): (List<Run>, List<Run>) = each(([withdrawn, again], []), ([withdrawn], [again]))
+  expect answer(budget_beside(off), permitted, run_of("kettle", 450, dusk, 10)) == :yes
+  expect answer(budget_beside(off), permitted, run_of("kettle", 451, dusk, 10)) is not :yes
+}
+
+test "a withdrawn booking counts from its start, and an offered start keeps clear of it" {
+  booking = run_of("heater", 500, dusk + 20, 11)
+  budget = budget_beside([booking])
+  expect answer(budget, [], run_of("kettle", 500, dusk, 20)) == :yes
+  expect answer(budget, [], run_of("kettle", 500, dusk, 21))
+    == :switch_off(:over_wattage, [booking], dusk + 45)
+
+  // That holds for a start that's offered for another reason, and for a run that outlasts the
+  // outage.
+  lamp = run_of("lamp", 500, dusk, 5)
+  wanted = run_of("kettle", 500, dusk, 16)
+  expect answer(budget, [lamp], wanted) == :later(:over_wattage, dusk + 45)
+  late = budget_beside([booking, run_of("heater", 500, dusk + 60, 5)])
+  expect answer(late, [lamp], wanted) == :no(:over_wattage)
+}
+
+test "a list has every withdrawn run of other equipment in that time, even one that's harmless" {
+  (radio, heater) = (run_of("radio", 1, dusk, 60, priority: 9), run_of("heater", 500, dusk, 60))
+  (own, later) = (run_of("kettle", 900, dusk, 60), run_of("lamp", 40, dusk + 10, 5))
+  wanted = run_of("kettle", 500, dusk, 10, priority: 5)
+  expect answer(budget_beside([radio, own, later]), [], wanted) == :yes
+  expect answer(budget_beside([radio, own, later, heater]), [], wanted)
+    == :switch_off(:over_wattage, [radio, heater], none)
 }

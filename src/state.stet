@@ -10,6 +10,7 @@ import ./rations { Answer }
 import ./shares
 import ./shedding
 import ./times
+import ./wattage
 
 const name_bytes = ascii_set("abcdefghijklmnopqrstuvwxyz0123456789-")
 

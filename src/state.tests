@@ -134,6 +134,15 @@ test "essential equipment is never put on the list to switch off, or left there"
   expect broken_rule(low, dusk, role, state => state.record_reading(50)) is none
 }
 
+test "essential equipment that older data lists to switch off is counted once, and left on" {
+  var state = clinic_at_dusk()
+  fan = run_of("fan", 120, dusk, 9)
+  state.withdrawn = [run_of("fridge", 50, dusk, 9), fan]
+  expect state.ask(run_of("kettle", 791, dusk, 5), "amina")
+    == :switch_off(:over_wattage, [fan], dusk + 15)
+  expect state.ask(run_of("kettle", 790, dusk, 5), "amina") == :yes
+}
+
 test "a room's use isn't forgotten until the outage ends" {
   before = clinic_at_dusk().as_of(at(dusk + 10))
   role = access.technician_role
