@@ -112,8 +112,8 @@ State: they don't show that a route passes on what it was sent, or that a reply 
 ## What's checked on every save, but not proved
 - Only a technician changes the setup or shortens an outage.
 - A permission that has ended never comes back, and its record is kept.
-- Runs are only permitted in an outage, and a new one keeps its room within its share, whichever
-  route adds it.
+- Runs are only permitted in an outage, and a new one keeps its room within its share and allows for
+  withdrawn equipment's watts, whichever route adds it.
 - Essential equipment is never listed under `switch_off`.
 - The essential loads alone are within the wattage limit, permitted equipment isn't changed,
   equipment is in a listed room, and the clinic is within its limits of size.

@@ -136,10 +136,12 @@ fn State.budget_of(self, room: Text, outlook: Outlook) -> rations.Budget {
   }
 
   allowance = @allowances(outlook).get(room) else panic("all equipment is in a listed room")
+  rations.Budget { outlook, unused_share: allowance - @used_by(room), withdrawn: @to_switch_off() }
+}
 
-  // Data from before rule 9 may list essential equipment, which is counted already and stays on.
-  withdrawn = @withdrawn.filter(run => not @is_essential(run.equipment))
-  rations.Budget { outlook, unused_share: allowance - @used_by(room), withdrawn }
+// Data from before rule 9 may list essential equipment, which is counted already and stays on.
+fn State.to_switch_off(self) -> List<Run> {
+  @withdrawn.filter(run => not @is_essential(run.equipment))
 }
 
 // The whole outage's spare energy. What has been used is shared out too, so that a room can't get

@@ -112,6 +112,11 @@ fn State.is_room_within_allowance(self, room: Text) -> Bool {
   @used_by(room) + shares.booked_energy(room, @permitted, @now) <= allowance
 }
 
+fn State.is_clear_of_overload(self, run: Run) -> Bool {
+  outlook = @outlook() else return false
+  wattage.overloaded_minutes(outlook, @permitted + @to_switch_off(), run, run.end).is_empty()
+}
+
 fn State.is_essential(self, name: Str) -> Bool {
   @equipment.get(name)?.importance is some(:essential)
 }
@@ -180,6 +185,11 @@ pub State is saved_state.Stored {
     tx.guard_rule(
       "a new permission keeps its room within its share",
       permitted.all(run => before.permitted.has(run) or after.is_room_within_allowance(run.room)),
+    )
+
+    tx.guard_rule(
+      "a new permission allows for withdrawn equipment",
+      permitted.all(run => before.permitted.has(run) or after.is_clear_of_overload(run)),
     )
 
     // Data from before this rule may break it, until that run's time is up.

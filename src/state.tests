@@ -159,6 +159,20 @@ test "a permission that takes a room over its share is never saved" {
   expect broken_later(access.nurse_role, state => state.permitted.push(fan)) == rule
 }
 
+test "a permission that could overload beside withdrawn equipment is never saved" {
+  // The refrigerator, the lamp and the sterilizer take 890 W of the 1,000.
+  (watts, rule): (Watts, Text?) =
+    each((110, none), (111, "a new permission allows for withdrawn equipment"))
+  expect broken_later(access.nurse_role, state => {
+    state.withdrawn.push(run_of("heater", watts, dusk, 11))
+    state.permitted.push(run_of("sterilizer", 800, dusk + 10, 2))
+  }) == rule
+
+  // A permission that was already given stands.
+  heater = run_of("heater", 1_000, dusk, 60)
+  expect broken_later(access.nurse_role, state => state.withdrawn.push(heater)) is none
+}
+
 test "the limits on rooms, equipment and permissions are exact" {
   extra = each(0, 1)
   role = access.technician_role
