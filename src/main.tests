@@ -696,6 +696,23 @@ test "a request that races a withdrawal never gets a yes beside that equipment" 
   })
 }
 
+test "when the grid is late, the status says how long the battery lasts" with scenarios {
+  with_server(() => {
+    set_up_large_clinic_at_dusk()
+    expect plan_outage(nurse(), today_at("20:00")).status() == 200
+    expect report(40).text_at("battery.lasts_until") == tomorrow_at("06:31")
+
+    move_clock(150m)
+    near_floor = report(21)
+    expect near_floor.text_at("battery.lasts_until") == today_at("21:08")
+    expect near_floor.json_at("battery.below_floor_at") == "null"
+
+    below_floor = report(19)
+    expect below_floor.text_at("battery.lasts_until") == today_at("20:30")
+    expect below_floor.text_at("battery.below_floor_at") == today_at("20:30")
+  })
+}
+
 test "advice can be trusted at the limit of 200 permissions" with scenarios {
   with_server(() => {
     begin_outage()
