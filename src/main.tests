@@ -1133,6 +1133,11 @@ fn expect_status_of(clinic: Model) {
 
   expect status.int_at("battery.estimated_wh") == max(charge, 0) / 60
   expect status.int_at("battery.lowest_wh") == max(clinic.lowest_charge(charge), 0) / 60
+  match clinic.lasts_until(charge) {
+    some(minute) => expect minute_at(status, "battery.lasts_until") == minute
+    none => expect status.json_at("battery.lasts_until") == "null"
+  }
+
   for room, name in room_names {
     expected = json.object()
       .put("allowance_wh", clinic.allowance(room) / 60)

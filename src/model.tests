@@ -61,6 +61,17 @@ pub fn Model.lowest_charge(self, present_charge: Int) -> Int {
   lowest
 }
 
+// Lives through a week with no grid, and returns the first minute that starts below the floor.
+pub fn Model.lasts_until(self, present_charge: Int) -> Int? {
+  var charge = present_charge
+  for minute in @now..=@now + 7 * 24 * 60 {
+    if charge < @floor() { return minute }
+    charge = @charge_after(charge, @permitted, minute)
+  }
+
+  none
+}
+
 pub fn Model.pass_a_minute(edit self) {
   @charge = @charge.map(charge => @charge_after(charge, @permitted, @now))
   for run in @permitted {
