@@ -1,7 +1,9 @@
 # Notes
 
 ## Open questions about the spec
-None.
+- **Should `lasts_until` outlive the monitor?** It's part of `battery`, which the status stops showing
+  once the last reading is over 30 minutes old and nothing is permitted. So if the monitor fails while
+  the grid is late, the warning goes too. It could be kept on the old estimate.
 
 ## Rules that must always hold
 1. Nothing is allowed to run unless the projected battery still carries the essential loads, such
@@ -22,6 +24,8 @@ None.
 9. Essential equipment is never listed to be switched off.
 10. No yes takes the system over its wattage limit, even if all other equipment that's still to be
     switched off is on.
+11. `lasts_until` is never later than the minute at which the projected battery first goes below its
+    floor.
 
 ## Other rules
 - Time goes in whole minutes. A permission lasts one minute more than was asked for, so that it can
@@ -35,6 +39,10 @@ None.
   battery is below its floor, even for a start after the sun would have filled it.
 - The plan has no margin beyond the floor and the planned end. All the energy above the floor may be
   gone by then.
+- `lasts_until` is the first minute at which the projected battery is below its floor if the grid
+  stays off: from the present estimate, with the essential loads, the permitted runs and the estimated
+  sun. It's now if the battery is already below, and null if that doesn't come within 7 days, that
+  last minute included. It's given with or without an outage, and changes no answer.
 - The service doesn't choose between essential loads. If the battery can't carry them all, every
   permission is withdrawn, and the status says when it will reach its floor.
 - A reading counts as of when it arrives, and needs the system to be listed. From then on the

@@ -62,6 +62,11 @@ lower-case letters, digits and hyphens, and a path with any other name gets 404.
 To retry a write safely, send an `idempotency-key` header. A retried request gets its first answer,
 except that a yes whose permission has since ended gets 409 `permission_ended`.
 
+The status's `battery` has two warnings. `below_floor_at` is when the battery goes below its floor
+within the plan, which ends with the outage or the last permitted run. `lasts_until` is when it does
+if the grid stays off, and is null if that's over 7 days away. Watch that one when the grid is late.
+Both take withdrawn equipment to be off.
+
 A request's `answer` is one of these. All but the first have a `reason`: `battery_too_low`,
 `over_wattage`, `over_room_share`, `already_permitted` or `too_many_runs` (200 are permitted).
 
@@ -105,6 +110,9 @@ These hold for every input, of the functions that the routes call:
 - **The refrigerator.** Under a safe plan, a real battery that starts no lower than the estimate,
   gets no less sun and gives no more power than planned stays at or above its floor until the
   planned end. The plan counts whole minutes, and takes withdrawn equipment to use no energy.
+- **`lasts_until`.** It's the first minute in the next 7 days at which the projected battery is below
+  its floor, and null only if there's none. A real battery like the one above isn't below its floor
+  any sooner. That the status works it out from the permitted runs, and shows it, is only tested.
 
 The proofs cover calls that don't panic, and take the store's word for its tables. They stop at the
 State: they don't show that a route passes on what it was sent, or that a reply shows what was saved.

@@ -166,6 +166,37 @@ pub fn Outlook.shortage(self, runs: [Run]) -> Shortage? {
   none
 }
 
+// How many minutes ahead `lasts_until` looks.
+const horizon = 7 * 24 * 60
+
+// The first minute at which the battery is below its floor if the grid stays off, whatever the
+// outage's planned end.
+pub fn Outlook.lasts_until(self, runs: [Run]) -> Minute? {
+  claim if result is some(low) {
+    @now <= low <= @now + 7 * 24 * 60 and not is_above_floor(@system, charge_at(self, runs, low))
+  }
+
+  // Rule 11 in NOTES.md.
+  claim every minute in @now..=@now + 7 * 24 * 60 {
+    is_above_floor(@system, charge_at(self, runs, minute))
+      or (result is some(low) and low <= minute)
+  }
+
+  // So the warning is never late for a real battery, if the estimates were cautious.
+  claim every actual: List<Int>, elapsed: Int {
+    if 0 <= elapsed < actual.size
+        and elapsed <= 7 * 24 * 60
+        and is_no_worse_than_planned(self, runs, actual) {
+      is_above_floor(@system, actual[elapsed]) or (result is some(low) and low <= @now + elapsed)
+    }
+  } by {
+    stays_above_projection(self, runs, actual, elapsed)
+  }
+
+  floor = @system.floor()
+  @charges(runs, horizon).find_where(charge => charge < floor).map(elapsed => @now + elapsed)
+}
+
 // The harm that rule 1 is there to prevent: a real battery, whose charge each minute is in
 // `actual`, goes below its floor during the outage. That can't happen under a safe plan if the
 // estimates were cautious, so that the sun gave no less and the loads took no more.

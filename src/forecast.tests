@@ -44,3 +44,17 @@ test "only the rest of a run that has started is counted" {
   runs = [run_of("done", 900, dusk - 60, 60), run_of("lamp", 10, dusk - 60, 62)]
   expect outlook.charges(runs, 3) == [60_000, 59_940, 59_880, 59_830]
 }
+
+test "how long the battery lasts is known for 7 days, that last minute included" {
+  (week, floor) = (7 * 24 * 60, 200 * 60)
+  system = System { ..small_system(), solar_watts: [49; 24] }
+  outlook = Outlook { ..outlook_at(dusk, 0, hours: 1), system }
+  expect Outlook { ..outlook, charge: floor + week - 1 }.lasts_until([]) == dusk + week
+  expect Outlook { ..outlook, charge: floor + week }.lasts_until([]) is none
+}
+
+test "the battery lasts until it first goes below its floor, though the sun then fills it" {
+  expect outlook_at(dusk, 899, hours: 1).lasts_until([]) == dusk + 14 * 60 - 1
+  expect outlook_at(dusk, 900, hours: 1).lasts_until([]) is none
+  expect outlook_at(dusk - 6 * 60, 199, hours: 1).lasts_until([]) == dusk - 6 * 60
+}

@@ -713,6 +713,30 @@ test "when the grid is late, the status says how long the battery lasts" with sc
   })
 }
 
+fn lasts_until() -> Text { nurse().get("/status").text_at("battery.lasts_until") }
+
+test "how long the battery lasts counts permitted runs, and not withdrawn ones" with scenarios {
+  with_server(() => {
+    _ = withdraw_sterilizer()
+    expect lasts_until() == tomorrow_at("19:01")
+    expect ask("fan", 60).status() == 201
+    expect lasts_until() == tomorrow_at("18:15")
+  })
+}
+
+test "how long the battery lasts is given with no outage, up to 7 days ahead" with scenarios {
+  with_server(() => {
+    set_up_large_clinic_at_dusk()
+    expect report(40).text_at("battery.lasts_until") == tomorrow_at("06:31")
+    put_large_system(sun_watts: 80)
+    expect nurse().get("/status").json_at("battery.lasts_until") == "null"
+
+    put_large_system(sun_watts: 79)
+    expect report(23).text_at("battery.lasts_until") == "2027-03-08T00:01:00+03:00"
+    expect report(24).json_at("battery.lasts_until") == "null"
+  })
+}
+
 test "advice can be trusted at the limit of 200 permissions" with scenarios {
   with_server(() => {
     begin_outage()

@@ -23,6 +23,7 @@ pub data BatteryView {
   estimated_wh: Int,
   lowest_wh: Int,         // from now to the end of the plan
   below_floor_at: Text?,  // when the essential loads can no longer be counted on
+  lasts_until: Text?,     // the same if the grid stays off, up to 7 days ahead
 }
 
 pub BatteryView is Json { writes_null = true }
@@ -50,6 +51,7 @@ fn battery_view(state: State) -> BatteryView? {
     estimated_wh: stored_wh(battery.charge),
     lowest_wh: stored_wh(charges.min() else panic("a projection has at least the present charge")),
     below_floor_at: first_low.map(elapsed => kenyan_time(outlook.now + elapsed)),
+    lasts_until: outlook.lasts_until(state.permitted).map(minute => kenyan_time(minute)),
   }
 }
 
