@@ -1,17 +1,23 @@
 // Runs the built server on the largest clinic that it takes: 100 rooms, 500 pieces of equipment,
-// a week's outage and 200 day-long permissions. It prints how long the hardest calls take.
+// a week's outage, and 200 day-long permissions, which are then withdrawn for each day of the week.
+// It prints how long the hardest calls take.
 import error
 import exec
 import json
 import web
 import ./built { post, put, start }
 
-fn ask(api: web.Client, number: Int) -> json.Doc {
-  post(
-    api,
-    "/requests",
-    json.object().put("equipment", "item-{number}").put("minutes", 1_440).finish(),
-  )
+fn ask(api: web.Client, number: Int, day: Int = 0) -> json.Doc {
+  wish = json.object().put("equipment", "item-{number}").put("minutes", 1_440)
+  post(api, "/requests", wish.put("start_at", "{Clock.now() + 24h * day}").finish())
+}
+
+fn permit_200(api: web.Client, day: Int) -> Bool {
+  List.filled_by(200, i => i + 2).all(n => ask(api, n, day).at("answer").text() == "yes")
+}
+
+fn report(api: web.Client, percent: Int) -> json.Doc {
+  post(api, "/readings", json.object().put("percent", percent).finish())
 }
 
 fn count(doc: json.Doc, list: Str) -> Int { doc.at(list).items().count() }
@@ -49,17 +55,14 @@ fn set_up(api: web.Client) {
   }
 
   put(api, "/outage", json.object().put("until", "{Clock.now() + 167h}").finish())
-  _ = post(api, "/readings", `{"percent":100}`)
+  _ = report(api, 100)
 }
 
 fn main() {
   var server = start()
   api = built.technician()
   set_up(api)
-  check(
-    "200 permissions",
-    () => List.filled_by(200, i => i + 2).all(n => ask(api, n).at("answer").text() == "yes"),
-  )
+  check("200 permissions", () => permit_200(api, day: 0))
   check("a refusal after trying every start", () => ask(api, 0).at("answer").text() == "no")
   check("a long list to switch off", () => count(ask(api, 1), "switch_off") == 13)
 
@@ -69,9 +72,20 @@ fn main() {
     "the status after a kill",
     () => count(json.parse(api.get("/status").body), "permitted") == 200,
   )
-  check(
-    "withdrawing them all",
-    () => count(post(api, "/readings", `{"percent":0}`), "switch_off") == 200,
-  )
+  check("withdrawing them all", () => count(report(api, 0), "switch_off") == 200)
+
+  for day in 1..7 {
+    _ = report(api, 100)
+    check("200 more beside them", () => permit_200(api, day))
+    _ = report(api, 0)
+  }
+
+  check("a week of withdrawn runs", () => count(report(api, 100), "switch_off") == 1_400)
+  check("every start refused by them", () => {
+    advice = ask(api, 1)
+    count(advice, "switch_off") == 400 and advice.at("start_at").opt_text() is none
+  })
+
+  check("every start tried beside them", () => ask(api, 0).at("answer").text() == "no")
   if exec.stop(server, :term, 10s) is not :exited(0) { panic("the server didn't stop cleanly") }
 }
