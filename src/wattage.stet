@@ -127,7 +127,6 @@ pub proof fn safe_runs_cannot_overload(
     counting_once_draws_no_more(others, equipment_in(others), minute)
     prove drawn_at(withdrawn.filter(run => run.equipment != wanted.equipment), minute) == 0
     prove drawn_at(others, minute) <= drawn_at(permitted, minute)
-    prove forecast.is_planned(outlook, permitted + [wanted], minute)
   }
 }
 
