@@ -6,8 +6,8 @@ import ./wattage
 // All that a request is judged by, apart from the runs that are already permitted.
 pub data Budget {
   outlook: Outlook,
-  unused_share: Int,  // the watt-minutes of its allowance that the asking room hasn't yet used
-  withdrawn: List<Run> = [],  // still to be switched off, so they may be on
+  unused_share: Int,     // the watt-minutes of its allowance that the asking room hasn't yet used
+  withdrawn: List<Run>,  // still to be switched off, so they may be on
 }
 
 pub const max_permissions = 200
