@@ -1,9 +1,9 @@
 # Notes
 
 ## Open questions about the spec
-- **Should `lasts_until` outlive the monitor?** It's part of `battery`, which the status stops showing
-  once the last reading is over 30 minutes old and nothing is permitted. So if the monitor fails while
-  the grid is late, the warning goes too. It could be kept on the old estimate.
+- **Should `lasts_until` outlive the monitor?** It's part of `battery`, which the status stops
+  showing once the last reading is over 30 minutes old and nothing is permitted. So if the monitor
+  fails while the grid is late, the warning goes too. It could be kept on the old estimate.
 
 ## Rules that must always hold
 1. Nothing is allowed to run unless the projected battery still carries the essential loads, such
@@ -40,9 +40,9 @@
 - The plan has no margin beyond the floor and the planned end. All the energy above the floor may be
   gone by then.
 - `lasts_until` is the first minute at which the projected battery is below its floor if the grid
-  stays off: from the present estimate, with the essential loads, the permitted runs and the estimated
-  sun. It's now if the battery is already below, and null if that doesn't come within 7 days, that
-  last minute included. It's given with or without an outage, and changes no answer.
+  stays off: from the present estimate, with the essential loads, the permitted runs and the
+  estimated sun. It's now if the battery is already below, and null if that doesn't come within 7
+  days, that last minute included. It's given with or without an outage, and changes no answer.
 - The service doesn't choose between essential loads. If the battery can't carry them all, every
   permission is withdrawn, and the status says when it will reach its floor.
 - A reading counts as of when it arrives, and needs the system to be listed. From then on the
@@ -59,13 +59,14 @@
 - While a run is listed under `switch_off`, a request for other equipment counts it against the
   wattage limit, from that run's start to its end. Only the minutes of the new run matter, or of the
   later start that's offered. A piece of equipment counts once in a minute, at the highest watts of
-  its runs then, whether they're permitted or withdrawn. One that's now essential counts only as that.
+  its runs then, whether they're permitted or withdrawn. One that's now essential counts only as
+  that.
 - A request that only withdrawn runs refuse gets `switch_off`, with the reason `over_wattage`. Any
   other refusal has the reason that it would have without them.
 - Every `switch_off` answer lists first all withdrawn runs of other equipment that are still to be
   switched off and overlap the time asked for, whatever their priority, in the status's order. Then
-  come the less important permitted runs that are in the way once those are off. Stopping a withdrawn
-  run leaves any permission that its equipment has for another time.
+  come the less important permitted runs that are in the way once those are off. Stopping a
+  withdrawn run leaves any permission that its equipment has for another time.
 - Withdrawn runs cost no energy, in the estimate or in a room's use, and never cause another
   withdrawal. If one was left on, the next reading shows it.
 - The spare energy is the charge above the floor, plus the estimated sun, less the essential loads,

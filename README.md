@@ -18,7 +18,8 @@ It listens on `HOST`:`PORT` (127.0.0.1:8080), and keeps its data in the folder `
 speaks plain HTTP, so put a proxy with TLS in front of it before others can reach it.
 
 - **Plan each outage longer than you expect.** The plan keeps no margin for a grid that's late.
-- **Keep the server's clock right.** It decides when the sun is counted on, and how old a reading is.
+- **Keep the server's clock right.** It decides when the sun is counted on, and how old a reading
+  is.
 - **Give the server at least 48 MB of memory.** With less, a full server may refuse even a reading.
 - **Past permissions are kept for good,** so the data only grows. Once memory or the disk is full,
   new requests get 507.
@@ -65,7 +66,7 @@ except that a yes whose permission has since ended gets 409 `permission_ended`.
 The status's `battery` has two warnings. `below_floor_at` is when the battery goes below its floor
 within the plan, which ends with the outage or the last permitted run. `lasts_until` is when it does
 if the grid stays off, and is null if that's over 7 days away. Watch that one when the grid is late.
-Both take withdrawn equipment to be off.
+Neither counts the energy of withdrawn equipment that's left on.
 
 A request's `answer` is one of these. All but the first have a `reason`: `battery_too_low`,
 `over_wattage`, `over_room_share`, `already_permitted` or `too_many_runs` (200 are permitted).
@@ -91,14 +92,14 @@ These hold for every input, of the functions that the routes call:
   the reading is recent and the run starts before the planned end. It gets a yes exactly when the
   floor and the wattage limit hold with it, the room stays within its share of the spare energy, the
   equipment isn't already permitted then, and fewer than 200 runs are. Only a yes adds a permission.
-- **Withdrawn equipment.** In each minute of a run that gets a yes, the wattage limit holds whichever
-  other equipment is on, of all that's permitted or still to be switched off for that minute. Each
-  piece counts once, at its highest watts. If nothing else is in the way, the answer is `switch_off`
-  for `over_wattage`, and lists only withdrawn runs.
+- **Withdrawn equipment.** In each minute of a run that gets a yes, the wattage limit holds
+  whichever other equipment is on, of all that's permitted or still to be switched off for that
+  minute. Each piece counts once, at its highest watts. If nothing else is in the way, the answer is
+  `switch_off` for `over_wattage`, and lists only withdrawn runs.
 - **Advice.** A later start is the first quarter hour that would be allowed. A list to switch off
-  has every withdrawn run of other equipment in the time asked for, and then only less important
-  permitted runs. Without them the request is allowed. Each is given whenever it would do, so a `no`
-  means that neither would alone.
+  has every withdrawn run of other, non-essential equipment in the time asked for, and then only
+  less important permitted runs. Without them the request is allowed. Each is given whenever it
+  would do, so a `no` means that neither would alone.
 - **Withdrawal.** A change withdraws nothing from a safe plan, unless the clock was set back. No run
   is withdrawn while a less important one is kept, and the most important run that's withdrawn
   couldn't have been kept with the rest. A clock that's two or more minutes behind the last saved
@@ -110,9 +111,10 @@ These hold for every input, of the functions that the routes call:
 - **The refrigerator.** Under a safe plan, a real battery that starts no lower than the estimate,
   gets no less sun and gives no more power than planned stays at or above its floor until the
   planned end. The plan counts whole minutes, and takes withdrawn equipment to use no energy.
-- **`lasts_until`.** It's the first minute in the next 7 days at which the projected battery is below
-  its floor, and null only if there's none. A real battery like the one above isn't below its floor
-  any sooner. That the status works it out from the permitted runs, and shows it, is only tested.
+- **`lasts_until`.** It's the first minute in the next 7 days at which the projected battery is
+  below its floor, and null only if there's none. A real battery like the one above isn't below its
+  floor any sooner. That the status works it out from the permitted runs, and shows it, is only
+  tested.
 
 The proofs cover calls that don't panic, and take the store's word for its tables. They stop at the
 State: they don't show that a route passes on what it was sent, or that a reply shows what was saved.
@@ -137,4 +139,4 @@ State: they don't show that a route passes on what it was sent, or that a reply 
 - That a GET saves what a clock that was set back withdraws, before showing it.
 - Requests that race, and keeping what was reported through crashes, power cuts and disk faults.
 - That runs can be withdrawn and stopped when memory is full. A full disk isn't tested for that.
-- The largest clinic, whose slowest request took about 0.2 s.
+- The largest clinic, also with 1,400 runs to switch off. Its slowest request took about 0.2 s.
