@@ -1,9 +1,7 @@
 # Notes
 
 ## Open questions about the spec
-- **Should `lasts_until` outlive the monitor?** It's part of `battery`, which the status stops
-  showing once the last reading is over 30 minutes old and nothing is permitted. So if the monitor
-  fails while the grid is late, the warning goes too. It could be kept on the old estimate.
+None.
 
 ## Rules that must always hold
 1. Nothing is allowed to run unless the projected battery still carries the essential loads, such
@@ -12,13 +10,15 @@
    limit, in any minute.
 3. When the battery falls short, no equipment loses its permission while less important equipment
    keeps one, and withdrawing stops as soon as the rest is safe.
-4. No request takes a room over its share of the spare energy.
+4. No request takes more than its room's free energy and what's lent to it.
 5. Advice can be trusted: if nothing else has changed, a request for the later start time, or with
    the listed things switched off, is allowed. Nobody is told to switch off permitted equipment as
-   important as what they asked for.
-6. Only a technician changes the equipment, the system or the shares, or cuts an outage short. A
-   nurse can't report a battery level, or raise the estimate in any other way.
-7. A permission or a withdrawal that was reported is still there after the server loses power.
+   important as what they asked for. With `borrow`, a request that was told `could_borrow` gets a
+   yes, and just those loans.
+6. Only a technician changes the equipment, the system, the shares or what a room keeps, or cuts an
+   outage short. A nurse can't report a battery level, or raise the estimate in any other way.
+7. A permission, a loan or a withdrawal that was reported is still there after the server loses
+   power.
 8. A change that withdraws or stops a run is still saved when memory or the disk is full, for as
    long as the store's reserve lasts. Other changes may then get 507.
 9. Essential equipment is never listed to be switched off.
@@ -26,6 +26,10 @@
     switched off is on.
 11. `lasts_until` is never later than the minute at which the projected battery first goes below its
     floor.
+12. Borrowing makes no energy: all that's borrowed equals all that's lent, and no loan takes what
+    its lender has used, booked or asked to keep.
+13. No room lends to equipment unless that's more important than all its own. Essential equipment
+    doesn't count.
 
 ## Other rules
 - Time goes in whole minutes. A permission lasts one minute more than was asked for, so that it can
@@ -49,7 +53,8 @@
   battery is taken to carry the essential loads, even before an outage is declared.
 - If the monitor goes silent, permissions stand on the estimate, and bookings still start, since its
   failure shouldn't stop planned care. Once the last reading is over 30 minutes old and nothing is
-  permitted, the status shows no battery.
+  permitted, the status shows no battery. `lasts_until` goes with it, since an old estimate could
+  falsely reassure.
 - Any change that makes the plan unsafe withdraws as a low reading does. Among equal priorities, the
   run that starts last goes first, and then the one that was asked for last.
 - A withdrawn permission never comes back by itself. It's listed under `switch_off` until someone
@@ -71,11 +76,27 @@
   withdrawal. If one was left on, the next reading shows it.
 - The spare energy is the charge above the floor, plus the estimated sun, less the essential loads,
   until the planned end, plus what the rooms have used. It counts sun that a full battery would
-  lose, so an allowance is a ceiling and not a promise. Shares limit new requests, and never
-  withdraw a permission.
-- For now a share is a ceiling. A room can't go over it, however important its equipment is and
-  whatever the others leave unused. It isn't kept for its room either: another room's run, such as
-  one that ends after the outage, can leave the battery unable to give it.
+  lose, so an allowance isn't a promise. Shares and loans only limit new requests, and never change
+  which runs are withdrawn.
+- A share isn't kept for its room: another room's run, such as one that ends after the outage, can
+  leave the battery unable to give it. The same goes for `keep_wh`, which only limits lending.
+- A room's free energy is its allowance, plus what it has borrowed, less what it has lent, used and
+  booked, and never under 0. Every request is measured against that.
+- With `borrow`, a run takes its room's free energy first, and borrows exactly the rest. So it never
+  borrows to make up for what its room has overspent. If the lenders can't cover it all, nothing is
+  lent, and the reason is `over_room_share`.
+- A room lends at most its free energy less its `keep_wh`. Lenders are drained one at a time: first
+  rooms with no equipment that has a priority, then the room whose most important equipment is least
+  important, and so on. Ties go by name.
+- When a run is stopped, withdrawn or ended by the grid's return, the energy that it won't now take
+  goes back to its lenders, the last one first, up to what each lent it. If the clock was set back,
+  that's the energy that it hadn't taken by the last saved change.
+- Otherwise a loan stands until the technician ends the outage, whatever happens to readings,
+  shares, priorities or `keep_wh`. A room with a loan standing, either way, can't be removed.
+- With `borrow`, advice is worked out with borrowing allowed, so a list may name a less important
+  run in another room. With or without it, a list allows for what stopping its runs would give back.
+- Loans are counted in watt-minutes, and each figure is rounded up only when it's shown. So the
+  figures that are shown may not add up exactly.
 - A room's use counts until the technician ends the outage. That also ends every permission.
 - Any nurse may ask for or stop any room's equipment. The energy counts against the equipment's
   room.
