@@ -82,10 +82,25 @@ test "the setup shows what the technician listed" with scenarios {
 
     setup = nurse().get("/setup")
     expect setup.json_at("system") == system_with_sun(0)
-    expect setup.json_at("rooms") == `{"ward":{"share":1}}`
+    expect setup.json_at("rooms") == `{"ward":{"share":1,"keep_wh":0}}`
     expect setup.json_at("equipment.fridge") == `{"room":"ward","watts":50,"essential":true}`
     expect setup.int_at("equipment.lamp.priority") == 2
     expect not setup.contains("fan")
+  })
+}
+
+test "a room keeps from 0 to 10,000,000 Wh, and nothing if that's left out" with scenarios {
+  with_server(() => {
+    for (body, status, kept) in [
+      (`{"share":1,"keep_wh":10000000}`, 204, 10_000_000),
+      (`{"share":1,"keep_wh":10000001}`, 400, 10_000_000),
+      (`{"share":1,"keep_wh":-1}`, 400, 10_000_000),
+      (`{"share":1,"keep_wh":0.5}`, 400, 10_000_000),
+      (`{"share":1}`, 204, 0),
+    ] {
+      expect technician().put("/rooms/ward", body).status() == status
+      expect nurse().get("/setup").int_at("rooms.ward.keep_wh") == kept
+    }
   })
 }
 

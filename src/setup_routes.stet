@@ -5,7 +5,7 @@ import server/http { Request, Response, SignedIn }
 import server/verbs { Verbs }
 import ./access { Technician }
 import ./forecast { Percent, Priority, System, WattHours, Watts }
-import ./state { database, Equipment, Importance, Name, Room, Share, State }
+import ./state { database, Equipment, Importance, Keep, Name, Room, Share, State }
 
 pub fn add_routes(edit router: http.Router<Text>) {
   router.read("GET /setup", show_setup)
@@ -23,7 +23,7 @@ data SystemBody is Json {
   solar_watts: [Watts; 24],
 }
 
-data RoomBody is Json { share: Share }
+data RoomBody is Json { share: Share, keep_wh: Keep = 0 }
 
 type Draw = Watts where it > 0
 data NewEquipment is Json { room: Name, watts: Draw, essential: Bool = false, priority: Priority? }
@@ -37,7 +37,7 @@ fn show_setup(_: SignedIn<Text>, request: Request) -> Setup {
     system: state.system.map(system => body_of(system)),
     rooms: Map.of(
       state.rooms.all().to_list(),
-      ((name, room)) => (name, RoomBody { share: room.share }),
+      ((name, room)) => (name, RoomBody { share: room.share, keep_wh: room.keep_wh }),
     ),
     equipment: Map.of(state.equipment.all().to_list(), ((name, item)) => (name, view_of(item))),
   })
@@ -60,7 +60,8 @@ fn put_system(by: Technician, request: Request, new: SystemBody) -> Response {
 }
 
 fn put_room(by: Technician, request: Request, name: Name, new: RoomBody) -> Response {
-  change_setup(by, request, state => state.rooms.put(name, Room { share: new.share }))
+  room = Room { share: new.share, keep_wh: new.keep_wh }
+  change_setup(by, request, state => state.rooms.put(name, room))
 }
 
 fn delete_room(by: Technician, request: Request, name: Name) -> Response {

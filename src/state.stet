@@ -18,7 +18,10 @@ pub type Name = Text where 1 <= it.size <= 40 and it.bytes.all(byte => name_byte
 
 // A room's part of the spare energy, as a weight that's compared with the other rooms'.
 pub type Share = Int where 0 <= it <= 1_000
-pub data Room { share: Share }
+
+// The watt-hours of its free energy that a room never lends.
+pub type Keep = Int where 0 <= it <= 10_000_000
+pub data Room { share: Share, keep_wh: Keep = 0 }
 
 // Essential equipment is always on. The rest needs permission during an outage.
 pub type Importance = essential | rationed(Priority)

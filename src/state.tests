@@ -90,6 +90,7 @@ test "only a technician changes the setup or cuts an outage short" {
   role = each(access.monitor_role, access.nurse_role, access.technician_role)
   may = role == access.technician_role
   expect rules_allow(role, state => state.rooms.put("lab", Room { share: 9 })) == may
+  expect rules_allow(role, state => state.rooms.put("lab", Room { share: 1, keep_wh: 9 })) == may
   expect rules_allow(role, state => state.equipment.remove("fridge")) == may
   expect rules_allow(role, state => state.system = System { ..small_system(), floor_percent: 0 })
     == may
