@@ -43,6 +43,9 @@ pub fn energy_between(run: Run, from: Minute, to: Minute) -> Int {
   run.watts * max(0, min(run.end, to) - max(run.start, from))
 }
 
+// The energy that a run has yet to take.
+pub fn unspent(run: Run, now: Minute) -> Int { energy_between(run, now, run.end) }
+
 // The energy that a room's runs take from `from` until `to`.
 pub spec fn taken_by(room: Text, runs: [Run], from: Int, to: Int) -> Int {
   runs.sum(run => if run.room == room {
@@ -64,5 +67,5 @@ pub spec fn booked_by(room: Text, runs: [Run], now: Int) -> Int {
 pub fn booked_energy(room: Text, runs: [Run], now: Minute) -> Int {
   claim result == booked_by(room, runs, now)
 
-  runs.sum(run => if run.room == room { energy_between(run, now, run.end) } else { 0 })
+  runs.sum(run => if run.room == room { unspent(run, now) } else { 0 })
 }

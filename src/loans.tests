@@ -1,0 +1,29 @@
+import ./samples { dusk, run_of }
+
+// What the ward's run takes, when the lab has 50 free and keeps 20, and the theatre has 40.
+fn loans_for(energy: Int, ward_balance: Int) -> List<(Text, Int)>? {
+  funds = Funds {
+    balances: Map.of_pairs([("ward", ward_balance), ("hall", -5), ("lab", 50), ("theatre", 40)]),
+    lenders: [
+      Lender { room: "hall", keep: 0 },
+      Lender { room: "lab", keep: 20 },
+      Lender { room: "theatre", keep: 0 },
+    ],
+  }
+
+  funds.loans_for(run_of("fan", 1, dusk, energy)).map(loans => pairs(loans))
+}
+
+fn pairs(loans: [Loan]) -> List<(Text, Int)> { loans.map(loan => (loan.room, loan.energy)) }
+
+test "a run takes its room's free energy, and then drains one lender at a time" {
+  expect loans_for(100, ward_balance: 100) == []
+  expect loans_for(101, ward_balance: 100) == [("lab", 1)]
+  expect loans_for(130, ward_balance: 100) == [("lab", 30)]
+  expect loans_for(170, ward_balance: 100) == [("lab", 30), ("theatre", 40)]
+  expect loans_for(171, ward_balance: 100) is none
+}
+
+test "a run doesn't borrow what its room has overspent" {
+  expect loans_for(10, ward_balance: -500) == [("lab", 10)]
+}
