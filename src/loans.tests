@@ -3,6 +3,7 @@ import ./samples { dusk, run_of }
 // What the ward's run takes, when the lab has 50 free and keeps 20, and the theatre has 40.
 fn loans_for(energy: Int, ward_balance: Int) -> List<(Text, Int)>? {
   funds = Funds {
+    now: dusk,
     balances: Map.of_pairs([("ward", ward_balance), ("hall", -5), ("lab", 50), ("theatre", 40)]),
     lenders: [
       Lender { room: "hall", keep: 0 },
@@ -22,6 +23,13 @@ test "a run takes its room's free energy, and then drains one lender at a time" 
   expect loans_for(130, ward_balance: 100) == [("lab", 30)]
   expect loans_for(170, ward_balance: 100) == [("lab", 30), ("theatre", 40)]
   expect loans_for(171, ward_balance: 100) is none
+}
+
+test "stopping a run frees what it has yet to take, after what its room has overspent" {
+  funds = Funds { now: dusk, balances: Map.of_pairs([("ward", -10)]) }
+  lamp = run_of("lamp", 2, dusk - 5, 25)
+  expect funds.loans_for(run_of("fan", 1, dusk, 30), stopped: [lamp]) == []
+  expect funds.loans_for(run_of("fan", 1, dusk, 31), stopped: [lamp]) is none
 }
 
 test "a run doesn't borrow what its room has overspent" {

@@ -42,12 +42,7 @@ pub fn State.ask(edit self, wanted: Run, asked_by: Str) -> Answer {
   claim succeeds == ((old self).takes_requests() and wanted.start < (old @outage?.until else 0))
   claim if succeeds {
     (old self).outlook() is some(known)
-      and rations.is_right_answer(
-        (old self).budget_of(wanted.room, known),
-        old @permitted,
-        wanted,
-        result,
-      )
+      and rations.is_right_answer((old self).budget(known), old @permitted, wanted, result)
   }
 
   claim if succeeds and result is :yes {
@@ -99,7 +94,7 @@ pub fn State.ask(edit self, wanted: Run, asked_by: Str) -> Answer {
     fail error.bad_request("The grid is due back by then.", code: "bad_start")
   }
 
-  budget = @budget_of(wanted.room, outlook)
+  budget = @budget(outlook)
   answer = rations.answer(budget, @permitted, wanted)
   if answer is :yes {
     proof wattage.no_choice_overloads(outlook, @permitted + budget.withdrawn, wanted)
@@ -126,17 +121,37 @@ fn takes_over(permission: Run, withdrawn: Run, minute: Minute) -> Bool {
   rations.clash(withdrawn, permission) and permission.start <= max(withdrawn.start, minute)
 }
 
-fn State.budget_of(self, room: Text, outlook: Outlook) -> rations.Budget {
+fn State.budget(self, outlook: Outlook) -> rations.Budget {
   claim result.outlook == outlook
   claim result.withdrawn == @withdrawn.filter(run => not @is_essential(run.equipment))
-  claim @rooms.row(room) is some(listed)
-    and result.unused_share == @allowance_for(listed.share, outlook) - @used_by(room)
-  claim every more: Int {
-    if more <= result.unused_share { @is_within_share(room, @used_by(room) + more, outlook) }
+  claim result.funds.now == @now
+  claim every room: Text {
+    result.funds.balances.get(room) == @balance_of(room, outlook)
   }
 
-  allowance = @allowances(outlook).get(room) else panic("all equipment is in a listed room")
-  rations.Budget { outlook, unused_share: allowance - @used_by(room), withdrawn: @to_switch_off() }
+  funds = Funds { now: @now, balances: @balances(outlook) }
+  rations.Budget { outlook, funds, withdrawn: @to_switch_off() }
+}
+
+// How much of its allowance a room has given up.
+spec fn State.committed_by(self, room: Text) -> Int {
+  @used_by(room) + shares.booked_by(room, @permitted, @now)
+}
+
+spec fn State.balance_of(self, room: Text, outlook: Outlook) -> Int? {
+  @allowance_for(try @rooms.row(room)?.share, outlook) - @committed_by(room)
+}
+
+// Each room's free energy, but under 0 if the room has overspent.
+fn State.balances(self, outlook: Outlook) -> Map<Text, Int> {
+  claim every room: Text { result.get(room) == @balance_of(room, outlook) }
+
+  var balances = Map<Text, Int>()
+  for room, allowance in @allowances(outlook) {
+    balances[room] = allowance - @used_by(room) - shares.booked_energy(room, @permitted, @now)
+  }
+
+  balances
 }
 
 // Data from before rule 9 may list essential equipment, which is counted already and stays on.

@@ -1,12 +1,12 @@
 // Answers a request to run something.
 import ./forecast { Minute, Outlook, Run, is_safe }
-import ./shares
+import ./loans { Funds }
 import ./wattage
 
 // All that a request is judged by, apart from the runs that are already permitted.
 pub data Budget {
   outlook: Outlook,
-  unused_share: Int,     // the watt-minutes of its allowance that the asking room hasn't yet used
+  funds: Funds,
   withdrawn: List<Run>,  // still to be switched off, so they may be on
 }
 
@@ -34,23 +34,23 @@ pub fn clash(a: Run, b: Run) -> Bool {
 }
 
 // Rules 1, 2 and 4 in NOTES.md, that equipment can't be on twice at once, and the limit on runs.
-spec fn fits_plan(budget: Budget, permitted: [Run], wanted: Run) -> Bool {
+// `stopped` is the runs that have been left out of `permitted`, whose energy is then free.
+spec fn fits_plan(budget: Budget, permitted: [Run], wanted: Run, stopped: [Run]) -> Bool {
   is_safe(budget.outlook, permitted + [wanted])
-    and shares.booked_by(wanted.room, permitted + [wanted], budget.outlook.now)
-      <= budget.unused_share
+    and loans.can_pay(budget.funds, wanted, stopped)
     and every run in permitted { not clash(run, wanted) }
     and permitted.size < 200
 }
 
 // Rule 10 in NOTES.md adds the withdrawn runs.
 pub spec fn is_allowed(budget: Budget, permitted: [Run], wanted: Run) -> Bool {
-  fits_plan(budget, permitted, wanted)
+  fits_plan(budget, permitted, wanted, [])
     and wattage.cannot_overload(budget.outlook, permitted + budget.withdrawn, wanted)
 }
 
 // Why the run would be refused even with everything that's withdrawn switched off.
-fn refusal(budget: Budget, permitted: [Run], wanted: Run) -> Refusal? {
-  claim (result is none) == fits_plan(budget, permitted, wanted)
+fn refusal(budget: Budget, permitted: [Run], wanted: Run, stopped: [Run] = []) -> Refusal? {
+  claim (result is none) == fits_plan(budget, permitted, wanted, stopped)
 
   if permitted.any(run => clash(run, wanted)) { return :already_permitted }
   runs = permitted + [wanted]
@@ -58,8 +58,7 @@ fn refusal(budget: Budget, permitted: [Run], wanted: Run) -> Refusal? {
     some(:over_wattage) => :over_wattage
     some(:battery_too_low) => :battery_too_low
     none => {
-      booked = shares.booked_energy(wanted.room, runs, budget.outlook.now)
-      if booked > budget.unused_share { return :over_room_share }
+      if budget.funds.loans_for(wanted, stopped) is none { return :over_room_share }
       if runs.size > max_permissions { :too_many_runs } else { none }
     }
   }
@@ -71,12 +70,12 @@ pub spec fn is_right_answer(budget: Budget, permitted: [Run], wanted: Run, given
   (given is :yes) == is_allowed(budget, permitted, wanted) and match given {
     :yes => true
     :later(_, start) => is_first_start(budget, permitted, wanted, start)
-      and not fits_plan(budget, as_important(permitted, wanted), wanted)
+      and not fits_without_lesser(budget, permitted, wanted)
     :switch_off(_, off, later) => is_right_list(budget, permitted, wanted, off) and match later {
       some(start) => is_first_start(budget, permitted, wanted, start)
       none => has_no_start_before(budget, permitted, wanted, budget.outlook.until)
     }
-    :no(_) => not fits_plan(budget, as_important(permitted, wanted), wanted)
+    :no(_) => not fits_without_lesser(budget, permitted, wanted)
       and has_no_start_before(budget, permitted, wanted, budget.outlook.until)
   }
 }
@@ -85,7 +84,7 @@ pub fn answer(budget: Budget, permitted: [Run], wanted: Run) -> Answer {
   claim is_right_answer(budget, permitted, wanted, result)
 
   // If only withdrawn runs are in the way, nothing that's permitted has to go.
-  claim if fits_plan(budget, permitted, wanted) and result is not :yes {
+  claim if fits_plan(budget, permitted, wanted, []) and result is not :yes {
     result is :switch_off(:over_wattage, off, _) and every run in off { budget.withdrawn.has(run) }
   }
 
@@ -163,6 +162,11 @@ spec fn as_important(permitted: [Run], wanted: Run) -> [Run] {
   permitted.filter(run => run.priority <= wanted.priority)
 }
 
+spec fn fits_without_lesser(budget: Budget, permitted: [Run], wanted: Run) -> Bool {
+  lesser = permitted.filter(run => run.priority > wanted.priority)
+  fits_plan(budget, as_important(permitted, wanted), wanted, lesser)
+}
+
 // The list has each withdrawn run of other equipment in that time, and then less important
 // permitted ones. With them all stopped, the request is allowed.
 spec fn is_right_list(budget: Budget, permitted: [Run], wanted: Run, off: [Run]) -> Bool {
@@ -200,7 +204,7 @@ fn list_to_switch_off(budget: Budget, permitted: [Run], wanted: Run, lesser: [Ru
 }
 
 spec fn makes_room(budget: Budget, permitted: [Run], wanted: Run, off: [Run]) -> Bool {
-  fits_plan(budget, permitted.filter(run => not off.has(run)), wanted)
+  fits_plan(budget, permitted.filter(run => not off.has(run)), wanted, off)
     and every run in off { permitted.has(run) and run.priority > wanted.priority }
 }
 
@@ -209,7 +213,7 @@ spec fn makes_room(budget: Budget, permitted: [Run], wanted: Run, off: [Run]) ->
 fn runs_to_switch_off(budget: Budget, permitted: [Run], wanted: Run) -> List<Run>? {
   claim match result {
     some(off) => makes_room(budget, permitted, wanted, off)
-    none => not fits_plan(budget, as_important(permitted, wanted), wanted)
+    none => not fits_without_lesser(budget, permitted, wanted)
   }
 
   lesser = permitted
@@ -231,5 +235,5 @@ fn runs_to_switch_off(budget: Budget, permitted: [Run], wanted: Run) -> List<Run
 }
 
 fn fits_without(budget: Budget, permitted: [Run], wanted: Run, off: [Run]) -> Bool {
-  refusal(budget, permitted.filter(run => not off.has(run)), wanted) is none
+  refusal(budget, permitted.filter(run => not off.has(run)), wanted, off) is none
 }

@@ -1,4 +1,5 @@
 import ./samples { dusk, outlook_at, run_of }
+import ./shares
 
 type Step = Int where 0 <= it <= 7
 data Sketch { watts: Step, start: Step, length: Step, priority: Step, is_in_lab: Bool }
@@ -9,24 +10,28 @@ fn run_from(sketch: Sketch, name: Str) -> Run {
   Run { ..run, room: if sketch.is_in_lab { "lab" } else { "ward" } }
 }
 
+fn budget_with(outlook: Outlook, allowance: Int, permitted: [Run]) -> Budget {
+  var balances = Map<Text, Int>()
+  for room in ["lab", "ward"] {
+    balances[room] = allowance - shares.booked_energy(room, permitted, outlook.now)
+  }
+
+  Budget { outlook, funds: Funds { now: outlook.now, balances }, withdrawn: [] }
+}
+
 test "everything on a list to switch off is really in the way" (
   sketches: [Sketch; 8],
   share: Step,
 ) {
-  budget = Budget {
-    outlook: outlook_at(dusk - 180, 800, hours: 4),
-    unused_share: (share + 1) * 6_000,
-    withdrawn: [],
-  }
-
+  (outlook, allowance) = (outlook_at(dusk - 180, 800, hours: 4), (share + 1) * 6_000)
   var permitted = List<Run>()
   for i, sketch in sketches {
     wanted = run_from(sketch, "run-{i}")
-    match answer(budget, permitted, wanted) {
+    match answer(budget_with(outlook, allowance, permitted), permitted, wanted) {
       :yes => permitted.push(wanted)
       :switch_off(_, off, _) => for spared in off {
         left_on = permitted.filter(run => run == spared or not off.has(run))
-        expect answer(budget, left_on, wanted) is not :yes
+        expect answer(budget_with(outlook, allowance, left_on), left_on, wanted) is not :yes
       }
       :later(_, _) | :no(_) => {}
     }
@@ -47,7 +52,7 @@ test "when either of two runs would make room, the less important one is listed"
 
 // Of the limit of 1,000 W, the refrigerator takes 50.
 fn budget_beside(withdrawn: [Run]) -> Budget {
-  Budget { outlook: outlook_at(dusk, 1_000, hours: 1), unused_share: 60_000, withdrawn }
+  Budget { ..budget_with(outlook_at(dusk, 1_000, hours: 1), 60_000, []), withdrawn }
 }
 
 test "equipment counts once in a minute, at the highest watts of its runs" {

@@ -6,6 +6,7 @@ import server/saved_state { Tx }
 import server/store
 import ./access
 import ./forecast { Minute, Outlook, Percent, Priority, Run, System, Watts }
+import ./loans { Funds }
 import ./rations { Answer }
 import ./shares
 import ./shedding
