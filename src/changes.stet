@@ -258,6 +258,7 @@ pub fn State.end_outage(edit self) {
       permitted: [],
       withdrawn: [],
       records: @records,
+      ledger: Ledger.new(),
     })
   }
 
@@ -270,4 +271,5 @@ pub fn State.end_outage(edit self) {
   @permitted = []
   @withdrawn = []
   @outage = none
+  @ledger = Ledger.new()
 }

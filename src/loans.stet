@@ -1,4 +1,5 @@
 // Lends rooms' free energy to another room's run. It's all in watt-minutes.
+import server/store
 import ./forecast { Minute, Run }
 import ./shares
 
@@ -10,6 +11,37 @@ pub spec fn lent_in(loans: [Loan], room: Text) -> Int {
 }
 
 pub fn total(loans: [Loan]) -> Int { loans.sum(loan => loan.energy) }
+
+// What each room has borrowed and lent.
+pub type Ledger {
+  pub readonly borrowed: Map<Text, Int> = Map(),
+  pub readonly lent: Map<Text, Int> = Map(),
+}
+  // Rule 12 in NOTES.md.
+  claim @borrowed.values().sum() == @lent.values().sum()
+
+pub Ledger is store.Row
+
+pub fn Ledger.new() -> Ledger { Ledger {} }
+
+pub fn Ledger.borrowed_by(self, room: Str) -> Int { @borrowed.get(room) else 0 }
+
+pub fn Ledger.lent_by(self, room: Str) -> Int { @lent.get(room) else 0 }
+
+pub fn Ledger.lend(edit self, borrower: Text, loans: [Loan]) {
+  claim every room: Text {
+    @lent_by(room) == (old self).lent_by(room) + lent_in(loans, room)
+      and @borrowed_by(room)
+        == (old self).borrowed_by(room) + if room == borrower { total(loans) } else { 0 }
+  }
+
+  for loan in loans { @add(borrower, loan.room, loan.energy) }
+}
+
+fn Ledger.add(edit self, borrower: Text, lender: Text, energy: Int) {
+  @borrowed.get_or_insert(borrower, 0) += energy
+  @lent.get_or_insert(lender, 0) += energy
+}
 
 pub data Lender { room: Text, keep: Size }
 

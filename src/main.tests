@@ -536,13 +536,16 @@ test "a room gets its share of the spare energy, however it asks" with scenarios
     expect ask("fan", 50).text_at("reason") == "over_room_share"
     expect ask("fan", 29).status() == 201
     rooms = nurse().get("/status")
-    expect rooms.json_at("rooms.ward") == `{"allowance_wh":100,"used_wh":0,"booked_wh":60}`
-    expect rooms.json_at("rooms.lab") == `{"allowance_wh":200,"used_wh":0,"booked_wh":0}`
+    expect rooms.json_at("rooms.ward")
+      == `{"allowance_wh":100,"used_wh":0,"booked_wh":60,"borrowed_wh":0,"lent_wh":0}`
+    expect rooms.json_at("rooms.lab")
+      == `{"allowance_wh":200,"used_wh":0,"booked_wh":0,"borrowed_wh":0,"lent_wh":0}`
 
     // What the ward has used still counts once its run is over, and if the outage is planned again.
     move_clock(30m)
     later = plan_outage(nurse(), today_at("22:00"))
-    expect later.json_at("rooms.ward") == `{"allowance_wh":100,"used_wh":60,"booked_wh":0}`
+    expect later.json_at("rooms.ward")
+      == `{"allowance_wh":100,"used_wh":60,"booked_wh":0,"borrowed_wh":0,"lent_wh":0}`
     expect ask("fan", 20).text_at("reason") == "over_room_share"
     expect ask("fan", 19).status() == 201
     expect ask("centrifuge", 59).status() == 201
@@ -749,6 +752,146 @@ test "how long the battery lasts is given with no outage, up to 7 days ahead" wi
     put_large_system(sun_watts: 79)
     expect report(23).text_at("battery.lasts_until") == "2027-03-08T00:01:00+03:00"
     expect report(24).json_at("battery.lasts_until") == "null"
+  })
+}
+
+fn put_setup(path: Str, body: Str) { expect technician().put(path, body).status() == 204 }
+
+// It's 18:00, and 2,540 Wh are spare until 06:00, which is 254 Wh for each share.
+fn begin_outage_in_five_rooms() {
+  move_clock(6h)
+  put_large_system(sun_watts: 0)
+  for (room, share) in [
+    ("pharmacy", 0),
+    ("maternity", 3),
+    ("theatre", 3),
+    ("lab", 2),
+    ("ward", 2),
+  ] {
+    put_setup("/rooms/{room}", json.object().put("share", share).finish())
+  }
+
+  put_setup("/equipment/fridge", `{"room":"pharmacy","watts":80,"essential":true}`)
+  put_setup("/equipment/oxygen", `{"room":"maternity","watts":350,"priority":1}`)
+  put_setup("/equipment/sterilizer", `{"room":"theatre","watts":1800,"priority":2}`)
+  put_setup("/equipment/centrifuge", `{"room":"lab","watts":200,"priority":3}`)
+  put_setup("/equipment/fan", `{"room":"ward","watts":60,"priority":8}`)
+  put_setup("/equipment/kettle", `{"room":"ward","watts":1500,"priority":9}`)
+  expect plan_outage(nurse(), tomorrow_at("06:00")).status() == 200
+  expect report(90).status() == 200
+}
+
+fn borrow(equipment: Str, minutes: Int, start_at: Str? = none, by: TestClient = nurse()) -> Reply {
+  body = json.object().put("equipment", equipment).put("minutes", minutes).put("borrow", true)
+  by.post(
+    "/requests",
+    (if start_at is some(at) { body.put("start_at", at) } else { body }).finish(),
+  )
+}
+
+fn loans_at(reply: Reply, list: Str) -> List<(Text, Int)> {
+  List.filled_by(reply.int_at("{list}.size"), i => {
+    (reply.text_at("{list}.{i}.room"), reply.int_at("{list}.{i}.wh"))
+  })
+}
+
+fn borrowed_by(granted: Reply) -> List<(Text, Int)> {
+  expect granted.status() == 201
+  loans_at(granted, "run.borrowed")
+}
+
+fn is_refused(reply: Reply, reason: Str) -> Bool {
+  reply.text_at("answer") == "no" and reply.text_at("reason") == reason
+}
+
+fn room_figure(path: Str) -> Int { nurse().get("/status").int_at("rooms.{path}") }
+
+test "oxygen borrows what its room lacks from the ward, which then has that much less"
+    with scenarios {
+  with_server(() => {
+    begin_outage_in_five_rooms()
+    expect is_refused(ask("oxygen", 180), "over_room_share")
+    expect borrow("oxygen", 180).json_at("run.borrowed") == `[{"room":"ward","wh":294}]`
+
+    for _ in 0..2 {
+      status = nurse().get("/status")
+      expect loans_at(status, "permitted.0.borrowed") == [("ward", 294)]
+      expect status.json_at("rooms.maternity")
+        == `{"allowance_wh":762,"used_wh":0,"booked_wh":1056,"borrowed_wh":294,"lent_wh":0}`
+      expect status.json_at("rooms.ward")
+        == `{"allowance_wh":508,"used_wh":0,"booked_wh":0,"borrowed_wh":0,"lent_wh":294}`
+      power_loss()
+      start([])
+    }
+
+    expect is_refused(ask("kettle", 15), "over_room_share")
+    fan = borrow("fan", 60)
+    expect fan.status() == 201 and not fan.contains("borrowed")
+  })
+}
+
+test "more important rooms don't lend, and the floor still comes first" with scenarios {
+  with_server(() => {
+    begin_outage_in_five_rooms()
+    expect is_refused(borrow("sterilizer", 59), "over_room_share")
+    expect is_refused(borrow("oxygen", 480), "battery_too_low")
+    expect room_figure("ward.lent_wh") == 0
+    expect borrowed_by(borrow("sterilizer", 58)) == [("ward", 508), ("lab", 500)]
+  })
+}
+
+test "a room with equipment that's as important doesn't lend, unless that's essential"
+    with scenarios {
+  (lamp, lender) = each(
+    (`{"room":"ward","watts":20,"priority":2}`, ("lab", 468)),
+    (`{"room":"ward","watts":1,"essential":true}`, ("ward", 472)),
+  )
+
+  with_server(() => {
+    begin_outage_in_five_rooms()
+    put_setup("/equipment/lamp", lamp)
+    expect borrowed_by(borrow("sterilizer", 40)) == [(copy lender.0, lender.1)]
+  })
+}
+
+test "a room doesn't lend what it keeps, and can still use it" with scenarios {
+  with_server(() => {
+    begin_outage_in_five_rooms()
+    expect nurse().post("/requests", `{"equipment":"fan","minutes":1,"borrow":"yes"}`).status()
+      == 400
+    put_setup("/rooms/ward", `{"share":2,"keep_wh":400}`)
+    expect borrowed_by(borrow("oxygen", 179)) == [("ward", 108), ("lab", 180)]
+    expect ask("kettle", 15).status() == 201
+  })
+}
+
+test "a room that has overspent borrows the run's own energy and no more" with scenarios {
+  with_server(() => {
+    begin_outage_in_five_rooms()
+    expect ask("oxygen", 119).status() == 201
+    move_clock(2h)
+    status = report(60)
+    expect status.int_at("rooms.maternity.allowance_wh") == 570
+    expect status.int_at("rooms.maternity.used_wh") == 700
+    expect borrowed_by(borrow("oxygen", 59)) == [("ward", 350)]
+  })
+}
+
+test "when two nurses borrow the last of the energy at once, it's lent once" with scenarios {
+  with_server(() => {
+    begin_outage_in_five_rooms()
+    put_setup("/rooms/lab", `{"share":2,"keep_wh":508}`)
+    put_setup("/rooms/theatre", `{"share":3,"keep_wh":762}`)
+    (oxygen, sterilizer) = simulate(
+      only: [],
+      () => tasks.all(
+        () => borrow("oxygen", 179, start_at: today_at("19:00")),
+        () => borrow("sterilizer", 34, by: signed_in("wanjiru")),
+      ),
+    )
+
+    expect [oxygen, sterilizer].count(reply => reply.status() == 201) == 1
+    expect room_figure("ward.lent_wh") == 288
   })
 }
 
@@ -1182,6 +1325,8 @@ fn expect_status_of(clinic: Model) {
       .put("allowance_wh", clinic.allowance(room) / 60)
       .put("used_wh", clinic.used[room].ceil_div(60))
       .put("booked_wh", clinic.booked(clinic.permitted, room).ceil_div(60))
+      .put("borrowed_wh", 0)
+      .put("lent_wh", 0)
     expect status.json_at("rooms.{name}") == expected.finish()
   }
 }

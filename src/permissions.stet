@@ -38,23 +38,29 @@ pub fn State.run_for(self, id: Str, name: Str, start: Minute, minutes: RunMinute
 }
 
 // Answers a request, and gives the permission if that's a yes.
-pub fn State.ask(edit self, wanted: Run, asked_by: Str) -> Answer {
+pub fn State.ask(edit self, wanted: Run, asked_by: Str, may_borrow: Bool = false) -> Answer {
   claim succeeds == ((old self).takes_requests() and wanted.start < (old @outage?.until else 0))
   claim if succeeds {
     (old self).outlook() is some(known)
-      and rations.is_right_answer((old self).budget(known), old @permitted, wanted, result)
+      and rations.is_right_answer(
+        (old self).budget_for(wanted, may_borrow, known),
+        old @permitted,
+        wanted,
+        result,
+      )
   }
 
   claim if succeeds and result is :yes {
     @permitted == old @permitted + [wanted]
       and @is_plan_safe()
       and @withdrawn == (old @withdrawn).filter(run => not takes_over(wanted, run, @now))
-      and @records.row(wanted.id) == Record { run: wanted, asked_by }
+      and @records.row(wanted.id) == Record { run: wanted, asked_by, borrowed: @loans_of(wanted) }
       and identical(self, State {
         ..old self,
         permitted: @permitted,
         withdrawn: @withdrawn,
         records: @records,
+        ledger: @ledger,
       })
   } else {
     identical(self, old self)
@@ -71,10 +77,20 @@ pub fn State.ask(edit self, wanted: Run, asked_by: Str) -> Answer {
     }
   }
 
-  // Rule 4: no room ends up with a larger part of the energy than it has of the shares.
+  // Rules 4 and 12: no room that pays for the run ends up giving a larger part of the energy than
+  // it has of the shares. A lender still has what it asked to keep, too.
   claim if succeeds and result is :yes and (old self).outlook() is some(known) {
-    total = (old self).used_by(wanted.room) + shares.booked_by(wanted.room, @permitted, known.now)
-    (old self).is_within_share(wanted.room, total, known)
+    every room: Text {
+      kept = if room == wanted.room { 0 } else { (@rooms.row(room)?.keep_wh else 0) * 60 }
+      @committed_by(room) <= (old self).committed_by(room)
+        or (old self).is_within_share(room, @committed_by(room) + kept, known)
+    }
+  }
+
+  // Rule 13, and that nothing is lent unless it's asked for.
+  claim every room: Text {
+    @ledger.lent_by(room) == (old @ledger).lent_by(room)
+      or (may_borrow and (old self).may_lend(room, wanted))
   }
 
   // No yes trips the inverter, whichever of the other equipment is on while it runs.
@@ -94,13 +110,15 @@ pub fn State.ask(edit self, wanted: Run, asked_by: Str) -> Answer {
     fail error.bad_request("The grid is due back by then.", code: "bad_start")
   }
 
-  budget = @budget(outlook)
+  budget = @budget_for(wanted, may_borrow, outlook)
   answer = rations.answer(budget, @permitted, wanted)
   if answer is :yes {
     proof wattage.no_choice_overloads(outlook, @permitted + budget.withdrawn, wanted)
+    borrowed = budget.funds.loans_for(wanted) else panic("a run that's allowed can be paid for")
+    @ledger.lend(wanted.room, borrowed)
     @permitted.push(wanted)
     @withdrawn.retain(run => not takes_over(wanted, run, outlook.now))
-    @records.insert(wanted.id, Record { run: wanted, asked_by })
+    @records.insert(wanted.id, Record { run: wanted, asked_by, borrowed })
   }
 
   answer
@@ -121,7 +139,7 @@ fn takes_over(permission: Run, withdrawn: Run, minute: Minute) -> Bool {
   rations.clash(withdrawn, permission) and permission.start <= max(withdrawn.start, minute)
 }
 
-fn State.budget(self, outlook: Outlook) -> rations.Budget {
+fn State.budget_for(self, wanted: Run, may_borrow: Bool, outlook: Outlook) -> rations.Budget {
   claim result.outlook == outlook
   claim result.withdrawn == @withdrawn.filter(run => not @is_essential(run.equipment))
   claim result.funds.now == @now
@@ -129,29 +147,11 @@ fn State.budget(self, outlook: Outlook) -> rations.Budget {
     result.funds.balances.get(room) == @balance_of(room, outlook)
   }
 
-  funds = Funds { now: @now, balances: @balances(outlook) }
+  claim result.funds.lenders == if may_borrow { @lenders_to(wanted) } else { [] }
+
+  lenders: List<Lender> = if may_borrow { @lenders_to(wanted) } else { [] }
+  funds = Funds { now: @now, balances: @balances(outlook), lenders }
   rations.Budget { outlook, funds, withdrawn: @to_switch_off() }
-}
-
-// How much of its allowance a room has given up.
-spec fn State.committed_by(self, room: Text) -> Int {
-  @used_by(room) + shares.booked_by(room, @permitted, @now)
-}
-
-spec fn State.balance_of(self, room: Text, outlook: Outlook) -> Int? {
-  @allowance_for(try @rooms.row(room)?.share, outlook) - @committed_by(room)
-}
-
-// Each room's free energy, but under 0 if the room has overspent.
-fn State.balances(self, outlook: Outlook) -> Map<Text, Int> {
-  claim every room: Text { result.get(room) == @balance_of(room, outlook) }
-
-  var balances = Map<Text, Int>()
-  for room, allowance in @allowances(outlook) {
-    balances[room] = allowance - @used_by(room) - shares.booked_energy(room, @permitted, @now)
-  }
-
-  balances
 }
 
 // Data from before rule 9 may list essential equipment, which is counted already and stays on.

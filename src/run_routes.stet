@@ -17,7 +17,12 @@ pub fn add_routes(edit router: http.Router<Text>) {
   router.write("POST /runs/:id/stop", stop_run)
 }
 
-data NewRequest is Json { equipment: Name, minutes: RunMinutes, start_at: Moment? }
+data NewRequest is Json {
+  equipment: Name,
+  minutes: RunMinutes,
+  start_at: Moment?,
+  borrow: Bool = false,
+}
 
 type Reply = yes(Yes) | switch_off(SwitchOff) | later(Later) | no(No)
 Reply is Json { tag = :member("answer") }
@@ -32,7 +37,7 @@ fn ask(by: Nurse, request: Request, new: NewRequest) -> Response {
     id = tx.new_id()
     start = times.minute_of(new.start_at else tx.now)
     answer = state.change(tx.now, present => {
-      present.ask(present.run_for(id, new.equipment, start, new.minutes), tx.user_id)
+      present.ask(present.run_for(id, new.equipment, start, new.minutes), tx.user_id, new.borrow)
     })
 
     outage = state.outage else panic("requests are only answered during an outage")

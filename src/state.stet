@@ -1,12 +1,12 @@
 // The stored data, and the rules that every change to it has to pass.
-part changes, permissions
+part borrowing, changes, permissions
 
 import error
 import server/saved_state { Tx }
 import server/store
 import ./access
 import ./forecast { Minute, Outlook, Percent, Priority, Run, System, Watts }
-import ./loans { Funds }
+import ./loans { Funds, Ledger, Lender, Loan }
 import ./rations { Answer }
 import ./shares
 import ./shedding
@@ -38,7 +38,13 @@ pub type RunMinutes = Int where 1 <= it <= 24 * 60
 
 // Why a permission ended before its time. `stopped` has the name of whoever gave it back.
 pub type Ending = stopped(Text) | withdrawn | grid_restored
-pub data Record { run: Run, asked_by: Text, ended: (Minute, Ending)? = none }
+
+pub data Record {
+  run: Run,
+  asked_by: Text,
+  ended: (Minute, Ending)? = none,
+  borrowed: List<Loan> = [],  // in the order taken
+}
 
 pub type State {
   pub readonly system: System? = none,
@@ -50,8 +56,9 @@ pub type State {
   pub readonly now: Minute = 0,
   pub readonly battery: Battery? = none,
   pub readonly outage: Outage? = none,
-  pub readonly permitted: List<Run> = [],  // running now, or booked for later
-  pub readonly withdrawn: List<Run> = [],  // not yet known to be switched off
+  pub readonly permitted: List<Run> = [],      // running now, or booked for later
+  pub readonly withdrawn: List<Run> = [],      // not yet known to be switched off
+  pub readonly ledger: Ledger = Ledger.new(),  // of this outage's loans
 }
 
 pub State is store.Tables
@@ -110,10 +117,11 @@ fn is_battery_raised(before: State, after: State) -> Bool {
     or battery.charge > planned
 }
 
-fn State.is_room_within_allowance(self, room: Text) -> Bool {
+// A room that has overspent can still have a run that takes none of its own energy.
+fn State.is_paid_for(self, run: Run) -> Bool {
   outlook = @outlook() else return false
-  allowance = @allowances(outlook).get(room) else return false
-  @used_by(room) + shares.booked_energy(room, @permitted, @now) <= allowance
+  balance = @balances(outlook).get(run.room) else return false
+  balance >= 0 or loans.total(@loans_of(run)) == shares.unspent(run, @now)
 }
 
 fn State.is_clear_of_overload(self, run: Run) -> Bool {
@@ -139,8 +147,18 @@ pub State is saved_state.Stored {
   }
 
   fn rules(before: State, after: State, edit tx: Tx) {
-    State { system, rooms, equipment, records, now, battery: _, outage, permitted, withdrawn } =
-      after
+    State {
+      system,
+      rooms,
+      equipment,
+      records,
+      now,
+      battery: _,
+      outage,
+      permitted,
+      withdrawn,
+      ledger: _,
+    } = after
 
     is_plan_safe = tx.keeps_rule("the permitted runs are safe", after.is_plan_safe())
     proved require is_plan_safe
@@ -187,8 +205,8 @@ pub State is saved_state.Stored {
     proved require kept_use
 
     tx.guard_rule(
-      "a new permission keeps its room within its share",
-      permitted.all(run => before.permitted.has(run) or after.is_room_within_allowance(run.room)),
+      "a new permission takes only free or borrowed energy",
+      permitted.all(run => before.permitted.has(run) or after.is_paid_for(run)),
     )
 
     tx.guard_rule(

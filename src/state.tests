@@ -155,7 +155,7 @@ test "a room's use isn't forgotten until the outage ends" {
 test "a permission that takes a room over its share is never saved" {
   // Of 450 Wh to spare, the lab has 150, which is 75 minutes of the fan.
   (minutes, rule): (Int, Text?) =
-    each((75, none), (76, "a new permission keeps its room within its share"))
+    each((75, none), (76, "a new permission takes only free or borrowed energy"))
   fan = Run { ..run_of("fan", 120, dusk + 10, minutes, priority: 3), room: "lab" }
   expect broken_later(access.nurse_role, state => state.permitted.push(fan)) == rule
 }

@@ -1,6 +1,7 @@
 // What callers are shown. Energy is in whole watt-hours, and times are Kenyan.
 import json { Json }
 import ./forecast { Percent, Priority, Watts }
+import ./loans { Loan }
 import ./shares
 import ./state { Record, State }
 import ./times { kenyan_time }
@@ -58,7 +59,13 @@ fn battery_view(state: State) -> BatteryView? {
 // A projection goes on below zero, where a real battery is just empty.
 fn stored_wh(charge: Int) -> Int { max(charge, 0) / 60 }
 
-pub data RoomView { allowance_wh: Int, used_wh: Int, booked_wh: Int }
+pub data RoomView {
+  allowance_wh: Int,
+  used_wh: Int,
+  booked_wh: Int,
+  borrowed_wh: Int,
+  lent_wh: Int,
+}
 
 fn room_views(state: State) -> Map<Text, RoomView>? {
   if state.outage is none { return none }
@@ -68,6 +75,8 @@ fn room_views(state: State) -> Map<Text, RoomView>? {
       allowance_wh: allowance / 60,
       used_wh: state.used_by(name).ceil_div(60),
       booked_wh: shares.booked_energy(name, state.permitted, state.now).ceil_div(60),
+      borrowed_wh: state.ledger.borrowed_by(name).ceil_div(60),
+      lent_wh: state.ledger.lent_by(name).ceil_div(60),
     }
   }
 
@@ -88,6 +97,13 @@ pub data RunView is Json {
   status: RunStatus,
   ended_early_at: Text?,
   stopped_by: Text?,
+  borrowed: List<LoanView>?,
+}
+
+pub data LoanView { room: Text, wh: Int }
+
+pub fn loan_views(borrowed: [Loan]) -> List<LoanView> {
+  borrowed.map(loan => LoanView { room: loan.room, wh: loan.energy.ceil_div(60) })
 }
 
 pub fn run(state: State, id: Str) -> RunView {
@@ -104,6 +120,7 @@ pub fn run(state: State, id: Str) -> RunView {
     status: run_status(state, record),
     ended_early_at: record.ended.map(((at, _)) => kenyan_time(at)),
     stopped_by: if record.ended is some((_, :stopped(name))) { name } else { none },
+    borrowed: if record.borrowed.is_empty() { none } else { loan_views(record.borrowed) },
   }
 }
 

@@ -1,0 +1,73 @@
+// Which rooms lend to a run, and what each room has left.
+part of state
+
+// How much of its allowance a room has given up.
+spec fn State.committed_by(self, room: Text) -> Int {
+  @used_by(room)
+    + shares.booked_by(room, @permitted, @now)
+    + @ledger.lent_by(room)
+    - @ledger.borrowed_by(room)
+}
+
+spec fn State.balance_of(self, room: Text, outlook: Outlook) -> Int? {
+  @allowance_for(try @rooms.row(room)?.share, outlook) - @committed_by(room)
+}
+
+// Each room's free energy, but under 0 if the room has overspent.
+fn State.balances(self, outlook: Outlook) -> Map<Text, Int> {
+  claim every room: Text { result.get(room) == @balance_of(room, outlook) }
+
+  var balances = Map<Text, Int>()
+  for room, allowance in @allowances(outlook) {
+    spent = @used_by(room) + shares.booked_energy(room, @permitted, @now)
+    balances[room] = allowance + @ledger.borrowed_by(room) - @ledger.lent_by(room) - spent
+  }
+
+  balances
+}
+
+// Rule 13 in NOTES.md.
+spec fn State.may_lend(self, room: Text, wanted: Run) -> Bool {
+  room != wanted.room and every (_, item) in @equipment.entries() {
+    if item.room == room and item.importance is :rationed(priority) { priority > wanted.priority }
+  }
+}
+
+// The rooms that may lend to this run, in the order that they're drained.
+fn State.lenders_to(self, wanted: Run) -> List<Lender> {
+  claim result.all_distinct(lender => lender.room)
+  claim every lender in result {
+    @may_lend(lender.room, wanted)
+      and @rooms.row(lender.room) is some(room)
+      and lender.keep == room.keep_wh * 60
+  }
+
+  claim every (name, _) in @rooms.entries() {
+    if @may_lend(name, wanted) { result.any(lender => lender.room == name) }
+  }
+
+  equipment = @equipment.all().values()
+  @rooms.all()
+    .to_list()
+    .map(
+      ((name, room)) => (
+        top_priority(equipment, name),
+        Lender { room: name, keep: room.keep_wh * 60 },
+      )
+    )
+    .filter(((top, lender)) => lender.room != wanted.room and top > wanted.priority)
+    .sorted_by(((top, lender)) => (-top, lender.room[..]))
+    .map(((_, lender)) => lender)
+}
+
+// The priority of a room's most important equipment. A room with none comes after every priority.
+fn top_priority(equipment: [Equipment], room: Text) -> Int {
+  var top = Int.max_value()
+  for item in equipment {
+    if item.room == room and item.importance is :rationed(priority) { top = min(top, priority) }
+  }
+
+  top
+}
+
+fn State.loans_of(self, run: Run) -> List<Loan> { @records.get(run.id)?.borrowed else [] }
