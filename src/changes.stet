@@ -18,7 +18,7 @@ pub fn State.change<T: Owned>(
 
   @follow_clock(clock)
   outcome = make_change(edit self)
-  @withdraw_unsafe_runs()
+  @withdraw_unsafe_runs(charged_until: @now)
   outcome
 }
 
@@ -144,9 +144,10 @@ pub fn State.is_clock_set_back(self, minute: Minute) -> Bool { minute < @now - 1
 
 // A clock that was set back, as can happen after a power cut, says nothing of the time that passed.
 fn State.restart_clock(edit self, minute: Minute) {
+  charged_until = @now
   @now = minute
   @battery = none
-  @withdraw_unsafe_runs()
+  @withdraw_unsafe_runs(charged_until)
 }
 
 pub fn State.has_recent_reading(self, minute: Minute) -> Bool {
@@ -267,7 +268,7 @@ pub fn State.end_outage(edit self) {
   }
 
   if @outage is none { fail error.not_found("no outage is declared") }
-  for id in @permitted.map(run => run.id) { @record_ending(id, :grid_restored) }
+  for run in copy @permitted { @end_early(run, :grid_restored, charged_until: @now) }
   @permitted = []
   @withdrawn = []
   @outage = none

@@ -1,4 +1,5 @@
-// Lends rooms' free energy to another room's run. It's all in watt-minutes.
+// Lends rooms' free energy to another room's run, and gives back what the run doesn't take. It's
+// all in watt-minutes.
 import server/store
 import ./forecast { Minute, Run }
 import ./shares
@@ -11,6 +12,32 @@ pub spec fn lent_in(loans: [Loan], room: Text) -> Int {
 }
 
 pub fn total(loans: [Loan]) -> Int { loans.sum(loan => loan.energy) }
+
+// A run's loans once it has ended early. Both lists are in the order taken.
+pub data Settlement { standing: List<Loan>, returned: List<Loan> }
+
+// The energy that a run won't now take goes back to its lenders, the last one first.
+pub fn settle(loans: [Loan], unspent: Int) -> Settlement {
+  claim if unspent >= 0 { total(result.returned) == min(unspent, total(loans)) }
+  claim every room: Text {
+    lent_in(result.standing, room) + lent_in(result.returned, room) == lent_in(loans, room)
+  }
+
+  // Of the loans that stand, only the last can have been cut.
+  claim result.standing.size <= loans.size and every i, loan in result.standing {
+    loan.room == loans[i].room and (loan == loans[i] or i == result.standing.size - 1)
+  }
+
+  var taken = total(loans) - unspent, standing = List<Loan>(), returned = List<Loan>()
+  for loan in loans {
+    stands = taken.clamp(0, loan.energy)
+    if stands > 0 { standing.push(Loan { ..loan, energy: stands }) }
+    if stands < loan.energy { returned.push(Loan { ..loan, energy: loan.energy - stands }) }
+    taken -= loan.energy
+  }
+
+  Settlement { standing, returned }
+}
 
 // What each room has borrowed and lent.
 pub type Ledger {
@@ -36,6 +63,16 @@ pub fn Ledger.lend(edit self, borrower: Text, loans: [Loan]) {
   }
 
   for loan in loans { @add(borrower, loan.room, loan.energy) }
+}
+
+pub fn Ledger.repay(edit self, borrower: Text, returned: [Loan]) {
+  claim every room: Text {
+    @lent_by(room) == (old self).lent_by(room) - lent_in(returned, room)
+      and @borrowed_by(room)
+        == (old self).borrowed_by(room) - if room == borrower { total(returned) } else { 0 }
+  }
+
+  for loan in returned { @add(borrower, loan.room, -loan.energy) }
 }
 
 fn Ledger.add(edit self, borrower: Text, lender: Text, energy: Int) {

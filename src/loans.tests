@@ -35,3 +35,16 @@ test "stopping a run frees what it has yet to take, after what its room has over
 test "a run doesn't borrow what its room has overspent" {
   expect loans_for(10, ward_balance: -500) == [("lab", 10)]
 }
+
+test "what a run won't take goes back to its last lender first, up to what each lent" {
+  (unspent, standing, returned): (Int, List<(Text, Int)>, List<(Text, Int)>) = each(
+    (0, [("ward", 5), ("lab", 3)], []),
+    (2, [("ward", 5), ("lab", 1)], [("lab", 2)]),
+    (3, [("ward", 5)], [("lab", 3)]),
+    (4, [("ward", 4)], [("ward", 1), ("lab", 3)]),
+    (9, [], [("ward", 5), ("lab", 3)]),
+  )
+
+  settled = settle([Loan { room: "ward", energy: 5 }, Loan { room: "lab", energy: 3 }], unspent)
+  expect pairs(settled.standing) == standing and pairs(settled.returned) == returned
+}

@@ -877,6 +877,81 @@ test "a room that has overspent borrows the run's own energy and no more" with s
   })
 }
 
+// Returns the id of a run of 1,750 Wh, which has now taken 1,050.
+fn run_oxygen_until_21_00() -> Text {
+  begin_outage_in_five_rooms()
+  granted = borrow("oxygen", 299)
+  expect borrowed_by(granted) == [("ward", 508), ("lab", 480)]
+  move_clock(3h)
+  granted.text_at("run.id")
+}
+
+type EarlyEnd = stopped | low_reading | clock_back
+
+test "a run that ends early gives back what it won't take, once, to the last lender first"
+    with scenarios {
+  ending = each(EarlyEnd.all)
+  with_server(() => {
+    id = run_oxygen_until_21_00()
+    match ending {
+      :stopped => expect loans_at(stop(id), "borrowed") == [("ward", 288)]
+      :low_reading => expect loans_at(report(45), "switch_off.0.borrowed") == [("ward", 288)]
+      :clock_back => {
+        expect report(60).int_at("permitted.size") == 1
+        move_clock(-4h)
+      }
+    }
+
+    expect loans_at(stop(id), "borrowed") == [("ward", 288)]
+    power_loss()
+    start([])
+    status = report(45)
+    expect status.int_at("rooms.maternity.used_wh") == 1_050
+    expect status.int_at("rooms.maternity.borrowed_wh") == 288
+    expect status.int_at("rooms.ward.lent_wh") == 288 and status.int_at("rooms.lab.lent_wh") == 0
+  })
+}
+
+test "the grid's return gives back too, and the next outage starts with no loans" with scenarios {
+  with_server(() => {
+    id = run_oxygen_until_21_00()
+    expect technician().delete("/outage").status() == 200
+    expect loans_at(nurse().get("/runs/{id}"), "borrowed") == [("ward", 288)]
+
+    expect plan_outage(nurse(), tomorrow_at("06:00")).status() == 200
+    expect report(60).int_at("rooms.maternity.borrowed_wh") == 0
+    expect room_figure("ward.lent_wh") == 0
+  })
+}
+
+test "loans are counted exactly, and each figure is rounded up when it's shown" with scenarios {
+  with_server(() => {
+    begin_outage_in_five_rooms()
+    first = borrow("oxygen", 130)
+    expect borrowed_by(first) == [("ward", 3)]
+    expect borrowed_by(borrow("oxygen", 3, start_at: today_at("22:00"))) == [("ward", 24)]
+    expect room_figure("ward.lent_wh") == 26 and room_figure("maternity.borrowed_wh") == 26
+
+    expect not stop(first.text_at("run.id")).contains("borrowed")
+    expect room_figure("ward.lent_wh") == 24
+  })
+}
+
+test "a loan stands whatever happens to readings, shares, priorities or what's kept"
+    with scenarios {
+  with_server(() => {
+    begin_outage_in_five_rooms()
+    expect borrowed_by(borrow("oxygen", 180)) == [("ward", 294)]
+    put_setup("/rooms/ward", `{"share":0,"keep_wh":5000}`)
+    put_setup("/equipment/kettle", `{"room":"ward","watts":1500,"priority":1}`)
+    for percent in [100, 65] {
+      status = report(percent)
+      expect loans_at(status, "permitted.0.borrowed") == [("ward", 294)]
+      expect status.int_at("rooms.ward.lent_wh") == 294
+    }
+  })
+}
+
 test "when two nurses borrow the last of the energy at once, it's lent once" with scenarios {
   with_server(() => {
     begin_outage_in_five_rooms()

@@ -240,6 +240,7 @@ pub fn State.stop(edit self, id: Str, stopped_by: Str) {
     permitted: @permitted,
     withdrawn: @withdrawn,
     records: @records,
+    ledger: @ledger,
   })
 
   claim if succeeds {
@@ -248,7 +249,10 @@ pub fn State.stop(edit self, id: Str, stopped_by: Str) {
   }
 
   if not @records.has(id) { fail error.not_found() }
-  if @permitted.any(run => run.id == id) { @record_ending(id, :stopped(stopped_by)) }
+  if @permitted.first_where(run => run.id == id) is some(run) {
+    @end_early(run, :stopped(stopped_by), charged_until: @now)
+  }
+
   @permitted.retain(run => run.id != id)
   @withdrawn.retain(run => run.id != id)
 }
@@ -262,6 +266,7 @@ spec fn State.is_shed_from(self, proposed: State) -> Bool {
     permitted: @permitted,
     withdrawn: @withdrawn,
     records: @records,
+    ledger: @ledger,
   })
     and is_permutation(@permitted + lost, proposed.permitted)
     and (lost.is_empty() or not proposed.can_carry(proposed.permitted))
@@ -274,7 +279,7 @@ spec fn State.is_shed_from(self, proposed: State) -> Bool {
     }
 }
 
-fn State.withdraw_unsafe_runs(edit self) {
+fn State.withdraw_unsafe_runs(edit self, charged_until: Minute) {
   claim @is_plan_safe()
   claim @is_shed_from(old self)
   claim if (old self).outlook() is some(known) and forecast.is_safe(known, old @permitted) {
@@ -296,7 +301,7 @@ fn State.withdraw_unsafe_runs(edit self) {
   for at, run in verdict.withdrawn {
     invariant every done in verdict.withdrawn[..at] { @has_ended(done.id, :withdrawn) }
 
-    @record_ending(run.id, :withdrawn)
+    @end_early(run, :withdrawn, charged_until)
   }
 
   @withdrawn.extend(verdict.withdrawn)
@@ -307,7 +312,11 @@ spec fn State.has_ended(self, id: Text, ending: Ending) -> Bool {
   @records.row(id)?.ended is some((_, how)) and how == ending
 }
 
-fn State.record_ending(edit self, id: Str, ending: Ending) {
-  ended = (@now, ending)
-  if not @records.update(id, record => record.ended = ended) { panic("every run has a record") }
+// Records why the run ended, and gives back to its lenders the energy that it would have taken
+// after `charged_until`. That's now, unless the clock was set back.
+fn State.end_early(edit self, run: Run, ending: Ending, charged_until: Minute) {
+  record = @records.get(run.id) else panic("every run has a record")
+  settled = loans.settle(record.borrowed, shares.unspent(run, charged_until))
+  @ledger.repay(run.room, settled.returned)
+  @records.put(run.id, Record { ..record, ended: (@now, ending), borrowed: settled.standing })
 }

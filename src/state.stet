@@ -43,7 +43,7 @@ pub data Record {
   run: Run,
   asked_by: Text,
   ended: (Minute, Ending)? = none,
-  borrowed: List<Loan> = [],  // in the order taken
+  borrowed: List<Loan> = [],  // in the order taken, less what was given back
 }
 
 pub type State {
