@@ -71,3 +71,8 @@ fn top_priority(equipment: [Equipment], room: Text) -> Int {
 }
 
 fn State.loans_of(self, run: Run) -> List<Loan> { @records.get(run.id)?.borrowed else [] }
+
+// What becomes of a run's loans if it takes no more energy after `charged_until`.
+fn State.settle(self, run: Run, charged_until: Minute) -> loans.Settlement {
+  loans.settle(@loans_of(run), shares.unspent(run, charged_until))
+}

@@ -85,13 +85,17 @@ pub data Lender { room: Text, keep: Size }
 // All that a run can be paid from.
 pub data Funds {
   now: Minute,
-  balances: Map<Text, Int>,    // A room's balance is its free energy, but can be under 0.
+  balances: Map<Text, Int>,  // A room's balance is its free energy, but can be under 0.
   lenders: List<Lender> = [],  // in the order that they're drained
+  returns: Map<Run, List<Loan>> = Map(),  // what stopping a permitted run would give back
 }
 
 // What stopping a permitted run would add to a room's balance.
 pub spec fn freed_by(funds: Funds, run: Run, room: Text) -> Int {
-  if run.room == room { run.watts * max(0, run.end - max(run.start, funds.now)) } else { 0 }
+  returned = funds.returns.get(run) else []
+  unspent = run.watts * max(0, run.end - max(run.start, funds.now))
+  lent_in(returned, room)
+    + if run.room == room { unspent - returned.sum(loan => loan.energy) } else { 0 }
 }
 
 // A room's free energy, once these runs are stopped.
@@ -139,7 +143,9 @@ fn Funds.balances_without(self, stopped: [Run]) -> Map<Text, Int> {
 
   var balances = copy @balances
   for run in stopped {
-    balances.get_or_insert(run.room, 0) += shares.unspent(run, @now)
+    returned = @returns.get(run) else []
+    for loan in returned { balances.get_or_insert(loan.room, 0) += loan.energy }
+    balances.get_or_insert(run.room, 0) += shares.unspent(run, @now) - total(returned)
   }
 
   balances

@@ -952,6 +952,57 @@ test "a loan stands whatever happens to readings, shares, priorities or what's k
   })
 }
 
+fn is_told_to_stop(advice: Reply, id: Text) -> Bool {
+  advice.text_at("answer") == "switch_off"
+    and advice.text_at("reason") == "over_room_share"
+    and listed_ids(advice, "switch_off") == [id]
+    and not advice.contains(`"start_at"`)
+}
+
+test "with borrow, a list may name another room's run, to free energy to lend" with scenarios {
+  with_server(() => {
+    begin_outage_in_five_rooms()
+    kettle = ask("kettle", 15, start_at: today_at("19:00")).text_at("run.id")
+    expect is_refused(ask("sterilizer", 58), "over_room_share")
+    expect is_told_to_stop(borrow("sterilizer", 58), kettle)
+    expect stop(kettle).status() == 200
+    expect borrowed_by(borrow("sterilizer", 58)) == [("ward", 508), ("lab", 500)]
+  })
+}
+
+test "with borrow, a later start is offered that needs a loan" with scenarios {
+  with_server(() => {
+    begin_outage_in_five_rooms()
+    expect ask("oxygen", 19).status() == 201
+    expect is_refused(ask("sterilizer", 40), "over_wattage")
+
+    advice = borrow("sterilizer", 40)
+    expect advice.text_at("answer") == "later" and advice.text_at("start_at") == today_at("18:30")
+    expect borrowed_by(borrow("sterilizer", 40, start_at: today_at("18:30"))) == [("ward", 468)]
+  })
+}
+
+test "a list counts what a run would give back for its lender, and not for its own room"
+    with scenarios {
+  room = each("ward", "lab")
+  with_server(() => {
+    begin_outage_in_five_rooms()
+    centrifuge = borrow("centrifuge", 299)
+    expect borrowed_by(centrifuge) == [("ward", 492)]
+
+    // Once the centrifuge is stopped, each of the two rooms has 508 Wh.
+    suction = json.object().put("room", room).put("watts", 600).put("priority", 1)
+    put_setup("/equipment/suction", suction.finish())
+    expect is_refused(ask("suction", 50), "over_room_share")
+    advice = ask("suction", 49)
+    expect is_told_to_stop(advice, centrifuge.text_at("run.id"))
+    expect loans_at(advice, "switch_off.0.borrowed") == [("ward", 492)]
+
+    expect stop(centrifuge.text_at("run.id")).status() == 200
+    expect ask("suction", 49).status() == 201
+  })
+}
+
 test "when two nurses borrow the last of the energy at once, it's lent once" with scenarios {
   with_server(() => {
     begin_outage_in_five_rooms()

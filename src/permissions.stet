@@ -148,9 +148,11 @@ fn State.budget_for(self, wanted: Run, may_borrow: Bool, outlook: Outlook) -> ra
   }
 
   claim result.funds.lenders == if may_borrow { @lenders_to(wanted) } else { [] }
+  claim every run in @permitted { result.funds.returns.get(run) == @settle(run, @now).returned }
 
   lenders: List<Lender> = if may_borrow { @lenders_to(wanted) } else { [] }
-  funds = Funds { now: @now, balances: @balances(outlook), lenders }
+  returns = Map.of(@permitted, run => (run, @settle(run, @now).returned))
+  funds = Funds { now: @now, balances: @balances(outlook), lenders, returns }
   rations.Budget { outlook, funds, withdrawn: @to_switch_off() }
 }
 
@@ -316,7 +318,7 @@ spec fn State.has_ended(self, id: Text, ending: Ending) -> Bool {
 // after `charged_until`. That's now, unless the clock was set back.
 fn State.end_early(edit self, run: Run, ending: Ending, charged_until: Minute) {
   record = @records.get(run.id) else panic("every run has a record")
-  settled = loans.settle(record.borrowed, shares.unspent(run, charged_until))
+  settled = @settle(run, charged_until)
   @ledger.repay(run.room, settled.returned)
   @records.put(run.id, Record { ..record, ended: (@now, ending), borrowed: settled.standing })
 }
