@@ -70,6 +70,12 @@ fn top_priority(equipment: [Equipment], room: Text) -> Int {
   top
 }
 
+// Returns the loans that a request would take with `borrow`, or none if it would still be refused.
+pub fn State.could_borrow(self, wanted: Run) -> List<Loan>? {
+  budget = @budget_for(wanted, may_borrow: true, outlook: try @outlook())
+  if rations.allows(budget, @permitted, wanted) { budget.funds.loans_for(wanted) } else { none }
+}
+
 fn State.loans_of(self, run: Run) -> List<Loan> { @records.get(run.id)?.borrowed else [] }
 
 // What becomes of a run's loans if it takes no more energy after `charged_until`.

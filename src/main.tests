@@ -810,7 +810,9 @@ test "oxygen borrows what its room lacks from the ward, which then has that much
     with scenarios {
   with_server(() => {
     begin_outage_in_five_rooms()
-    expect is_refused(ask("oxygen", 180), "over_room_share")
+    refused = ask("oxygen", 180)
+    expect is_refused(refused, "over_room_share")
+    expect refused.json_at("could_borrow") == `[{"room":"ward","wh":294}]`
     expect borrow("oxygen", 180).json_at("run.borrowed") == `[{"room":"ward","wh":294}]`
 
     for _ in 0..2 {
@@ -824,7 +826,8 @@ test "oxygen borrows what its room lacks from the ward, which then has that much
       start([])
     }
 
-    expect is_refused(ask("kettle", 15), "over_room_share")
+    kettle = ask("kettle", 15)
+    expect is_refused(kettle, "over_room_share") and not kettle.contains("could_borrow")
     fan = borrow("fan", 60)
     expect fan.status() == 201 and not fan.contains("borrowed")
   })
@@ -1000,6 +1003,32 @@ test "a list counts what a run would give back for its lender, and not for its o
 
     expect stop(centrifuge.text_at("run.id")).status() == 200
     expect ask("suction", 49).status() == 201
+  })
+}
+
+test "a list to switch off says what could be borrowed instead" with scenarios {
+  with_server(() => {
+    begin_outage_in_five_rooms()
+    put_setup("/equipment/warmer", `{"room":"maternity","watts":600,"priority":4}`)
+    warmer = ask("warmer", 59).text_at("run.id")
+    advice = ask("oxygen", 119)
+    expect is_told_to_stop(advice, warmer)
+    expect loans_at(advice, "could_borrow") == [("ward", 508), ("lab", 30)]
+    expect borrowed_by(borrow("oxygen", 119)) == [("ward", 508), ("lab", 30)]
+  })
+}
+
+test "borrowing isn't offered while withdrawn equipment would still be in the way" with scenarios {
+  with_server(() => {
+    begin_outage_in_five_rooms()
+    kettle = ask("kettle", 15).text_at("run.id")
+    expect report(20).int_at("switch_off.size") == 1 and report(90).status() == 200
+    refused = ask("sterilizer", 40)
+    expect is_refused(refused, "over_room_share") and not refused.contains("could_borrow")
+    expect_over_wattage(borrow("sterilizer", 40), [kettle], start_at: "18:30")
+
+    expect stop(kettle).status() == 200
+    expect loans_at(ask("sterilizer", 40), "could_borrow") == [("ward", 468)]
   })
 }
 

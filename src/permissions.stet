@@ -93,6 +93,11 @@ pub fn State.ask(edit self, wanted: Run, asked_by: Str, may_borrow: Bool = false
       or (may_borrow and (old self).may_lend(room, wanted))
   }
 
+  // Rule 5: what `could_borrow` says is what a request with `borrow` gets.
+  claim if succeeds and may_borrow {
+    (old self).could_borrow(wanted) == if result is :yes { some(@loans_of(wanted)) } else { none }
+  }
+
   // No yes trips the inverter, whichever of the other equipment is on while it runs.
   claim if succeeds and result is :yes and (old self).outlook() is some(known) {
     every on: List<Run> {

@@ -102,6 +102,14 @@ pub fn answer(budget: Budget, permitted: [Run], wanted: Run) -> Answer {
   }
 }
 
+// Whether `answer` would be a yes, without working out any advice.
+pub fn allows(budget: Budget, permitted: [Run], wanted: Run) -> Bool {
+  claim result == is_allowed(budget, permitted, wanted)
+
+  refusal(budget, permitted, wanted) is none
+    and overloaded_minutes(budget, permitted, wanted, wanted.end).is_empty()
+}
+
 fn overloaded_minutes(budget: Budget, permitted: [Run], wanted: Run, end: Minute) -> List<Minute> {
   wattage.overloaded_minutes(budget.outlook, permitted + budget.withdrawn, wanted, end)
 }

@@ -8,7 +8,7 @@ import ./live
 import ./rations { Refusal }
 import ./state { database, Name, RunMinutes }
 import ./times { kenyan_time }
-import ./views { RunView }
+import ./views { LoanView, RunView }
 
 pub fn add_routes(edit router: http.Router<Text>) {
   // Trying every start in a week takes a sixth of a second, and a clinic's computer may be slow.
@@ -28,17 +28,32 @@ type Reply = yes(Yes) | switch_off(SwitchOff) | later(Later) | no(No)
 Reply is Json { tag = :member("answer") }
 
 data Yes { run: RunView }
-data SwitchOff { reason: Refusal, switch_off: List<RunView>, start_at: Text? }
+
+data SwitchOff {
+  reason: Refusal,
+  switch_off: List<RunView>,
+  start_at: Text?,
+  could_borrow: List<LoanView>?,
+}
+
+// A request that can wait has no need to borrow, since a run takes as much energy at any start.
 data Later { reason: Refusal, start_at: Text }
-data No { reason: Refusal, grid_due_at: Text }
+data No { reason: Refusal, grid_due_at: Text, could_borrow: List<LoanView>? }
 
 fn ask(by: Nurse, request: Request, new: NewRequest) -> Response {
   response = database.write(request, by.caller, (state, tx) => {
     id = tx.new_id()
     start = times.minute_of(new.start_at else tx.now)
-    answer = state.change(tx.now, present => {
-      present.ask(present.run_for(id, new.equipment, start, new.minutes), tx.user_id, new.borrow)
+    (wanted, answer) = state.change(tx.now, present => {
+      run = present.run_for(id, new.equipment, start, new.minutes)
+      (run, present.ask(run, tx.user_id, new.borrow))
     })
+
+    could_borrow: List<LoanView>? = if answer is :yes or new.borrow {
+      none
+    } else {
+      state.could_borrow(wanted).map(borrowed => views.loan_views(borrowed))
+    }
 
     outage = state.outage else panic("requests are only answered during an outage")
     reply: Reply = match answer {
@@ -47,9 +62,10 @@ fn ask(by: Nurse, request: Request, new: NewRequest) -> Response {
         reason,
         switch_off: off.map(run => views.run(state, run.id)),
         start_at: later.map(minute => kenyan_time(minute)),
+        could_borrow,
       })
       :later(reason, later) => :later(Later { reason, start_at: kenyan_time(later) })
-      :no(reason) => :no(No { reason, grid_due_at: kenyan_time(outage.until) })
+      :no(reason) => :no(No { reason, grid_due_at: kenyan_time(outage.until), could_borrow })
     }
 
     http.json_of(if answer is :yes { 201 } else { 200 }, reply)
