@@ -1032,6 +1032,45 @@ test "borrowing isn't offered while withdrawn equipment would still be in the wa
   })
 }
 
+test "empty rooms lend first, by name, and can't then be removed until the outage ends"
+    with scenarios {
+  with_server(() => {
+    begin_outage_in_five_rooms()
+    for room in ["office", "hall"] { put_setup("/rooms/{room}", `{"share":5}`) }
+    granted = borrow("oxygen", 179)
+    expect borrowed_by(granted) == [("hall", 635), ("office", 34)]
+    expect technician().delete("/rooms/hall").status() == 409
+
+    move_clock(3h)
+    expect status_of(granted) == "finished"
+    expect technician().delete("/rooms/hall").status() == 409
+    expect technician().delete("/equipment/oxygen").status() == 204
+    expect technician().delete("/rooms/maternity").status() == 409
+
+    expect technician().delete("/outage").status() == 200
+    for room in ["hall", "maternity"] {
+      expect technician().delete("/rooms/{room}").status() == 204
+    }
+
+    expect loans_at(nurse().get("/runs/{granted.text_at("run.id")}"), "borrowed")
+      == [("hall", 635), ("office", 34)]
+  })
+}
+
+test "a room can be removed once its loans are all given back" with scenarios {
+  with_server(() => {
+    begin_outage_in_five_rooms()
+    put_setup("/rooms/hall", `{"share":10}`)
+    granted = borrow("oxygen", 179)
+    expect borrowed_by(granted) == [("hall", 669)]
+    expect stop(granted.text_at("run.id")).status() == 200
+    expect technician().delete("/equipment/oxygen").status() == 204
+    for room in ["hall", "maternity"] {
+      expect technician().delete("/rooms/{room}").status() == 204
+    }
+  })
+}
+
 test "when two nurses borrow the last of the energy at once, it's lent once" with scenarios {
   with_server(() => {
     begin_outage_in_five_rooms()

@@ -157,7 +157,7 @@ pub State is saved_state.Stored {
       outage,
       permitted,
       withdrawn,
-      ledger: _,
+      ledger,
     } = after
 
     is_plan_safe = tx.keeps_rule("the permitted runs are safe", after.is_plan_safe())
@@ -241,6 +241,13 @@ pub State is saved_state.Stored {
       "all equipment is in a listed room",
       equipment.all().values().all(item => rooms.has(item.room)),
       message: "Equipment has to be in a room that's listed.",
+    )
+
+    tx.guard_rule(
+      "a room with a loan standing is listed",
+      ledger.borrowed.all((room, energy) => energy == 0 or rooms.has(room))
+        and ledger.lent.all((room, energy) => energy == 0 or rooms.has(room)),
+      message: "A room that has borrowed or lent can't be removed until the outage ends.",
     )
 
     tx.guard_rule(
