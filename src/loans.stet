@@ -55,6 +55,8 @@ pub fn Ledger.borrowed_by(self, room: Str) -> Int { @borrowed.get(room) else 0 }
 
 pub fn Ledger.lent_by(self, room: Str) -> Int { @lent.get(room) else 0 }
 
+pub fn Ledger.total(self) -> Int { @lent.values().sum() }
+
 pub fn Ledger.lend(edit self, borrower: Text, loans: [Loan]) {
   claim every room: Text {
     @lent_by(room) == (old self).lent_by(room) + lent_in(loans, room)

@@ -124,6 +124,14 @@ fn State.is_paid_for(self, run: Run) -> Bool {
   balance >= 0 or loans.total(@loans_of(run)) == shares.unspent(run, @now)
 }
 
+fn State.has_fair_loans(self, run: Run) -> Bool {
+  borrowed = @loans_of(run)
+  if borrowed.is_empty() { return true }
+  balances = @balances(@outlook() else return false)
+  able = @lenders_to(run).filter(lender => balances[lender.room] >= lender.keep)
+  borrowed.all(loan => able.any(lender => lender.room == loan.room))
+}
+
 fn State.is_clear_of_overload(self, run: Run) -> Bool {
   outlook = @outlook() else return false
   wattage.overloaded_minutes(outlook, @permitted + @to_switch_off(), run, run.end).is_empty()
@@ -207,6 +215,26 @@ pub State is saved_state.Stored {
     tx.guard_rule(
       "a new permission takes only free or borrowed energy",
       permitted.all(run => before.permitted.has(run) or after.is_paid_for(run)),
+    )
+
+    tx.guard_rule(
+      "a room only lends what it can spare, to more important equipment",
+      permitted.all(run => before.permitted.has(run) or after.has_fair_loans(run)),
+    )
+
+    newly_borrowed = records.total_change(before.records, record => loans.total(record.borrowed))
+    tx.guard_rule(
+      "the rooms have lent what the outage's runs have borrowed",
+      i128(ledger.total())
+        == if outage is none { 0 } else { before.ledger.total() + newly_borrowed },
+    )
+
+    tx.guard_rule(
+      "a run's loans stand unless it ends early",
+      records.all_changes(
+        before.records,
+        (_, was, row) => was is none or was?.borrowed == row?.borrowed or row?.ended is not none,
+      ),
     )
 
     tx.guard_rule(

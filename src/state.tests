@@ -160,6 +160,50 @@ test "a permission that takes a room over its share is never saved" {
   expect broken_later(access.nurse_role, state => state.permitted.push(fan)) == rule
 }
 
+// Gives the permission as a faulty route might, with a loan of this many watt-hours.
+fn State.permit_with_loan(edit self, run: Run, lender: Text, wh: Int) {
+  borrowed: List<Loan> = [Loan { room: lender, energy: wh * 60 }]
+  @permitted.push(run)
+  @records.insert(run.id, Record { run, asked_by: "amina", borrowed })
+  @ledger.lend(run.room, borrowed)
+}
+
+test "a loan that a room can't spare, or to equipment that isn't more important, is never saved" {
+  // The lab has 150 Wh. The ward has 260 free, and the run takes 320.
+  rule = "a room only lends what it can spare, to more important equipment"
+  (keep_wh, priority, lender, wh, broken): (Keep, Priority, Text, Int, Text?) = each(
+    (90, 2, "lab", 60, none),
+    (91, 2, "lab", 60, rule),
+    (0, 2, "lab", 151, rule),
+    (0, 1, "lab", 60, rule),
+    (0, 2, "attic", 60, rule),
+    (0, 2, "lab", 59, "a new permission takes only free or borrowed energy"),
+  )
+
+  expect broken_later(access.technician_role, state => {
+    state.rooms.put("lab", Room { share: 1, keep_wh })
+    state.equipment.put("fan", Equipment { room: "lab", watts: 1, importance: :rationed(priority) })
+    state.permit_with_loan(run_of("sterilizer", 800, dusk + 10, 24), lender, wh)
+  }) == broken
+}
+
+test "a loan isn't forgotten while its run goes on, or kept after the outage" {
+  var before = clinic_at_dusk()
+  expect before.ask(run_of("sterilizer", 800, dusk, 24), "amina", may_borrow: true) is :yes
+  (role, rule) =
+    (access.technician_role, "the rooms have lent what the outage's runs have borrowed")
+  expect broken_rule(before, dusk, role, state => state.ledger = Ledger.new()) == rule
+  expect broken_rule(before, dusk, role, state => {
+    state.end_outage()
+    state.ledger = before.ledger
+  }) == rule
+
+  expect broken_rule(before, dusk, role, state => {
+    state.ledger = Ledger.new()
+    _ = state.records.update("sterilizer", record => record.borrowed = [])
+  }) == "a run's loans stand unless it ends early"
+}
+
 test "a permission that could overload beside withdrawn equipment is never saved" {
   // The refrigerator, the lamp and the sterilizer take 890 W of the 1,000.
   (watts, rule): (Watts, Text?) =
