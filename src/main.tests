@@ -7,7 +7,7 @@ import server/request_search
 import server/scenarios {
   Reply, TestClient, anonymous, as_user, day, kill, move_clock, power_loss, start, stored_rows,
 }
-import ./model { Item, Model, Permit, Plant }
+import ./model { Item, Loan, Model, Permit, Plant, room_names }
 
 const tokens: List<Text> = [
   "TECHNICIAN_TOKENS=otieno:token-that-belongs-to-otieno",
@@ -1265,7 +1265,7 @@ test "no sequence of requests breaks a rule" (seed: request_search.Seed) with sc
 type Pick = Int where 0 <= it <= 3
 type Span = Int where 1 <= it <= 60
 type Device = sterilizer | centrifuge | lamp | fan
-data Wish { device: Device, minutes: Span, delay: Span?, takes_advice: Bool }
+data Wish { device: Device, minutes: Span, delay: Span?, takes_advice: Bool, borrows: Bool }
 
 type Event =
   | minutes_pass(Span, Bool)  // and whether the monitor then stays silent
@@ -1275,13 +1275,11 @@ type Event =
   | grid_flickers
   | plant_changes(Pick, Pick, Pick, Pick)
   | fridge_changes(Pick)
-  | share_changes(Bool, Pick)
-  | device_changes(Device, Bool, Pick, Pick)
+  | room_changes(Pick, Pick, Pick)
+  | device_changes(Device, Pick, Pick, Pick)
   | device_becomes_essential(Device)
   | clock_goes_back(Span)
   | power_fails
-
-const room_names: List<Text> = ["ward", "lab"]
 
 fn time_of(minute: Int) -> Text { "{Moment.from_seconds(minute * 60)}" }
 
@@ -1308,9 +1306,9 @@ fn put_fridge(watts: Int) -> Reply {
   technician().put("/equipment/fridge", body.finish())
 }
 
-fn put_share(room: Int, share: Int) {
-  body = json.object().put("share", share).finish()
-  expect technician().put("/rooms/{room_names[room]}", body).status() == 204
+fn put_room(clinic: Model, room: Int) {
+  body = json.object().put("share", clinic.shares[room]).put("keep_wh", clinic.keep_wh[room])
+  put_setup("/rooms/{room_names[room]}", body.finish())
 }
 
 fn put_item(name: Str, item: Item) -> Reply {
@@ -1334,7 +1332,7 @@ fn start_model_clinic() -> Model {
     now,
     plant: Plant { capacity_wh: 1_000, floor_percent: 20, max_watts: 1_000, sun_watts: 100 },
     fridge_watts: 50,
-    shares: [2, 1],
+    shares: [2, 1, 0, 0],
     items: Map.of_pairs([
       ("sterilizer", Item { room: 0, watts: 800, priority: 1 }),
       ("centrifuge", Item { room: 1, watts: 200, priority: 2 }),
@@ -1344,7 +1342,7 @@ fn start_model_clinic() -> Model {
     until: now + 300,
   }
 
-  for room, share in clinic.shares { put_share(room, share) }
+  for room in 0..4 { put_room(clinic, room) }
   for name, item in clinic.items { expect put_item(name, item).status() == 204 }
   expect put_plant(clinic.plant).status() == 204 and put_fridge(50).status() == 204
   expect plan_outage(nurse(), time_of(clinic.until)).status() == 200
@@ -1378,13 +1376,9 @@ fn live_through(edit clinic: Model, event: Event) {
     }
     :grid_flickers => {
       expect technician().delete("/outage").status() == 200
-      clinic = Model {
-        ..clinic,
-        until: clinic.now + 300,
-        used: [0, 0],
-        permitted: [],
-        switch_off: [],
-      }
+      for run in copy clinic.permitted { clinic.stop(run.id) }
+      expect_loans_of(clinic)
+      clinic = Model { ..clinic, until: clinic.now + 300, used: [0; 4], switch_off: [], loans: [] }
 
       expect plan_outage(nurse(), time_of(clinic.until)).status() == 200
     }
@@ -1406,13 +1400,12 @@ fn live_through(edit clinic: Model, event: Event) {
       expect put_fridge(watts).status() == if is_valid { 204 } else { 409 }
       if is_valid { clinic.fridge_watts = watts }
     }
-    :share_changes(is_lab, pick) => {
-      room = if is_lab { 1 } else { 0 }
-      clinic.shares[room] = [1, 0, 2, 7][pick]
-      put_share(room, clinic.shares[room])
+    :room_changes(room, share, keep) => {
+      clinic.shares[room] = [1, 0, 2, 7][share]
+      clinic.keep_wh[room] = [0, 0, 25, 150][keep]
+      put_room(clinic, room)
     }
-    :device_changes(device, is_in_lab, watts, priority) => {
-      room = if is_in_lab { 1 } else { 0 }
+    :device_changes(device, room, watts, priority) => {
       item = Item { room, watts: [40, 120, 200, 800][watts], priority: priority + 1 }
       change_item(edit clinic, device.name, item)
     }
@@ -1420,10 +1413,11 @@ fn live_through(edit clinic: Model, event: Event) {
       change_item(edit clinic, device.name, Item { ..clinic.items[device.name], priority: 0 })
     }
     :clock_goes_back(minutes) => {
-      put_share(0, clinic.shares[0])  // The step is measured from the last saved change.
+      put_room(clinic, 0)  // The step is measured from the last saved change.
       move_clock(-1m * (minutes + 1))
-      clinic.now -= minutes + 1
       clinic.charge = none
+      clinic.withdraw_until_safe()
+      clinic.now -= minutes + 1
     }
     :power_fails => {
       power_loss()
@@ -1434,7 +1428,30 @@ fn live_through(edit clinic: Model, event: Event) {
   clinic.withdraw_until_safe()
 }
 
-fn ask_for(run: Permit) -> Reply { ask(run.name, run.end - run.start - 1, time_of(run.start)) }
+fn ask_for(run: Permit, is_for_now: Bool = false) -> Reply {
+  minutes = run.end - run.start - 1
+  start_at: Text? = if is_for_now { none } else { time_of(run.start) }
+  if run.borrows { borrow(run.name, minutes, start_at) } else { ask(run.name, minutes, start_at) }
+}
+
+fn expect_listed(reply: Reply, list: Str, loans: [Loan]) {
+  expect reply.contains("\"{list}\"") == not loans.is_empty()
+  if loans.is_empty() { return }
+  expect loans_at(reply, list)
+    == loans.map(loan => (room_names[loan.lender], loan.energy.ceil_div(60)))
+}
+
+fn expect_loans_of(clinic: Model) {
+  ids = clinic.loans.map(loan => loan.run_id)
+    + (clinic.permitted + clinic.switch_off).map(run => run.id)
+  for id in Set.of(ids) {
+    expect_listed(
+      nurse().get("/runs/{id}"),
+      "borrowed",
+      clinic.loans.filter(loan => loan.run_id == id),
+    )
+  }
+}
 
 fn expect_yes(edit clinic: Model, run: Permit, reply: Reply) {
   expect reply.status() == 201 and reply.text_at("answer") == "yes"
@@ -1447,8 +1464,9 @@ fn ids_at(reply: Reply, list: Str) -> List<Text> { listed_ids(reply, list).sorte
 
 fn make_request(edit clinic: Model, wish: Wish) {
   (name, start) = (wish.device.name, clinic.now + (wish.delay else 0))
-  wanted = Permit { id: "", name, item: clinic.items[name], start, end: start + wish.minutes + 1 }
-  reply = if wish.delay is none { ask(name, wish.minutes) } else { ask_for(wanted) }
+  end = start + wish.minutes + 1
+  wanted = Permit { id: "", name, item: clinic.items[name], start, end, borrows: wish.borrows }
+  reply = ask_for(wanted, is_for_now: wish.delay is none)
   if wanted.item.priority == 0 {
     expect reply.text_at("error") == "essential"
     return
@@ -1460,6 +1478,15 @@ fn make_request(edit clinic: Model, wish: Wish) {
   }
 
   if clinic.allows(wanted) { return expect_yes(edit clinic, wanted, reply) }
+
+  borrowing = Permit { ..wanted, borrows: true }
+  offered: List<Loan> = if clinic.allows(borrowing) {
+    clinic.loans_for(borrowing) else []
+  } else {
+    []
+  }
+
+  expect_listed(reply, "could_borrow", offered)
 
   later = clinic.later_start(wanted)
   expect reply.contains(`"start_at"`) == (later is not none)
@@ -1479,6 +1506,11 @@ fn make_request(edit clinic: Model, wish: Wish) {
       expect off == withdrawn and reply.text_at("reason") == "over_wattage"
     }
 
+    for spared in off[withdrawn.size..] {
+      left_on = clinic.permitted.filter(run => run.id == spared or not off.has(run.id))
+      expect not clinic.fits(wanted, left_on)
+    }
+
     if not wish.takes_advice { return }
     for id in off {
       expect stop(id).text_at("status") == if withdrawn.has(id) { "withdrawn" } else { "stopped" }
@@ -1494,10 +1526,14 @@ fn make_request(edit clinic: Model, wish: Wish) {
     }
   } else {
     expect reply.text_at("answer") == "no"
+    if wish.takes_advice and not offered.is_empty() {
+      expect_yes(edit clinic, borrowing, ask_for(borrowing))
+    }
   }
 }
 
 fn expect_status_of(clinic: Model) {
+  expect_loans_of(clinic)
   status = monitor().get("/status")
   expect minute_at(status, "now") == clinic.now
   expect ids_at(status, "permitted") == clinic.permitted.map(run => run.id).sorted()
@@ -1519,8 +1555,8 @@ fn expect_status_of(clinic: Model) {
       .put("allowance_wh", clinic.allowance(room) / 60)
       .put("used_wh", clinic.used[room].ceil_div(60))
       .put("booked_wh", clinic.booked(clinic.permitted, room).ceil_div(60))
-      .put("borrowed_wh", 0)
-      .put("lent_wh", 0)
+      .put("borrowed_wh", clinic.borrowed(room).ceil_div(60))
+      .put("lent_wh", clinic.lent(room).ceil_div(60))
     expect status.json_at("rooms.{name}") == expected.finish()
   }
 }
@@ -1558,10 +1594,34 @@ test "the server agrees with the model while withdrawn equipment may be on" (
       }
 
       if watts is some(pick) {
-        live_through(edit clinic, :device_changes(device, true, pick, pick))
+        live_through(edit clinic, :device_changes(device, 1, pick, pick))
       }
 
       live_through(edit clinic, :minutes_pass(1 + pause * 3, false))
+      expect_status_of(clinic)
+    }
+  })
+}
+
+// In the tests above, a room's own energy is usually enough. Here there's plenty of wattage, and
+// each room has about 100 Wh, so runs borrow from several rooms, and lists free energy in others.
+test "the server agrees with the model while rooms borrow" (steps: [(Wish, Wish, Span, Event); 8])
+    with scenarios {
+  with_server(() => {
+    var clinic = start_model_clinic()
+    live_through(edit clinic, :plant_changes(1, 0, 1, 0))
+    for room in 0..4 {
+      live_through(edit clinic, :room_changes(room, 0, if room == 1 { 2 } else { 0 }))
+    }
+
+    change_item(edit clinic, "sterilizer", Item { room: 0, watts: 400, priority: 1 })
+    change_item(edit clinic, "lamp", Item { room: 2, watts: 300, priority: 2 })
+    for (first, second, pause, event) in steps {
+      make_request(edit clinic, first)
+      live_through(edit clinic, :minutes_pass(1 + pause / 8, false))
+      make_request(edit clinic, second)
+      expect_status_of(clinic)
+      live_through(edit clinic, event)
       expect_status_of(clinic)
     }
   })

@@ -1,21 +1,26 @@
 // A slow, plain clinic, written from NOTES.md, that main.tests compares the server with. It uses
-// none of the server's code. Energy is in watt-minutes, and a room is 0 or 1.
+// none of the server's code. Energy is in watt-minutes, and a room is its place in this list.
+pub const room_names: List<Text> = ["ward", "lab", "office", "hall"]
+
 pub data Item { room: Int, watts: Int, priority: Int }  // A priority of 0 is essential.
-pub data Permit { id: Text, name: Text, item: Item, start: Int, end: Int }
+pub data Permit { id: Text, name: Text, item: Item, start: Int, end: Int, borrows: Bool }
+pub data Loan { run_id: Text, borrower: Int, lender: Int, energy: Int }
 pub data Plant { capacity_wh: Int, floor_percent: Int, max_watts: Int, sun_watts: Int }
 
 pub data Model {
   now: Int,
   plant: Plant,
   fridge_watts: Int,
-  shares: [Int; 2],
+  shares: [Int; 4],
+  keep_wh: [Int; 4] = [0; 4],
   items: Map<Text, Item>,
   until: Int,
   charge: Int? = none,
   read_at: Int = 0,
-  used: [Int; 2] = [0, 0],
+  used: [Int; 4] = [0; 4],
   permitted: List<Permit> = [],  // in the order that they were asked for
   switch_off: List<Permit> = [],
+  loans: List<Loan> = [],  // of this outage, in the order taken
 }
 
 fn Model.sun(self, minute: Int) -> Int {
@@ -119,7 +124,9 @@ pub fn Model.withdraw_until_safe(edit self) {
       if (run.item.priority, run.start) >= (other.item.priority, other.start) { last = i }
     }
 
-    @switch_off.push(@permitted.remove(last))
+    run = @permitted.remove(last)
+    @give_back(run)
+    @switch_off.push(run)
   }
 }
 
@@ -136,6 +143,59 @@ pub fn Model.booked(self, runs: [Permit], room: Int) -> Int {
     .sum(run => run.item.watts * (run.end - max(run.start, @now)))
 }
 
+pub fn Model.borrowed(self, room: Int) -> Int {
+  @loans.filter(loan => loan.borrower == room).sum(loan => loan.energy)
+}
+
+pub fn Model.lent(self, room: Int) -> Int {
+  @loans.filter(loan => loan.lender == room).sum(loan => loan.energy)
+}
+
+fn Model.free(self, room: Int) -> Int {
+  gone = @lent(room) + @used[room] + @booked(@permitted, room)
+  max(@allowance(room) + @borrowed(room) - gone, 0)
+}
+
+// Goes through the rooms with no priorities, and then those whose best is 100, 99 and so on.
+fn Model.lenders(self, wanted: Item) -> List<Int> {
+  var lenders = List<Int>()
+  for best in reverse wanted.priority + 1..=101 {
+    for room in [3, 1, 2, 0] {  // by name
+      outranks = @items.values().any(item => item.room == room and 0 < item.priority < best)
+      if room != wanted.room and not outranks { lenders.push_unique(room) }
+    }
+  }
+
+  lenders
+}
+
+pub fn Model.loans_for(self, run: Permit) -> List<Loan>? {
+  var rest = @booked([run], run.item.room) - @free(run.item.room), loans = List<Loan>()
+  if rest <= 0 { return loans }
+  if not run.borrows { return none }
+  for lender in @lenders(run.item) {
+    spare = @free(lender) - @keep_wh[lender] * 60
+    if spare <= 0 { continue }
+    loans.push(Loan { run_id: run.id, borrower: run.item.room, lender, energy: min(spare, rest) })
+    if spare >= rest { return loans }
+    rest -= spare
+  }
+
+  none
+}
+
+fn Model.give_back(edit self, run: Permit) {
+  var left = @booked([run], run.item.room)
+  for i in reverse 0..@loans.size {
+    if @loans[i].run_id != run.id { continue }
+    back = min(left, @loans[i].energy)
+    @loans[i].energy -= back
+    left -= back
+  }
+
+  @loans.retain(loan => loan.energy > 0)
+}
+
 fn overlap(a: Permit, b: Permit) -> Bool {
   a.name == b.name and max(a.start, b.start) < min(a.end, b.end)
 }
@@ -144,12 +204,16 @@ pub fn Model.takes_requests(self) -> Bool {
   @now < @until and @charge is not none and @now - @read_at <= 30
 }
 
-// Whether the run would be allowed beside these, once everything that's withdrawn is off.
+// Whether the run would be allowed beside these, once everything else has been stopped.
 pub fn Model.fits(self, wanted: Permit, beside: [Permit]) -> Bool {
-  (runs, room) = (beside + [wanted], wanted.item.room)
+  var then = copy self
+  for run in @permitted {
+    if not beside.has(run) { then.stop(run.id) }
+  }
+
   not beside.any(run => overlap(run, wanted))
-    and @used[room] + @booked(runs, room) <= @allowance(room)
-    and @is_safe(runs)
+    and then.loans_for(wanted) is not none
+    and @is_safe(beside + [wanted])
 }
 
 // The watts in a minute of this run, if all other equipment is on at the most that it's listed for.
@@ -194,6 +258,7 @@ pub fn Model.later_start(self, wanted: Permit) -> Int? {
 }
 
 pub fn Model.permit(edit self, run: Permit) {
+  @loans += @loans_for(run) else panic("that run can't be paid for")
   @permitted.push(run)
   @forget_what_may_be_on()
 }
@@ -207,6 +272,7 @@ fn Model.forget_what_may_be_on(edit self) {
 }
 
 pub fn Model.stop(edit self, id: Str) {
+  for run in @permitted.filter(run => run.id == id) { @give_back(run) }
   @permitted.retain(run => run.id != id)
   @switch_off.retain(run => run.id != id)
 }
