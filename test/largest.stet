@@ -1,6 +1,7 @@
 // Runs the built server on the largest clinic that it takes: 100 rooms, 500 pieces of equipment,
 // a week's outage, and 200 day-long permissions, which are then withdrawn for each day of the week.
-// It prints how long the hardest calls take.
+// Then 200 runs each borrow from nearly every other room. It prints how long the hardest calls
+// take.
 import error
 import exec
 import json
@@ -58,6 +59,51 @@ fn set_up(api: web.Client) {
   _ = report(api, 100)
 }
 
+fn borrow(api: web.Client, number: Int, minutes: Int = 1_440) -> json.Doc {
+  wish = json.object().put("equipment", "item-{number}").put("minutes", minutes)
+  post(api, "/requests", wish.put("borrow", true).finish())
+}
+
+// The sun just carries the refrigerator, so all of the battery is spare.
+fn fill_battery_of(api: web.Client, capacity_wh: Int) {
+  system = json.object()
+    .put("capacity_wh", capacity_wh)
+    .put("floor_percent", 0)
+    .put("max_watts", 1_000_000)
+    .put("solar_watts", List.filled(24, 100))
+  put(api, "/system", system.finish())
+  _ = report(api, 100)
+}
+
+// Room 0 gets all the equipment, and the other rooms have equal shares.
+fn set_up_lenders(api: web.Client) {
+  _ = api.request("/outage", web.Request { method: "DELETE" })
+  put(api, "/rooms/room-1", `{"share":100}`)
+  for number in 0..499 {
+    item =
+      json.object().put("room", "room-0").put("watts", if number == 1 { 20_800 } else { 2_080 })
+    put(api, "/equipment/item-{number}", item.put("priority", number.clamp(1, 2)).finish())
+  }
+
+  put(api, "/outage", json.object().put("until", "{Clock.now() + 167h}").finish())
+}
+
+// The battery grows by about what each run takes, which is spread over all the lenders.
+fn borrow_200(api: web.Client) -> Bool {
+  List.filled_by(200, i => i + 2).all(n => {
+    fill_battery_of(api, (n - 1) * 50_000)
+    borrow(api, n).at("run").at("borrowed").items().count() >= 98
+  })
+}
+
+fn check_loans(api: web.Client) {
+  set_up_lenders(api)
+  check("200 runs that borrow from 98 rooms or more", () => borrow_200(api))
+  check("a list that frees energy to lend", () => count(borrow(api, 1), "switch_off") >= 10)
+  check("every start tried with borrow", () => borrow(api, 300, 1).at("answer").text() == "no")
+  check("giving it all back", () => count(report(api, 0), "switch_off") == 200)
+}
+
 fn main() {
   var server = start()
   api = built.technician()
@@ -87,5 +133,6 @@ fn main() {
   })
 
   check("every start tried beside them", () => ask(api, 0).at("answer").text() == "no")
+  check_loans(api)
   if exec.stop(server, :term, 10s) is not :exited(0) { panic("the server didn't stop cleanly") }
 }
