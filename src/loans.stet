@@ -11,14 +11,20 @@ pub spec fn lent_in(loans: [Loan], room: Text) -> Int {
   loans.sum(loan => if loan.room == room { loan.energy } else { 0 })
 }
 
-pub fn total(loans: [Loan]) -> Int { loans.sum(loan => loan.energy) }
+pub spec fn energy_in(loans: [Loan]) -> Int { loans.sum(loan => loan.energy) }
+
+pub fn total(loans: [Loan]) -> Int {
+  claim result == energy_in(loans)
+
+  loans.sum(loan => loan.energy)
+}
 
 // A run's loans once it has ended early. Both lists are in the order taken.
 pub data Settlement { standing: List<Loan>, returned: List<Loan> }
 
 // The energy that a run won't now take goes back to its lenders, the last one first.
 pub fn settle(loans: [Loan], unspent: Int) -> Settlement {
-  claim if unspent >= 0 { total(result.returned) == min(unspent, total(loans)) }
+  claim if unspent >= 0 { energy_in(result.returned) == min(unspent, energy_in(loans)) }
   claim every room: Text {
     lent_in(result.standing, room) + lent_in(result.returned, room) == lent_in(loans, room)
   }
@@ -29,7 +35,14 @@ pub fn settle(loans: [Loan], unspent: Int) -> Settlement {
   }
 
   var taken = total(loans) - unspent, standing = List<Loan>(), returned = List<Loan>()
-  for loan in loans {
+  for at, loan in loans {
+    invariant taken == energy_in(loans) - unspent - energy_in(loans[..at])
+    invariant energy_in(returned) == min(max(-taken, 0), energy_in(loans[..at]))
+    invariant standing.size <= at and (taken <= 0 or standing == loans[..at])
+    invariant every i, kept in standing {
+      kept.room == loans[i].room and (kept == loans[i] or i == standing.size - 1)
+    }
+
     stands = taken.clamp(0, loan.energy)
     if stands > 0 { standing.push(Loan { ..loan, energy: stands }) }
     if stands < loan.energy { returned.push(Loan { ..loan, energy: loan.energy - stands }) }
@@ -39,13 +52,11 @@ pub fn settle(loans: [Loan], unspent: Int) -> Settlement {
   Settlement { standing, returned }
 }
 
-// What each room has borrowed and lent.
+// What each room has borrowed and lent. Rule 12 in NOTES.md says that the totals are equal.
 pub type Ledger {
   pub readonly borrowed: Map<Text, Int> = Map(),
   pub readonly lent: Map<Text, Int> = Map(),
-}
-  // Rule 12 in NOTES.md.
-  claim @borrowed.values().sum() == @lent.values().sum()
+} where borrowed.values().sum() == lent.values().sum()
 
 pub Ledger is store.Row
 
@@ -61,25 +72,55 @@ pub fn Ledger.lend(edit self, borrower: Text, loans: [Loan]) {
   claim every room: Text {
     @lent_by(room) == (old self).lent_by(room) + lent_in(loans, room)
       and @borrowed_by(room)
-        == (old self).borrowed_by(room) + if room == borrower { total(loans) } else { 0 }
+        == (old self).borrowed_by(room) + if room == borrower { energy_in(loans) } else { 0 }
   }
 
-  for loan in loans { @add(borrower, loan.room, loan.energy) }
+  for at, loan in loans {
+    invariant @borrowed_by(borrower) == (old self).borrowed_by(borrower) + energy_in(loans[..at])
+    invariant every room: Text {
+      room == borrower or @borrowed_by(room) == (old self).borrowed_by(room)
+    }
+
+    invariant every room: Text {
+      @lent_by(room) == (old self).lent_by(room) + lent_in(loans[..at], room)
+    }
+
+    @add(borrower, loan.room, loan.energy)
+  }
 }
 
 pub fn Ledger.repay(edit self, borrower: Text, returned: [Loan]) {
   claim every room: Text {
     @lent_by(room) == (old self).lent_by(room) - lent_in(returned, room)
       and @borrowed_by(room)
-        == (old self).borrowed_by(room) - if room == borrower { total(returned) } else { 0 }
+        == (old self).borrowed_by(room) - if room == borrower { energy_in(returned) } else { 0 }
   }
 
-  for loan in returned { @add(borrower, loan.room, -loan.energy) }
+  for at, loan in returned {
+    invariant @borrowed_by(borrower) == (old self).borrowed_by(borrower) - energy_in(returned[..at])
+    invariant every room: Text {
+      room == borrower or @borrowed_by(room) == (old self).borrowed_by(room)
+    }
+
+    invariant every room: Text {
+      @lent_by(room) == (old self).lent_by(room) - lent_in(returned[..at], room)
+    }
+
+    @add(borrower, loan.room, -loan.energy)
+  }
 }
 
 fn Ledger.add(edit self, borrower: Text, lender: Text, energy: Int) {
+  claim every room: Text {
+    @borrowed_by(room) == (old self).borrowed_by(room) + (if room == borrower { energy } else { 0 })
+      and @lent_by(room) == (old self).lent_by(room) + if room == lender { energy } else { 0 }
+  }
+
   @borrowed.get_or_insert(borrower, 0) += energy
   @lent.get_or_insert(lender, 0) += energy
+
+  // So the test of the type's `where` never fails.
+  prove @borrowed.values().sum() == @lent.values().sum()
 }
 
 pub data Lender { room: Text, keep: Size }
@@ -93,24 +134,26 @@ pub data Funds {
 }
 
 // What stopping a permitted run would add to a room's balance.
-pub spec fn freed_by(funds: Funds, run: Run, room: Text) -> Int {
-  returned = funds.returns.get(run) else []
-  unspent = run.watts * max(0, run.end - max(run.start, funds.now))
-  lent_in(returned, room)
-    + if run.room == room { unspent - returned.sum(loan => loan.energy) } else { 0 }
+pub spec fn freed_by(run: Run, returned: [Loan], now: Int, room: Text) -> Int {
+  unspent = run.watts * max(0, run.end - max(run.start, now))
+  lent_in(returned, room) + if run.room == room { unspent - energy_in(returned) } else { 0 }
+}
+
+spec fn freed_in(funds: Funds, room: Text, stopped: [Run]) -> Int {
+  stopped.sum(run => freed_by(run, funds.returns.get(run) else [], funds.now, room))
 }
 
 // A room's free energy, once these runs are stopped.
 pub spec fn free_in(funds: Funds, room: Text, stopped: [Run]) -> Int {
-  max(0, (funds.balances.get(room) else 0) + stopped.sum(run => freed_by(funds, run, room)))
+  max(0, (funds.balances.get(room) else 0) + freed_in(funds, room, stopped))
 }
 
-spec fn lendable(funds: Funds, lender: Lender, stopped: [Run]) -> Int {
+pub spec fn lendable(funds: Funds, lender: Lender, stopped: [Run]) -> Int {
   max(0, free_in(funds, lender.room, stopped) - lender.keep)
 }
 
 // What the run's own room can't pay for.
-spec fn missing_for(funds: Funds, wanted: Run, stopped: [Run]) -> Int {
+pub spec fn missing_for(funds: Funds, wanted: Run, stopped: [Run]) -> Int {
   max(0, wanted.watts * max(0, wanted.end - wanted.start) - free_in(funds, wanted.room, stopped))
 }
 
@@ -122,12 +165,34 @@ pub spec fn can_pay(funds: Funds, wanted: Run, stopped: [Run]) -> Bool {
 // Returns the loans that the run would take, or none if the lenders can't cover it all.
 pub fn Funds.loans_for(self, wanted: Run, stopped: [Run] = []) -> List<Loan>? {
   claim (result is not none) == can_pay(self, wanted, stopped)
-  claim if result is some(loans) { total(loans) == missing_for(self, wanted, stopped) }
+  claim if result is some(loans) { energy_in(loans) == missing_for(self, wanted, stopped) }
+
+  // Only the lenders lend, and each no more than it can spare.
+  claim if result is some(loans) and @lenders.all_distinct(lender => lender.room) {
+    every room: Text {
+      lent_in(loans, room) == 0 or any lender in @lenders {
+        lender.room == room and 0 < lent_in(loans, room) <= lendable(self, lender, stopped)
+      }
+    }
+  }
 
   balances = @balances_without(stopped)
   var missing = shares.unspent(wanted, wanted.start) - free_energy(balances, wanted.room)
   var loans = List<Loan>()
-  for lender in @lenders {
+  spec needed = missing_for(self, wanted, stopped)
+  for at, lender in @lenders {
+    invariant energy_in(loans) + max(missing, 0) == needed
+    invariant max(missing, 0)
+      == max(0, needed - @lenders[..at].sum(each => lendable(self, each, stopped)))
+    invariant if @lenders.all_distinct(each => each.room) {
+      every room: Text {
+        lent_in(loans, room) == 0 or any i in 0..at {
+          @lenders[i].room == room
+            and 0 < lent_in(loans, room) <= lendable(self, @lenders[i], stopped)
+        }
+      }
+    }
+
     energy = min(missing, free_energy(balances, lender.room) - lender.keep)
     if energy > 0 {
       loans.push(Loan { room: lender.room, energy })
@@ -144,9 +209,22 @@ fn Funds.balances_without(self, stopped: [Run]) -> Map<Text, Int> {
   }
 
   var balances = copy @balances
-  for run in stopped {
+  for at, run in stopped {
+    invariant every room: Text {
+      (balances.get(room) else 0)
+        == (@balances.get(room) else 0) + freed_in(self, room, stopped[..at])
+    }
+
     returned = @returns.get(run) else []
-    for loan in returned { balances.get_or_insert(loan.room, 0) += loan.energy }
+    spec earlier = balances
+    for i, loan in returned {
+      invariant every room: Text {
+        (balances.get(room) else 0) == (earlier.get(room) else 0) + lent_in(returned[..i], room)
+      }
+
+      balances.get_or_insert(loan.room, 0) += loan.energy
+    }
+
     balances.get_or_insert(run.room, 0) += shares.unspent(run, @now) - total(returned)
   }
 

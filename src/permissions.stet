@@ -123,6 +123,11 @@ pub fn State.ask(edit self, wanted: Run, asked_by: Str, may_borrow: Bool = false
     @ledger.lend(wanted.room, borrowed)
     @permitted.push(wanted)
     @withdrawn.retain(run => not takes_over(wanted, run, outlook.now))
+    proof loans_are_fair(old self, wanted, may_borrow, outlook, budget.funds, borrowed)
+    prove every room: Text {
+      @committed_by(room) <= (old self).committed_by(room) + paid_by(room, wanted, borrowed)
+    }
+
     @records.insert(wanted.id, Record { run: wanted, asked_by, borrowed })
   }
 
@@ -150,6 +155,12 @@ fn State.budget_for(self, wanted: Run, may_borrow: Bool, outlook: Outlook) -> ra
   claim result.funds.now == @now
   claim every room: Text {
     result.funds.balances.get(room) == @balance_of(room, outlook)
+  }
+
+  claim every room: Text, more: Int {
+    if @balance_of(room, outlook) is some(balance) and more <= balance {
+      @is_within_share(room, @committed_by(room) + more, outlook)
+    }
   }
 
   claim result.funds.lenders == if may_borrow { @lenders_to(wanted) } else { [] }
@@ -255,6 +266,22 @@ pub fn State.stop(edit self, id: Str, stopped_by: Str) {
       and @withdrawn == (old @withdrawn).filter(run => run.id != id)
   }
 
+  // Rule 5: a stop frees for each room just what a list to switch off counted on.
+  claim if succeeds and (old @permitted).all_distinct(run => run.id) {
+    every run in old @permitted {
+      if run.id == id {
+        returned = (old self).settle(run, @now).returned
+        every room: Text {
+          @committed_by(room)
+            == (old self).committed_by(room) - loans.freed_by(run, returned, @now, room)
+        }
+      }
+    }
+  }
+
+  // Nothing is given back twice.
+  claim if not (old @permitted).any(run => run.id == id) { identical(@ledger, old @ledger) }
+
   if not @records.has(id) { fail error.not_found() }
   if @permitted.first_where(run => run.id == id) is some(run) {
     @end_early(run, :stopped(stopped_by), charged_until: @now)
@@ -322,6 +349,15 @@ spec fn State.has_ended(self, id: Text, ending: Ending) -> Bool {
 // Records why the run ended, and gives back to its lenders the energy that it would have taken
 // after `charged_until`. That's now, unless the clock was set back.
 fn State.end_early(edit self, run: Run, ending: Ending, charged_until: Minute) {
+  spec outcome = (old self).settle(run, charged_until)
+  claim @loans_of(run) == outcome.standing
+  claim every room: Text {
+    @ledger.lent_by(room) == (old @ledger).lent_by(room) - loans.lent_in(outcome.returned, room)
+      and @ledger.borrowed_by(room)
+        == (old @ledger).borrowed_by(room)
+          - if room == run.room { loans.energy_in(outcome.returned) } else { 0 }
+  }
+
   record = @records.get(run.id) else panic("every run has a record")
   settled = @settle(run, charged_until)
   @ledger.repay(run.room, settled.returned)
