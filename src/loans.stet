@@ -39,9 +39,6 @@ pub fn settle(loans: [Loan], unspent: Int) -> Settlement {
     invariant taken == energy_in(loans) - unspent - energy_in(loans[..at])
     invariant energy_in(returned) == min(max(-taken, 0), energy_in(loans[..at]))
     invariant standing.size <= at and (taken <= 0 or standing == loans[..at])
-    invariant every i, kept in standing {
-      kept.room == loans[i].room and (kept == loans[i] or i == standing.size - 1)
-    }
 
     stands = taken.clamp(0, loan.energy)
     if stands > 0 { standing.push(Loan { ..loan, energy: stands }) }

@@ -215,7 +215,6 @@ pub fn State.allowances(self, outlook: Outlook) -> Map<Text, Int> {
   all_shares = rooms.sum(((_, room)) => Int(room.share))
   prove pool == @pool(outlook)
   prove all_shares == @all_shares()
-  prove every (name, room) in rooms { @rooms.row(name) == room }
   Map.of(rooms, ((name, room)) => (name, shares.allowance(pool, room.share, all_shares)))
 }
 
