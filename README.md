@@ -20,6 +20,9 @@ speaks plain HTTP, so put a proxy with TLS in front of it before others can reac
 - **Plan each outage longer than you expect.** The plan keeps no margin for a grid that's late.
 - **Keep the server's clock right.** It decides when the sun is counted on, and how old a reading
   is.
+- **If the monitor fails, a technician can report readings by hand,** with `POST /readings`. After
+  30 minutes without one, requests are refused, and once nothing is permitted the status shows no
+  `battery`, and so no `lasts_until`.
 - **Give the server at least 48 MB of memory.** With less, a full server may refuse even a reading.
 - **Past permissions are kept for good,** so the data only grows. Once memory or the disk is full,
   new requests get 507.
@@ -47,14 +50,14 @@ In another shell:
 | Route | Who | What it does |
 |-|-|-|
 | `PUT /system` | technician | Sets the battery's size, the floor that it's never planned to go below, the wattage limit, and a cautious solar estimate for each hour of the Kenyan day |
-| `PUT`, `DELETE /rooms/:name` | technician | `share` is the room's weight in the spare energy, from 0 to 1,000 |
+| `PUT`, `DELETE /rooms/:name` | technician | `share` is the room's weight in the spare energy, from 0 to 1,000. `keep_wh` is how much of its free energy it never lends, from 0 (if left out) to 10,000,000. A room with a loan standing can't be removed |
 | `PUT`, `DELETE /equipment/:name` | technician | Equipment is `essential` (always on), or has a `priority` from 1 (most important) to 100. Give `watts` as drawn from the battery, with the inverter's losses |
 | `PUT /outage` | nurse, technician | Declares an outage or moves its planned end, `until`. Only a technician may bring that forward |
 | `DELETE /outage` | technician | Says that the grid is back |
 | `POST /readings` | monitor, technician | Reports the battery's level, as a whole `percent`, rounded down |
-| `POST /requests` | nurse, technician | Asks to run `equipment` for `minutes`, now or at `start_at` |
+| `POST /requests` | nurse, technician | Asks to run `equipment` for `minutes`, now or at `start_at`. With `"borrow": true`, it may use other rooms' energy |
 | `POST /runs/:id/stop` | nurse, technician | Says that a run is switched off, or won't be started |
-| `GET /status` | all three | The projected battery, each room's share, what's `permitted`, and what was withdrawn and is to `switch_off` |
+| `GET /status` | all three | The projected battery, each room's share and loans, what's `permitted`, and what was withdrawn and is to `switch_off` |
 | `GET /setup`, `GET /runs/:id` | all three | What the technician listed, and what became of a permission |
 | `GET /healthz` | anyone | Whether the server is up |
 
@@ -78,6 +81,17 @@ A request's `answer` is one of these. All but the first have a `reason`: `batter
 | `later` | It fits at `start_at`. Nothing is held until you ask again with that `start_at` |
 | `no` | As things stand, neither would help before `grid_due_at`. A higher reading may change that |
 
+## Borrowing
+A request is measured against its room's *free energy*: the allowance, plus what the room has
+borrowed, less what it has lent, used and booked. With `"borrow": true`, a run takes that first, and
+borrows the rest from rooms whose equipment is all less important, starting with the least. If it
+ends early, what it won't take goes back to them, the last one first. NOTES.md has the exact rules.
+
+- A refused request that would get a yes with `borrow` has `could_borrow`, the loans that it would
+  take, as in `[{"room": "ward", "wh": 294}]`.
+- A run that has loans lists them in the same way as `borrowed`, less what was given back.
+- Each room in the status has `borrowed_wh` and `lent_wh`, for this outage.
+
 ## What's proved
 No route, including one that's added later, can save any of these. They're also checked on every save.
 - Permissions that take the projected battery below its floor during the outage, or the total draw
@@ -86,12 +100,22 @@ No route, including one that's added later, can save any of these. They're also 
 - A new reading, or more charge than the plan would have left, from anyone but the monitor or a
   technician. Nor can a route save a time that isn't the clock's.
 - A room's use going down before the outage ends.
+- Rooms that have borrowed more or less in all than rooms have lent.
 
 These hold for every input, of the functions that the routes call:
 - **Answers.** A request is answered exactly when an outage is under way, something is essential,
   the reading is recent and the run starts before the planned end. It gets a yes exactly when the
-  floor and the wattage limit hold with it, the room stays within its share of the spare energy, the
-  equipment isn't already permitted then, and fewer than 200 runs are. Only a yes adds a permission.
+  floor and the wattage limit hold with it, its room's free energy covers it, the equipment isn't
+  already permitted then, and fewer than 200 runs are. With `borrow`, what the lenders can spare
+  counts too. Only a yes adds a permission.
+- **Loans.** Nothing is lent without `borrow`, or by a room with non-essential equipment that's as
+  important. A run borrows exactly what its room's free energy lacks. No loan takes what its lender
+  has used, booked, lent or asked to keep. `could_borrow` is found exactly when `borrow` would get a
+  yes, and has the loans that it would take. The order of the lenders is only tested.
+- **Giving back.** A run that ends early gives back what it has yet to take, up to its loans, the
+  last one first. Stopping a run frees for each room just what a list to switch off counted on, and
+  stopping one that has already ended gives back nothing. That a withdrawal or the grid's return
+  counts from the right minute is only tested.
 - **Withdrawn equipment.** In each minute of a run that gets a yes, the wattage limit holds
   whichever other equipment is on, of all that's permitted or still to be switched off for that
   minute. Each piece counts once, at its highest watts. If nothing else is in the way, the answer is
@@ -122,15 +146,19 @@ State: they don't show that a route passes on what it was sent, or that a reply 
 ## What's checked on every save, but not proved
 - Only a technician changes the setup or shortens an outage.
 - A permission that has ended never comes back, and its record is kept.
-- Runs are only permitted in an outage, and a new one keeps its room within its share and allows for
-  withdrawn equipment's watts, whichever route adds it.
+- Runs are only permitted in an outage, and a new one takes only its room's free energy and its
+  loans, and allows for withdrawn equipment's watts, whichever route adds it.
+- Whichever route adds a loan, its lender can spare it and has only less important equipment. The
+  rooms have lent as much in all as the outage's runs have borrowed, a run's loans only change when
+  it ends early, and a room with a loan standing isn't removed.
 - Essential equipment is never listed under `switch_off`.
 - The essential loads alone are within the wattage limit, permitted equipment isn't changed,
   equipment is in a listed room, and the clinic is within its limits of size.
 
 ## What's only tested
 - What the routes read and reply, including the status, the JSON and turning times into minutes. The
-  server is compared with a model clinic whose system, equipment, shares, outage and clock change.
+  server is compared with a model clinic whose system, equipment, shares, outage and clock change,
+  and whose rooms borrow. That includes `could_borrow` being in the replies that should have it.
 - Which `reason` any other refusal has, that each permitted run on a list to switch off is really in
   the way, and the order of withdrawal among equal priorities.
 - That the estimate is never above a simulated real battery, where runs stop on the minute.
@@ -139,4 +167,5 @@ State: they don't show that a route passes on what it was sent, or that a reply 
 - That a GET saves what a clock that was set back withdraws, before showing it.
 - Requests that race, and keeping what was reported through crashes, power cuts and disk faults.
 - That runs can be withdrawn and stopped when memory is full. A full disk isn't tested for that.
-- The largest clinic, also with 1,400 runs to switch off. Its slowest request took about 0.2 s.
+- The largest clinic, also with 1,400 runs to switch off, or with 200 runs that each borrow from
+  nearly every room. Its slowest request took about 0.3 s.
