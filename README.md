@@ -100,7 +100,6 @@ No route, including one that's added later, can save any of these. They're also 
 - A new reading, or more charge than the plan would have left, from anyone but the monitor or a
   technician. Nor can a route save a time that isn't the clock's.
 - A room's use going down before the outage ends.
-- Rooms that have borrowed more or less in all than rooms have lent.
 
 These hold for every input, of the functions that the routes call:
 - **Answers.** A request is answered exactly when an outage is under way, something is essential,
@@ -108,10 +107,11 @@ These hold for every input, of the functions that the routes call:
   floor and the wattage limit hold with it, its room's free energy covers it, the equipment isn't
   already permitted then, and fewer than 200 runs are. With `borrow`, what the lenders can spare
   counts too. Only a yes adds a permission.
-- **Loans.** Nothing is lent without `borrow`, or by a room with non-essential equipment that's as
-  important. A run borrows exactly what its room's free energy lacks. No loan takes what its lender
-  has used, booked, lent or asked to keep. `could_borrow` is found exactly when `borrow` would get a
-  yes, and has the loans that it would take. The order of the lenders is only tested.
+- **Loans.** All that's borrowed equals all that's lent. Nothing is lent without `borrow`, or by a
+  room with non-essential equipment that's as important. A run borrows exactly what its room's free
+  energy lacks. No loan takes what its lender has used, booked, lent or asked to keep.
+  `could_borrow` is found exactly when `borrow` would get a yes, and has the loans that it would
+  take. The order of the lenders is only tested.
 - **Giving back.** A run that ends early gives back what it has yet to take, up to its loans, the
   last one first. Stopping a run frees for each room just what a list to switch off counted on, and
   stopping one that has already ended gives back nothing. That a withdrawal or the grid's return
