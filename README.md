@@ -24,6 +24,8 @@ speaks plain HTTP, so put a proxy with TLS in front of it before others can reac
   30 minutes without one, requests are refused, and once nothing is permitted the status shows no
   `battery`, and so no `lasts_until`.
 - **Give the server at least 48 MB of memory.** With less, a full server may refuse even a reading.
+  Give it more if many runs each borrow from dozens of rooms. A full server with 48 MB still saves
+  their withdrawal, but answers 500 in place of a status that lists 10,000 loans.
 - **Past permissions are kept for good,** so the data only grows. Once memory or the disk is full,
   new requests get 507.
 
@@ -166,6 +168,7 @@ State: they don't show that a route passes on what it was sent, or that a reply 
 - Who may call each route, and that no token has two roles.
 - That a GET saves what a clock that was set back withdraws, before showing it.
 - Requests that race, and keeping what was reported through crashes, power cuts and disk faults.
-- That runs can be withdrawn and stopped when memory is full. A full disk isn't tested for that.
+- That runs can be withdrawn and stopped when memory is full. A full disk isn't tested for that,
+  and runs with loans were only tried by hand.
 - The largest clinic, also with 1,400 runs to switch off, or with 200 runs that each borrow from
   nearly every room. Its slowest request took about 0.3 s.

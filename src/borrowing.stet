@@ -87,7 +87,12 @@ pub fn State.could_borrow(self, wanted: Run) -> List<Loan>? {
   if rations.allows(budget, @permitted, wanted) { budget.funds.loans_for(wanted) } else { none }
 }
 
-fn State.loans_of(self, run: Run) -> List<Loan> { @records.get(run.id)?.borrowed else [] }
+fn State.loans_of(self, run: Run) -> List<Loan> { @borrowed.get(run.id) else [] }
+
+// A run's loans, less what was given back.
+pub fn State.standing_loans(self, record: Record) -> List<Loan> {
+  loans.settle(@loans_of(record.run), record.given_back).standing
+}
 
 // What becomes of a run's loans if it takes no more energy after `charged_until`.
 fn State.settle(self, run: Run, charged_until: Minute) -> loans.Settlement {

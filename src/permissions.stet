@@ -54,12 +54,13 @@ pub fn State.ask(edit self, wanted: Run, asked_by: Str, may_borrow: Bool = false
     @permitted == old @permitted + [wanted]
       and @is_plan_safe()
       and @withdrawn == (old @withdrawn).filter(run => not takes_over(wanted, run, @now))
-      and @records.row(wanted.id) == Record { run: wanted, asked_by, borrowed: @loans_of(wanted) }
+      and @records.row(wanted.id) == Record { run: wanted, asked_by }
       and identical(self, State {
         ..old self,
         permitted: @permitted,
         withdrawn: @withdrawn,
         records: @records,
+        borrowed: @borrowed,
         ledger: @ledger,
       })
   } else {
@@ -94,7 +95,7 @@ pub fn State.ask(edit self, wanted: Run, asked_by: Str, may_borrow: Bool = false
   }
 
   // Rule 5: what `could_borrow` says is what a request with `borrow` gets.
-  claim if succeeds and may_borrow {
+  claim if succeeds and may_borrow and (old @borrowed).row(wanted.id) is none {
     (old self).could_borrow(wanted) == if result is :yes { some(@loans_of(wanted)) } else { none }
   }
 
@@ -128,7 +129,8 @@ pub fn State.ask(edit self, wanted: Run, asked_by: Str, may_borrow: Bool = false
       @committed_by(room) <= (old self).committed_by(room) + paid_by(room, wanted, borrowed)
     }
 
-    @records.insert(wanted.id, Record { run: wanted, asked_by, borrowed })
+    @records.insert(wanted.id, Record { run: wanted, asked_by })
+    if not borrowed.is_empty() { @borrowed.insert(wanted.id, borrowed) }
   }
 
   answer
@@ -349,7 +351,7 @@ spec fn State.has_ended(self, id: Text, ending: Ending) -> Bool {
 // after `charged_until`. That's now, unless the clock was set back.
 fn State.end_early(edit self, run: Run, ending: Ending, charged_until: Minute) {
   spec outcome = (old self).settle(run, charged_until)
-  claim @loans_of(run) == outcome.standing
+  claim @records.row(run.id)?.given_back == loans.energy_in(outcome.returned)
   claim every room: Text {
     @ledger.lent_by(room) == (old @ledger).lent_by(room) - loans.lent_in(outcome.returned, room)
       and @ledger.borrowed_by(room)
@@ -358,7 +360,11 @@ fn State.end_early(edit self, run: Run, ending: Ending, charged_until: Minute) {
   }
 
   record = @records.get(run.id) else panic("every run has a record")
-  settled = @settle(run, charged_until)
-  @ledger.repay(run.room, settled.returned)
-  @records.put(run.id, Record { ..record, ended: (@now, ending), borrowed: settled.standing })
+  returned = @settle(run, charged_until).returned
+  @ledger.repay(run.room, returned)
+  @records.put(run.id, Record {
+    ..record,
+    ended: (@now, ending),
+    given_back: loans.total(returned),
+  })
 }

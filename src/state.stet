@@ -43,7 +43,7 @@ pub data Record {
   run: Run,
   asked_by: Text,
   ended: (Minute, Ending)? = none,
-  borrowed: List<Loan> = [],  // in the order taken, less what was given back
+  given_back: Int = 0,  // the watt-minutes that went back to its lenders
 }
 
 pub type State {
@@ -51,6 +51,10 @@ pub type State {
   pub rooms: store.Table<Text, Room> = store.Table(),
   pub equipment: store.Table<Text, Equipment> = store.Table(),
   pub readonly records: store.Table<Text, Record> = store.Table(),  // of every permission, by id
+
+  // The loans that a run took, in order. They're kept apart from its record and never rewritten, so
+  // that withdrawing many runs is still a small enough change for a full store (rule 8).
+  pub readonly borrowed: store.Table<Text, List<Loan>> = store.Table(),
 
   // The fields below are as of this minute.
   pub readonly now: Minute = 0,
@@ -125,11 +129,11 @@ fn State.is_paid_for(self, run: Run) -> Bool {
 }
 
 fn State.has_fair_loans(self, run: Run) -> Bool {
-  borrowed = @loans_of(run)
-  if borrowed.is_empty() { return true }
+  taken = @loans_of(run)
+  if taken.is_empty() { return true }
   balances = @balances(@outlook() else return false)
   able = @lenders_to(run).filter(lender => balances[lender.room] >= lender.keep)
-  borrowed.all(loan => able.any(lender => lender.room == loan.room))
+  taken.all(loan => able.any(lender => lender.room == loan.room))
 }
 
 fn State.is_clear_of_overload(self, run: Run) -> Bool {
@@ -160,6 +164,7 @@ pub State is saved_state.Stored {
       rooms,
       equipment,
       records,
+      borrowed,
       now,
       battery: _,
       outage,
@@ -222,7 +227,8 @@ pub State is saved_state.Stored {
       permitted.all(run => before.permitted.has(run) or after.has_fair_loans(run)),
     )
 
-    newly_borrowed = records.total_change(before.records, record => loans.total(record.borrowed))
+    newly_borrowed = borrowed.total_change(before.borrowed, taken => loans.total(taken))
+      - records.total_change(before.records, record => record.given_back)
     tx.guard_rule(
       "the rooms have lent what the outage's runs have borrowed",
       i128(ledger.total())
@@ -231,10 +237,11 @@ pub State is saved_state.Stored {
 
     tx.guard_rule(
       "a run's loans stand unless it ends early",
-      records.all_changes(
-        before.records,
-        (_, was, row) => was is none or was?.borrowed == row?.borrowed or row?.ended is not none,
-      ),
+      borrowed.all_changes(before.borrowed, (id, _, _) => not before.records.has(id))
+        and records.all_changes(
+          before.records,
+          (_, _, row) => row?.given_back == 0 or row?.ended is not none,
+        ),
     )
 
     tx.guard_rule(

@@ -164,7 +164,8 @@ test "a permission that takes a room over its share is never saved" {
 fn State.permit_with_loan(edit self, run: Run, lender: Text, wh: Int) {
   borrowed: List<Loan> = [Loan { room: lender, energy: wh * 60 }]
   @permitted.push(run)
-  @records.insert(run.id, Record { run, asked_by: "amina", borrowed })
+  @records.insert(run.id, Record { run, asked_by: "amina" })
+  @borrowed.insert(run.id, borrowed)
   @ledger.lend(run.room, borrowed)
 }
 
@@ -200,7 +201,11 @@ test "a loan isn't forgotten while its run goes on, or kept after the outage" {
 
   expect broken_rule(before, dusk, role, state => {
     state.ledger = Ledger.new()
-    _ = state.records.update("sterilizer", record => record.borrowed = [])
+    if each(true, false) {
+      state.borrowed.remove("sterilizer")
+    } else {
+      _ = state.records.update("sterilizer", record => record.given_back = before.ledger.total())
+    }
   }) == "a run's loans stand unless it ends early"
 }
 

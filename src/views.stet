@@ -108,6 +108,7 @@ pub fn loan_views(borrowed: [Loan]) -> List<LoanView> {
 
 pub fn run(state: State, id: Str) -> RunView {
   record = state.records.get(id) else panic("every run has a record")
+  borrowed = state.standing_loans(record)
   RunView {
     id,
     equipment: record.run.equipment,
@@ -120,7 +121,7 @@ pub fn run(state: State, id: Str) -> RunView {
     status: run_status(state, record),
     ended_early_at: record.ended.map(((at, _)) => kenyan_time(at)),
     stopped_by: if record.ended is some((_, :stopped(name))) { name } else { none },
-    borrowed: if record.borrowed.is_empty() { none } else { loan_views(record.borrowed) },
+    borrowed: if borrowed.is_empty() { none } else { loan_views(borrowed) },
   }
 }
 
