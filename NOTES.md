@@ -1,7 +1,10 @@
 # Notes
 
 ## Open questions about the spec
-None.
+- What should a nurse be told when more time wouldn't be allowed from the minute that her
+  equipment's permission ends? The ticket offers that minute without exception, but rule 5 says that
+  an offered start is allowed. Rule 5 is kept, so she gets a quarter hour or `no`. The reason is
+  still `already_permitted`, so she only learns what's in the way by asking for that minute herself.
 
 ## Rules that must always hold
 1. Nothing is allowed to run unless the projected battery still carries the essential loads, such
@@ -30,6 +33,7 @@ None.
     its lender has used, booked or asked to keep.
 13. No room lends to equipment unless that's more important than all its own. Essential equipment
     doesn't count.
+14. Asking for more time never changes the permission that the equipment already has.
 
 ## Other rules
 - Time goes in whole minutes. A permission lasts one minute more than was asked for, so that it can
@@ -39,6 +43,13 @@ None.
   ends after that, the battery has to carry it and the essential loads until it does.
 - Requests get 409 when no outage is declared, the outage is past its planned end, nothing is listed
   as essential, the equipment is itself essential, or the last reading is over 30 minutes old.
+- A request that overlaps its equipment's own permission, running or booked, is refused as
+  `already_permitted`. It gets `later`, at the first end of that equipment's permissions, after the
+  start asked for, from which the run and its extra minute would overlap none of them. Asking with
+  that `start_at` gives an ordinary run, with its own id and loans.
+- That end isn't offered if the run would be refused there, or if the grid is due back by then
+  (rule 5). Then, as for every other reason, a later start is the first quarter hour that would be
+  allowed.
 - When neither waiting nor switching things off would help, the answer is `no`. So it is while the
   battery is below its floor, even for a start after the sun would have filled it.
 - The plan has no margin beyond the floor and the planned end. All the energy above the floor may be
