@@ -249,7 +249,20 @@ pub fn Permit.at(self, start: Int) -> Permit {
   Permit { ..self, start, end: start + @end - @start }
 }
 
+pub fn Model.is_already_permitted(self, wanted: Permit) -> Bool {
+  @permitted.any(run => overlap(run, wanted))
+}
+
 pub fn Model.later_start(self, wanted: Permit) -> Int? {
+  if @is_already_permitted(wanted) {
+    for start in wanted.start + 1..@until {
+      is_an_end = @permitted.any(run => run.name == wanted.name and run.end == start)
+      if not is_an_end or @is_already_permitted(wanted.at(start)) { continue }
+      if @allows(wanted.at(start)) { return start }
+      break
+    }
+  }
+
   for start in wanted.start + 1..@until {
     if start % 15 == 0 and @allows(wanted.at(start)) { return start }
   }

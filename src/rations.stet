@@ -69,14 +69,12 @@ fn refusal(budget: Budget, permitted: [Run], wanted: Run, stopped: [Run] = []) -
 pub spec fn is_right_answer(budget: Budget, permitted: [Run], wanted: Run, given: Answer) -> Bool {
   (given is :yes) == is_allowed(budget, permitted, wanted) and match given {
     :yes => true
-    :later(_, start) => is_first_start(budget, permitted, wanted, start)
+    :later(_, start) => is_right_start(budget, permitted, wanted, start)
       and not fits_without_lesser(budget, permitted, wanted)
-    :switch_off(_, off, later) => is_right_list(budget, permitted, wanted, off) and match later {
-      some(start) => is_first_start(budget, permitted, wanted, start)
-      none => has_no_start_before(budget, permitted, wanted, budget.outlook.until)
-    }
+    :switch_off(_, off, later) => is_right_list(budget, permitted, wanted, off)
+      and is_right_start(budget, permitted, wanted, later)
     :no(_) => not fits_without_lesser(budget, permitted, wanted)
-      and has_no_start_before(budget, permitted, wanted, budget.outlook.until)
+      and is_right_start(budget, permitted, wanted, none)
   }
 }
 
@@ -114,9 +112,6 @@ fn overloaded_minutes(budget: Budget, permitted: [Run], wanted: Run, end: Minute
   wattage.overloaded_minutes(budget.outlook, permitted + budget.withdrawn, wanted, end)
 }
 
-// Later starts are offered on the quarter hour.
-const start_step = 15
-
 fn moved_to(run: Run, start: Minute) -> Run {
   Run { ..run, start, end: start + (run.end - run.start) }
 }
@@ -124,6 +119,80 @@ fn moved_to(run: Run, start: Minute) -> Run {
 spec fn differs_only_in_start(a: Run, b: Run) -> Bool {
   b == Run { ..a, start: b.start, end: b.end } and b.end - b.start == a.end - a.start
 }
+
+spec fn is_allowed_from(budget: Budget, permitted: [Run], wanted: Run, start: Minute) -> Bool {
+  wanted.start < start < budget.outlook.until and every moved: Run {
+    if moved.start == start and differs_only_in_start(wanted, moved) {
+      is_allowed(budget, permitted, moved)
+    }
+  }
+}
+
+// Equipment that's already permitted is offered the end of its permission, if that would be
+// allowed. Any other later start is on the quarter hour.
+spec fn is_right_start(budget: Budget, permitted: [Run], wanted: Run, offered: Minute?) -> Bool {
+  if any run in permitted { can_carry_on_at(budget, permitted, wanted, run.end) } {
+    offered is some(start) and can_carry_on_at(budget, permitted, wanted, start)
+  } else {
+    is_first_quarter_hour(budget, permitted, wanted, offered)
+  }
+}
+
+fn later_start(budget: Budget, permitted: [Run], wanted: Run) -> Minute? {
+  claim is_right_start(budget, permitted, wanted, result)
+
+  carry_on_at(budget, permitted, wanted) else first_quarter_hour(budget, permitted, wanted)
+}
+
+// Whether one of the equipment's permissions ends then, and a run from then would overlap none.
+spec fn is_clear_end(permitted: [Run], wanted: Run, minute: Minute) -> Bool {
+  end = minute + (wanted.end - wanted.start)
+  wanted.start < minute
+    and (any run in permitted { run.equipment == wanted.equipment and run.end == minute })
+    and every run in permitted {
+      run.equipment != wanted.equipment or run.end <= minute or end <= run.start
+    }
+}
+
+spec fn can_carry_on_at(budget: Budget, permitted: [Run], wanted: Run, start: Minute) -> Bool {
+  (any run in permitted { clash(run, wanted) })
+    and is_clear_end(permitted, wanted, start)
+    and (every run in permitted {
+      start <= run.end or not is_clear_end(permitted, wanted, run.end)
+    })
+    and is_allowed_from(budget, permitted, wanted, start)
+}
+
+// The minute from which equipment that's already permitted can stay on without a break.
+fn carry_on_at(budget: Budget, permitted: [Run], wanted: Run) -> Minute? {
+  claim match result {
+    some(start) => can_carry_on_at(budget, permitted, wanted, start)
+    none => every run in permitted { not can_carry_on_at(budget, permitted, wanted, run.end) }
+  }
+
+  if not permitted.any(run => clash(run, wanted)) { return none }
+  start = try first_clear_end(permitted, wanted)
+  if start < budget.outlook.until and allows(budget, permitted, moved_to(wanted, start)) {
+    start
+  } else {
+    none
+  }
+}
+
+fn first_clear_end(permitted: [Run], wanted: Run) -> Minute? {
+  claim if result is some(end) { is_clear_end(permitted, wanted, end) }
+  claim every run in permitted {
+    if is_clear_end(permitted, wanted, run.end) { result is some(end) and end <= run.end }
+  }
+
+  own = permitted.filter(run => run.equipment == wanted.equipment)
+  own
+    .map(run => run.end)
+    .filter(end => wanted.start < end and not own.any(run => clash(run, moved_to(wanted, end))))
+    .min()
+}
+
+const start_step = 15
 
 spec fn has_no_start_before(budget: Budget, permitted: [Run], wanted: Run, end: Int) -> Bool {
   every moved: Run {
@@ -134,22 +203,22 @@ spec fn has_no_start_before(budget: Budget, permitted: [Run], wanted: Run, end: 
   }
 }
 
-spec fn is_first_start(budget: Budget, permitted: [Run], wanted: Run, start: Minute) -> Bool {
-  wanted.start < start < budget.outlook.until
-    and start.floor_mod(15) == 0
-    and has_no_start_before(budget, permitted, wanted, start)
-    and every moved: Run {
-      if moved.start == start and differs_only_in_start(wanted, moved) {
-        is_allowed(budget, permitted, moved)
-      }
-    }
-}
-
-fn later_start(budget: Budget, permitted: [Run], wanted: Run) -> Minute? {
-  claim match result {
-    some(start) => is_first_start(budget, permitted, wanted, start)
+spec fn is_first_quarter_hour(
+  budget: Budget,
+  permitted: [Run],
+  wanted: Run,
+  offered: Minute?,
+) -> Bool {
+  match offered {
+    some(start) => start.floor_mod(15) == 0
+      and is_allowed_from(budget, permitted, wanted, start)
+      and has_no_start_before(budget, permitted, wanted, start)
     none => has_no_start_before(budget, permitted, wanted, budget.outlook.until)
   }
+}
+
+fn first_quarter_hour(budget: Budget, permitted: [Run], wanted: Run) -> Minute? {
+  claim is_first_quarter_hour(budget, permitted, wanted, result)
 
   latest = moved_to(wanted, budget.outlook.until)
   overloaded = overloaded_minutes(budget, permitted, wanted, latest.end)
