@@ -67,6 +67,13 @@ pub fn State.ask(edit self, wanted: Run, asked_by: Str, may_borrow: Bool = false
     identical(self, old self)
   }
 
+  // Rule 14: every other run keeps its permission, its record and its loans.
+  claim (old @permitted).is_prefix_of(@permitted) and every id: Text {
+    id == wanted.id
+      or (@records.row(id) == (old @records).row(id)
+        and @borrowed.row(id) == (old @borrowed).row(id))
+  }
+
   // Equipment that may be on without a permission isn't forgotten: a run only leaves the list to
   // switch off if the equipment is now permitted for the next minute of that run.
   claim if old @now <= wanted.start < wanted.end {

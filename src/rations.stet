@@ -51,6 +51,7 @@ pub spec fn is_allowed(budget: Budget, permitted: [Run], wanted: Run) -> Bool {
 // Why the run would be refused even with everything that's withdrawn switched off.
 fn refusal(budget: Budget, permitted: [Run], wanted: Run, stopped: [Run] = []) -> Refusal? {
   claim (result is none) == fits_plan(budget, permitted, wanted, stopped)
+  claim (result is some(:already_permitted)) == any run in permitted { clash(run, wanted) }
 
   if permitted.any(run => clash(run, wanted)) { return :already_permitted }
   runs = permitted + [wanted]
@@ -86,8 +87,27 @@ pub fn answer(budget: Budget, permitted: [Run], wanted: Run) -> Answer {
     result is :switch_off(:over_wattage, off, _) and every run in off { budget.withdrawn.has(run) }
   }
 
+  // Nobody is told to leave a break where the equipment could have stayed on. A run of the same
+  // equipment has the same priority in any State that's saved.
+  claim every run in permitted {
+    is_in_the_way = clash(run, wanted) and run.priority <= wanted.priority
+    if is_in_the_way and is_allowed_from(budget, permitted, wanted, run.end) {
+      result == :later(:already_permitted, run.end)
+    }
+  }
+
+  // Nor is anyone sent to a start that would be refused, or off the quarter hour for another
+  // reason.
+  claim if result is :later(why, start) | :switch_off(why, _, some(start)) {
+    is_allowed_from(budget, permitted, wanted, start)
+      and (why is :already_permitted or start.floor_mod(15) == 0)
+  }
+
   reason = refusal(budget, permitted, wanted) else {
     if overloaded_minutes(budget, permitted, wanted, wanted.end).is_empty() { return :yes }
+    prove not is_allowed(budget, permitted, wanted)
+    prove permitted.filter(run => not List<Run>().has(run)) == permitted
+    prove makes_room(budget, permitted, wanted, [])
     off = list_to_switch_off(budget, permitted, wanted, [])
     return :switch_off(:over_wattage, off, later_start(budget, permitted, wanted))
   }
