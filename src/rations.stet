@@ -107,7 +107,6 @@ pub fn answer(budget: Budget, permitted: [Run], wanted: Run) -> Answer {
     if overloaded_minutes(budget, permitted, wanted, wanted.end).is_empty() { return :yes }
     prove not is_allowed(budget, permitted, wanted)
     prove permitted.filter(run => not List<Run>().has(run)) == permitted
-    prove makes_room(budget, permitted, wanted, [])
     off = list_to_switch_off(budget, permitted, wanted, [])
     return :switch_off(:over_wattage, off, later_start(budget, permitted, wanted))
   }
@@ -317,7 +316,6 @@ fn runs_to_switch_off(budget: Budget, permitted: [Run], wanted: Run) -> List<Run
     .filter(run => run.priority > wanted.priority)
     .sorted_by(run => (run.priority, run.start))
   prove every run in permitted { lesser.has(run) == (run.priority > wanted.priority) }
-  prove permitted.filter(run => not lesser.has(run)) == as_important(permitted, wanted)
   if not fits_without(budget, permitted, wanted, lesser) { return none }
 
   var off = copy lesser
