@@ -1,7 +1,7 @@
 // Runs the built server on the largest clinic that it takes: 100 rooms, 500 pieces of equipment,
 // a week's outage, and 200 day-long permissions, which are then withdrawn for each day of the week.
-// Then 200 runs each borrow from nearly every other room. It prints how long the hardest calls
-// take.
+// Then one piece of equipment is kept on for 200 runs, and 200 runs each borrow from nearly every
+// other room. It prints how long the hardest calls take.
 import error
 import exec
 import json
@@ -57,6 +57,23 @@ fn set_up(api: web.Client) {
 
   put(api, "/outage", json.object().put("until", "{Clock.now() + 167h}").finish())
   _ = report(api, 100)
+}
+
+fn ask_for_more(api: web.Client, start_at: Str) -> json.Doc {
+  wish = json.object().put("equipment", "item-2").put("minutes", 49)
+  post(api, "/requests", wish.put("start_at", start_at).finish())
+}
+
+// Each request for now is offered the end of the last run, until the week is full.
+fn keep_on_for_200_runs(api: web.Client) -> Bool {
+  now = "{Clock.now()}"
+  var ends_at: Text = ask_for_more(api, now).at("run").at("ends_at").text()
+  for _ in 1..200 {
+    if ask_for_more(api, now).at("start_at").text() != ends_at { return false }
+    ends_at = ask_for_more(api, ends_at).at("run").at("ends_at").text()
+  }
+
+  true
 }
 
 fn borrow(api: web.Client, number: Int, minutes: Int = 1_440) -> json.Doc {
@@ -133,6 +150,8 @@ fn main() {
   })
 
   check("every start tried beside them", () => ask(api, 0).at("answer").text() == "no")
+  check("200 runs without a break", () => keep_on_for_200_runs(api))
+  check("no more after them", () => ask(api, 2).at("answer").text() == "no")
   check_loans(api)
   if exec.stop(server, :term, 10s) is not :exited(0) { panic("the server didn't stop cleanly") }
 }
