@@ -83,6 +83,11 @@ A request's `answer` is one of these. All but the first have a `reason`: `batter
 | `later` | It fits at `start_at`. Nothing is held until you ask again with that `start_at` |
 | `no` | As things stand, neither would help before `grid_due_at`. A higher reading may change that |
 
+**To keep something running,** ask for the extra minutes before its permission ends, and then ask
+again with the `start_at` that you're given, which books a second run from the first one's
+`ends_at`. If you get `no`, or a `start_at` that would leave a break, ask with that `ends_at` as
+your `start_at` to see what's in the way.
+
 ## Borrowing
 A request is measured against its room's *free energy*: the allowance, plus what the room has
 borrowed, less what it has lent, used and booked. With `"borrow": true`, a run takes that first, and
@@ -122,10 +127,14 @@ These hold for every input, of the functions that the routes call:
   whichever other equipment is on, of all that's permitted or still to be switched off for that
   minute. Each piece counts once, at its highest watts. If nothing else is in the way, the answer is
   `switch_off` for `over_wattage`, and lists only withdrawn runs.
-- **Advice.** A later start is the first quarter hour that would be allowed. A list to switch off
-  has every withdrawn run of other, non-essential equipment in the time asked for, and then only
-  less important permitted runs. Without them the request is allowed. Each is given whenever it
-  would do, so a `no` means that neither would alone.
+- **More time.** A request that overlaps its equipment's own permission is offered the first end of
+  that equipment's permissions from which it would overlap none, exactly when it would be allowed
+  then and that's before the planned end. Asking leaves every other run's permission, record and
+  loans as they were.
+- **Advice.** Any other later start is the first quarter hour that would be allowed. A list to
+  switch off has every withdrawn run of other, non-essential equipment in the time asked for, and
+  then only less important permitted runs. Without them the request is allowed. Each is given
+  whenever it would do, so a `no` means that neither would alone.
 - **Withdrawal.** A change withdraws nothing from a safe plan, unless the clock was set back. No run
   is withdrawn while a less important one is kept, and the most important run that's withdrawn
   couldn't have been kept with the rest. A clock that's two or more minutes behind the last saved
@@ -170,5 +179,6 @@ State: they don't show that a route passes on what it was sent, or that a reply 
 - Requests that race, and keeping what was reported through crashes, power cuts and disk faults.
 - That runs can be withdrawn and stopped when memory is full. A full disk isn't tested for that,
   and runs with loans were only tried by hand.
-- The largest clinic, also with 1,400 runs to switch off, or with 200 runs that each borrow from
-  nearly every room. Its slowest request took about 0.3 s.
+- The largest clinic, also with 1,400 runs to switch off, with 200 runs that follow each other
+  without a break, or with 200 that each borrow from nearly every room. Its slowest request took
+  about 0.3 s.
