@@ -81,7 +81,7 @@ A request's `answer` is one of these. All but the first have a `reason`: `batter
 | `yes` (201) | Go ahead. `run` has the permission's `id` and its times |
 | `switch_off` | Stop the listed runs, and ask again. Withdrawn runs that may still be on come first. If waiting would also do, `start_at` says until when |
 | `later` | It fits at `start_at`. Nothing is held until you ask again with that `start_at` |
-| `no` | As things stand, neither would help before `grid_due_at`. A higher reading may change that |
+| `no` | As things stand, neither switching off nor a later quarter hour before `grid_due_at` would help. A higher reading may change that |
 
 **To keep something running,** ask for the extra minutes before its permission ends, and then ask
 again with the `start_at` that you're given, which books a second run from the first one's
@@ -100,63 +100,70 @@ ends early, what it won't take goes back to them, the last one first. NOTES.md h
 - Each room in the status has `borrowed_wh` and `lent_wh`, for this outage.
 
 ## What's proved
-No route, including one that's added later, can save any of these. They're also checked on every save.
-- Permissions that take the projected battery below its floor during the outage, or the total draw
-  over the wattage limit in any minute. The projection is proved to use the saved system, essential
+A plan is *safe* if the essential loads and the permitted runs stay within the wattage limit, and
+keep the projected battery at or above its floor, until the outage's planned end and the last run's.
+
+No route, even one that's added later, can save any of these. They're also checked on every save.
+- Permissions that make an unsafe plan. The projection is proved to use the saved system, essential
   equipment, estimate and planned end.
 - A new reading, or more charge than the plan would have left, from anyone but the monitor or a
-  technician. Nor can a route save a time that isn't the clock's.
+  technician. Nor can a route move the plan to a time that isn't the clock's.
 - A room's use going down before the outage ends.
 
-These hold for every input, of the functions that the routes call:
-- **Answers.** A request is answered exactly when an outage is under way, something is essential,
-  the reading is recent and the run starts before the planned end. It gets a yes exactly when the
-  floor and the wattage limit hold with it, its room's free energy covers it, the equipment isn't
-  already permitted then, and fewer than 200 runs are. With `borrow`, what the lenders can spare
-  counts too. Only a yes adds a permission.
+The rules below are proved, for every input, of the code that decides. That the routes pass on what
+they're sent, and that replies show what was decided, is only tested. The proofs leave out calls
+that crash, and trust the store to give back what was put in it.
+- **The refrigerator.** Under a safe plan, a real battery stays at or above its floor until the
+  planned end, if it starts no lower than the estimate, gets no less sun and gives no more power
+  than planned. The plan counts whole minutes, and takes withdrawn equipment to use no energy. With
+  nothing permitted, the plan may still be unsafe: the essential loads alone can be too much.
+- **Answers.** A request for listed, non-essential equipment is answered exactly when an outage is
+  under way, something is essential, the reading is recent and the run starts before the planned
+  end. It gets a yes exactly when the plan is safe with it, withdrawn equipment leaves it enough
+  watts, its room's free energy covers it, the equipment isn't already permitted then, and fewer
+  than 200 runs are. With `borrow`, what the lenders can spare counts too. Only a yes adds a
+  permission.
+- **Withdrawn equipment.** A yes stays within the wattage limit even if other equipment that's still
+  to be switched off is on. If only that is in the way, the answer is `switch_off` for
+  `over_wattage`, and lists only withdrawn runs. A withdrawn run counts only at the times and watts
+  that it was permitted for, so this can miss equipment after the clock is set back, or after its
+  watts are corrected.
+- **More time.** A request that overlaps its equipment's own permission is offered the minute when
+  that ends, or the first later permission's end with room for the run after it. It's offered
+  exactly when the run would be allowed then, and that's before the planned end. Asking leaves every
+  other run's permission, record and loans as they were.
+- **Advice.** Any other later start is the first quarter hour that would be allowed. A list to
+  switch off has every withdrawn run of other, non-essential equipment in the time asked for, and
+  then only less important permitted runs. Without them the request is allowed. A `no` means that no
+  such start would do, and no such list. A start at another minute still might, and so might waiting
+  and switching off together.
 - **Loans.** All that's borrowed equals all that's lent. Nothing is lent without `borrow`, or by a
   room with non-essential equipment that's as important. A run borrows exactly what its room's free
   energy lacks. No loan takes what its lender has used, booked, lent or asked to keep.
   `could_borrow` is found exactly when `borrow` would get a yes, and has the loans that it would
   take. The order of the lenders is only tested.
-- **Giving back.** A run that ends early gives back what it has yet to take, up to its loans, the
-  last one first. Stopping a run frees for each room just what a list to switch off counted on, and
-  stopping one that has already ended gives back nothing. That a withdrawal or the grid's return
-  counts from the right minute is only tested.
-- **Withdrawn equipment.** In each minute of a run that gets a yes, the wattage limit holds
-  whichever other equipment is on, of all that's permitted or still to be switched off for that
-  minute. Each piece counts once, at its highest watts. If nothing else is in the way, the answer is
-  `switch_off` for `over_wattage`, and lists only withdrawn runs.
-- **More time.** A request that overlaps its equipment's own permission is offered the first end of
-  that equipment's permissions from which it would overlap none, exactly when it would be allowed
-  then and that's before the planned end. Asking leaves every other run's permission, record and
-  loans as they were.
-- **Advice.** Any other later start is the first quarter hour that would be allowed. A list to
-  switch off has every withdrawn run of other, non-essential equipment in the time asked for, and
-  then only less important permitted runs. Without them the request is allowed. Each is given
-  whenever it would do, so a `no` means that neither would alone.
-- **Withdrawal.** A change withdraws nothing from a safe plan, unless the clock was set back. No run
-  is withdrawn while a less important one is kept, and the most important run that's withdrawn
-  couldn't have been kept with the rest. A clock that's two or more minutes behind the last saved
-  change withdraws everything and drops the estimate, and leaves the outage's planned end alone.
-- **Time.** Between readings, the estimate and each room's use follow the plan exactly, and a safe
-  plan stays safe. A reading is rounded down, and a new system never adds charge.
+- **Giving back.** A run that ends early gives back what it has yet to take, up to its loans. It's
+  proved that this goes to the last lender first, that a stop frees for each room just what a list
+  to switch off counted on, and that stopping a run that has ended gives back nothing. The amount is
+  only tested, and so is giving it back after a withdrawal or the grid's return.
+- **Withdrawal.** A change withdraws nothing from a safe plan, unless the clock was set back. No
+  change withdraws a run and keeps a less important one, and the most important run that it
+  withdraws couldn't have been kept with the rest. A clock that's two or more minutes behind the
+  last saved change withdraws everything and drops the estimate, and leaves the outage's planned end
+  alone.
 - **`switch_off`.** A withdrawn run is put on the list. A yes takes it off only if the equipment is
   then permitted for that run's next minute, and a stop takes off only the run that's stopped.
-- **The refrigerator.** Under a safe plan, a real battery that starts no lower than the estimate,
-  gets no less sun and gives no more power than planned stays at or above its floor until the
-  planned end. The plan counts whole minutes, and takes withdrawn equipment to use no energy.
+- **Time.** Between readings, the estimate and each room's use follow the plan exactly, and the
+  passing of time never makes a permission unsafe. A reading is rounded down, and a new system never
+  adds charge.
 - **`lasts_until`.** It's the first minute in the next 7 days at which the projected battery is
-  below its floor, and null only if there's none. A real battery like the one above isn't below its
-  floor any sooner. That the status works it out from the permitted runs, and shows it, is only
+  below its floor, and null only if there's none. A real battery that does no worse than planned
+  isn't below its floor any sooner. That the status works it out from the permitted runs is only
   tested.
-
-The proofs cover calls that don't panic, and take the store's word for its tables. They stop at the
-State: they don't show that a route passes on what it was sent, or that a reply shows what was saved.
 
 ## What's checked on every save, but not proved
 - Only a technician changes the setup or shortens an outage.
-- A permission that has ended never comes back, and its record is kept.
+- A permission that ended early never comes back, and every permission's record is kept.
 - Runs are only permitted in an outage, and a new one takes only its room's free energy and its
   loans, and allows for withdrawn equipment's watts, whichever route adds it.
 - Whichever route adds a loan, its lender can spare it and has only less important equipment. The
