@@ -1226,6 +1226,66 @@ test "when two nurses take the same offer at once, one gets it and the other com
   })
 }
 
+// The kettle doesn't fit beside the oxygen.
+fn begin_outage_with_large_kettle() {
+  begin_outage_in_five_rooms()
+  put_setup("/equipment/kettle", `{"room":"ward","watts":1600,"priority":9}`)
+}
+
+fn expect_lists(reply: Reply, switch_off: [Text], cancel: [Text]) {
+  expect listed_ids(reply, "switch_off") == switch_off
+  expect listed_ids(reply, "cancel") == cancel
+}
+
+// Oxygen is on until 18:31, and its run from then has been withdrawn. Returns the two runs' ids.
+fn withdraw_second_oxygen_run() -> (Text, Text) {
+  begin_outage_with_large_kettle()
+  first = ask("oxygen", 30).text_at("run.id")
+  second = ask("oxygen", 60, start_at: today_at("18:31")).text_at("run.id")
+  status = report(45)
+  expect listed_ids(status, "permitted") == [first]
+  expect_lists(status, switch_off: [], cancel: [second])
+  (first, second)
+}
+
+test "oxygen's withdrawn booking is only to be cancelled while the oxygen may be on"
+    with scenarios {
+  is_stopped = each(false, true)
+  with_server(() => {
+    (first, second) = withdraw_second_oxygen_run()
+    move_clock(30m)
+    expect_lists(nurse().get("/status"), switch_off: [], cancel: [second])
+    if is_stopped { expect stop(first).status() == 200 } else { move_clock(1m) }
+    expect_lists(nurse().get("/status"), switch_off: [second], cancel: [])
+  })
+}
+
+test "advice says to cancel oxygen's withdrawn booking, which leaves the oxygen on" with scenarios {
+  with_server(() => {
+    (first, second) = withdraw_second_oxygen_run()
+    expect report(90).status() == 200
+    advice = ask("kettle", 5, start_at: today_at("18:32"))
+    expect_over_wattage(advice, [], start_at: "19:45")
+    expect listed_ids(advice, "cancel") == [second]
+
+    expect stop(second).status() == 200
+    expect ask("kettle", 5, start_at: today_at("18:32")).text_at("answer") == "yes"
+    expect nurse().get("/runs/{first}").text_at("status") == "running"
+  })
+}
+
+test "advice says to cancel a permitted booking too, if its equipment is on under another run"
+    with scenarios {
+  with_server(() => {
+    begin_outage_with_large_kettle()
+    first = ask("kettle", 5).text_at("run.id")
+    second = ask("kettle", 5, start_at: today_at("18:06")).text_at("run.id")
+    expect_lists(ask("oxygen", 5), switch_off: [first], cancel: [])
+    expect_lists(ask("oxygen", 5, start_at: today_at("18:06")), switch_off: [], cancel: [second])
+    expect_lists(ask("oxygen", 10), switch_off: [first], cancel: [second])
+  })
+}
+
 test "advice can be trusted at the limit of 200 permissions" with scenarios {
   with_server(() => {
     begin_outage()
