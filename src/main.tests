@@ -1694,18 +1694,25 @@ fn make_request(edit clinic: Model, wish: Wish) {
   as_important = clinic.permitted.filter(run => run.item.priority <= wanted.item.priority)
   if clinic.fits(wanted, as_important) {
     expect reply.text_at("answer") == "switch_off"
-    off = listed_ids(reply, "switch_off")
-    expect as_important.all(run => not off.has(run.id))
+    (status, overlapping) = (nurse().get("/status"), clinic.withdrawn_during(wanted))
+    var withdrawn = List<Text>(), lesser = List<Text>()
+    for list in ["switch_off", "cancel"] {
+      listed = listed_ids(reply, list)
+      expect listed.all(id => clinic.list_for(id) == list)
+      first = listed_ids(status, list).filter(id => overlapping.has(id))
+      expect listed.first_items(first.size) == first
+      withdrawn += first
+      lesser += listed[first.size..]
+    }
 
-    overlapping = clinic.withdrawn_during(wanted)
-    withdrawn = listed_ids(nurse().get("/status"), "switch_off").filter(id => overlapping.has(id))
-    expect off.first_items(withdrawn.size) == withdrawn
-    expect off[withdrawn.size..].all(id => clinic.permitted.any(run => run.id == id))
+    off = withdrawn + lesser
+    expect as_important.all(run => not off.has(run.id))
+    expect lesser.all(id => clinic.permitted.any(run => run.id == id))
     if clinic.fits(wanted, clinic.permitted) {
       expect off == withdrawn and reply.text_at("reason") == "over_wattage"
     }
 
-    for spared in off[withdrawn.size..] {
+    for spared in lesser {
       left_on = clinic.permitted.filter(run => run.id == spared or not off.has(run.id))
       expect not clinic.fits(wanted, left_on)
     }
@@ -1736,7 +1743,11 @@ fn expect_status_of(clinic: Model) {
   status = monitor().get("/status")
   expect minute_at(status, "now") == clinic.now
   expect ids_at(status, "permitted") == clinic.permitted.map(run => run.id).sorted()
-  expect ids_at(status, "switch_off") == clinic.switch_off.map(run => run.id).sorted()
+  withdrawn = clinic.switch_off.map(run => run.id).sorted()
+  for list in ["switch_off", "cancel"] {
+    expect ids_at(status, list) == withdrawn.filter(id => clinic.list_for(id) == list)
+  }
+
   charge = clinic.charge else {
     expect status.json_at("battery") == "null"
     return
@@ -1787,6 +1798,7 @@ test "the server agrees with the model while withdrawn equipment may be on" (
     for (first, second, device, watts, pause) in steps {
       make_request(edit clinic, first)
       make_request(edit clinic, second)
+      expect_status_of(clinic)
       for percent in [0, 100] {
         read_battery(edit clinic, percent)
         clinic.withdraw_until_safe()

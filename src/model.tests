@@ -245,6 +245,13 @@ pub fn Model.withdrawn_during(self, wanted: Permit) -> List<Text> {
     .map(run => run.id)
 }
 
+// Staff go by the name, so equipment that has another permission to be on isn't to be switched off.
+pub fn Model.list_for(self, id: Str) -> Text {
+  listed = (@permitted + @switch_off).first_where(run => run.id == id) else panic("no such run")
+  others = @permitted.filter(run => run.name == listed.name and run.id != id)
+  if others.any(run => run.start <= @now) { "cancel" } else { "switch_off" }
+}
+
 pub fn Permit.at(self, start: Int) -> Permit {
   Permit { ..self, start, end: start + @end - @start }
 }
