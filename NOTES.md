@@ -15,7 +15,7 @@
    keeps one, and withdrawing stops as soon as the rest is safe.
 4. No request takes more than its room's free energy and what's lent to it.
 5. Advice can be trusted: if nothing else has changed, a request for the later start time, or with
-   the listed things switched off, is allowed. Nobody is told to switch off permitted equipment as
+   the runs on both lists stopped, is allowed. Nobody is told to switch off permitted equipment as
    important as what they asked for. With `borrow`, a request that was told `could_borrow` gets a
    yes, and just those loans.
 6. Only a technician changes the equipment, the system, the shares or what a room keeps, or cuts an
@@ -26,7 +26,7 @@
    long as the store's reserve lasts. Other changes may then get 507.
 9. Essential equipment is never listed to be switched off.
 10. No yes takes the system over its wattage limit, even if all other equipment that's still to be
-    switched off is on.
+    switched off or cancelled is on.
 11. `lasts_until` is never later than the minute at which the projected battery first goes below its
     floor.
 12. Borrowing makes no energy: all that's borrowed equals all that's lent, and no loan takes what
@@ -34,6 +34,7 @@
 13. No room lends to equipment unless that's more important than all its own. Essential equipment
     doesn't count.
 14. Asking for more time never changes the permission that the equipment already has.
+15. The status never lists equipment under `switch_off` while it's permitted to be on.
 
 ## Other rules
 - Time goes in whole minutes. A permission lasts one minute more than was asked for, so that it can
@@ -68,20 +69,23 @@
   falsely reassure.
 - Any change that makes the plan unsafe withdraws as a low reading does. Among equal priorities, the
   run that starts last goes first, and then the one that was asked for last.
-- A withdrawn permission never comes back by itself. It's listed under `switch_off` until someone
-  stops it, its time is up, the equipment is made essential or is permitted again for the run's next
+- A withdrawn permission never comes back by itself. It's listed in the status until someone stops
+  it, its time is up, the equipment is made essential or is permitted again for the run's next
   minute, or the grid is back. So a booking for later in that time clears it only when it starts.
   Nobody is alerted, so a screen or a phone has to watch `GET /status`.
-- While a run is listed under `switch_off`, a request for other equipment counts it against the
+- A listed run is under `cancel` while its equipment is running under another permission, and under
+  `switch_off` otherwise. In an answer, that goes for a permitted booking too, even if the run
+  that's on is itself listed. Which list a run is on changes nothing else.
+- While a withdrawn run is on either list, a request for other equipment counts it against the
   wattage limit, from that run's start to its end. Only the minutes of the new run matter, or of the
   later start that's offered. A piece of equipment counts once in a minute, at the highest watts of
   its runs then, whether they're permitted or withdrawn. One that's now essential counts only as
   that.
 - A request that only withdrawn runs refuse gets `switch_off`, with the reason `over_wattage`. Any
   other refusal has the reason that it would have without them.
-- Every `switch_off` answer lists first all withdrawn runs of other equipment that are still to be
-  switched off and overlap the time asked for, whatever their priority, in the status's order. Then
-  come the less important permitted runs that are in the way once those are off. Stopping a
+- A `switch_off` answer has all the listed withdrawn runs of other equipment that count in the time
+  asked for, whatever their priority. On each of its lists they come first, in the status's order.
+  Then come the less important permitted runs that are in the way once those are off. Stopping a
   withdrawn run leaves any permission that its equipment has for another time.
 - Withdrawn runs cost no energy, in the estimate or in a room's use, and never cause another
   withdrawal. If one was left on, the next reading shows it.

@@ -59,7 +59,7 @@ In another shell:
 | `POST /readings` | monitor, technician | Reports the battery's level, as a whole `percent`, rounded down |
 | `POST /requests` | nurse, technician | Asks to run `equipment` for `minutes`, now or at `start_at`. With `"borrow": true`, it may use other rooms' energy |
 | `POST /runs/:id/stop` | nurse, technician | Says that a run is switched off, or won't be started |
-| `GET /status` | all three | The projected battery, each room's share and loans, what's `permitted`, and what was withdrawn and is to `switch_off` |
+| `GET /status` | all three | The projected battery, each room's share and loans, what's `permitted`, and what was withdrawn and is to `switch_off` or `cancel` |
 | `GET /setup`, `GET /runs/:id` | all three | What the technician listed, and what became of a permission |
 | `GET /healthz` | anyone | Whether the server is up |
 
@@ -79,9 +79,13 @@ A request's `answer` is one of these. All but the first have a `reason`: `batter
 | `answer` | Meaning |
 |-|-|
 | `yes` (201) | Go ahead. `run` has the permission's `id` and its times |
-| `switch_off` | Stop the listed runs, and ask again. Withdrawn runs that may still be on come first. If waiting would also do, `start_at` says until when |
+| `switch_off` | Stop the runs under `switch_off` and `cancel`, and ask again. Withdrawn runs that may still be on come first. If waiting would also do, `start_at` says until when |
 | `later` | It fits at `start_at`. Nothing is held until you ask again with that `start_at` |
 | `no` | As things stand, neither switching off nor a later quarter hour before `grid_due_at` would help. A higher reading may change that |
+
+The status and a `switch_off` answer always have both lists, and either may be empty. A run under
+`cancel` is for equipment that's on now under another permission, so stop that run by its `id` and
+**leave the equipment on.** The run moves to `switch_off` once that's no longer so.
 
 **To keep something running,** ask for the extra minutes before its permission ends, and then ask
 again with the `start_at` that you're given, which books a second run from the first one's

@@ -1298,9 +1298,9 @@ test "advice can be trusted at the limit of 200 permissions" with scenarios {
     expect ask("radio", 1).text_at("answer") == "no"
     advice = ask("sterilizer", 1)
     expect advice.text_at("reason") == "too_many_runs" and not advice.contains(`"start_at"`)
-    expect advice.int_at("switch_off.size") == 1
+    expect advice.int_at("switch_off.size") == 0 and advice.int_at("cancel.size") == 1
 
-    _ = stop(advice.text_at("switch_off.0.id"))
+    _ = stop(advice.text_at("cancel.0.id"))
     expect ask("sterilizer", 1).status() == 201
   })
 }

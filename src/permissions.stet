@@ -186,6 +186,31 @@ fn State.to_switch_off(self) -> List<Run> {
   @withdrawn.filter(run => not @is_essential(run.equipment))
 }
 
+// Runs that staff are to stop, as the two lists that they're shown.
+pub data Lists { switch_off: List<Run>, cancel: List<Run> }
+
+pub fn State.lists_of(self, runs: [Run]) -> Lists {
+  claim result.switch_off == runs.filter(run => not result.cancel.has(run))
+  claim every run in result.cancel { runs.has(run) }
+
+  // Rule 15 in NOTES.md. Staff go by the name, and would switch off what's permitted to be on.
+  claim every run in runs {
+    result.cancel.has(run) == any other in @permitted {
+      other.equipment == run.equipment and other.id != run.id and other.start <= @now < other.end
+    }
+  }
+
+  running = @permitted.filter(run => run.start <= @now < run.end)
+  Lists {
+    switch_off: runs.filter(run => not has_another_run(running, run)),
+    cancel: runs.filter(run => has_another_run(running, run)),
+  }
+}
+
+fn has_another_run(runs: [Run], run: Run) -> Bool {
+  runs.any(other => other.equipment == run.equipment and other.id != run.id)
+}
+
 // The whole outage's spare energy. What has been used is shared out too, so that a room can't get
 // more by asking for a little at a time.
 spec fn State.pool(self, outlook: Outlook) -> Int {

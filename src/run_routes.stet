@@ -32,6 +32,7 @@ data Yes { run: RunView }
 data SwitchOff {
   reason: Refusal,
   switch_off: List<RunView>,
+  cancel: List<RunView>,
   start_at: Text?,
   could_borrow: List<LoanView>?,
 }
@@ -58,12 +59,16 @@ fn ask(by: Nurse, request: Request, new: NewRequest) -> Response {
     outage = state.outage else panic("requests are only answered during an outage")
     reply: Reply = match answer {
       :yes => :yes(Yes { run: views.run(state, id) })
-      :switch_off(reason, off, later) => :switch_off(SwitchOff {
-        reason,
-        switch_off: off.map(run => views.run(state, run.id)),
-        start_at: later.map(minute => kenyan_time(minute)),
-        could_borrow,
-      })
+      :switch_off(reason, off, later) => {
+        lists = state.lists_of(off)
+        :switch_off(SwitchOff {
+          reason,
+          switch_off: views.run_views(state, lists.switch_off),
+          cancel: views.run_views(state, lists.cancel),
+          start_at: later.map(minute => kenyan_time(minute)),
+          could_borrow,
+        })
+      }
       :later(reason, later) => :later(Later { reason, start_at: kenyan_time(later) })
       :no(reason) => :no(No { reason, grid_due_at: kenyan_time(outage.until), could_borrow })
     }

@@ -1,6 +1,6 @@
 // What callers are shown. Energy is in whole watt-hours, and times are Kenyan.
 import json { Json }
-import ./forecast { Percent, Priority, Watts }
+import ./forecast { Percent, Priority, Run, Watts }
 import ./loans { Loan }
 import ./shares
 import ./state { Record, State }
@@ -14,6 +14,7 @@ pub data Status {
   rooms: Map<Text, RoomView>?,
   permitted: List<RunView>,
   switch_off: List<RunView>,
+  cancel: List<RunView>,
 }
 
 pub Status is Json { writes_null = true }
@@ -30,14 +31,16 @@ pub data BatteryView {
 pub BatteryView is Json { writes_null = true }
 
 pub fn status(state: State) -> Status {
+  lists = state.lists_of(state.withdrawn)
   Status {
     now: kenyan_time(state.now),
     outage_until: state.outage.map(outage => kenyan_time(outage.until)),
     battery: battery_view(state),
     essential_watts: state.essential_watts(),
     rooms: room_views(state),
-    permitted: state.permitted.map(each => run(state, each.id)),
-    switch_off: state.withdrawn.map(each => run(state, each.id)),
+    permitted: run_views(state, state.permitted),
+    switch_off: run_views(state, lists.switch_off),
+    cancel: run_views(state, lists.cancel),
   }
 }
 
@@ -104,6 +107,10 @@ pub data LoanView { room: Text, wh: Int }
 
 pub fn loan_views(borrowed: [Loan]) -> List<LoanView> {
   borrowed.map(loan => LoanView { room: loan.room, wh: loan.energy.ceil_div(60) })
+}
+
+pub fn run_views(state: State, runs: [Run]) -> List<RunView> {
+  runs.map(each => run(state, each.id))
 }
 
 pub fn run(state: State, id: Str) -> RunView {
