@@ -76,9 +76,10 @@ fn keep_on_for_200_runs(api: web.Client) -> Bool {
   true
 }
 
-fn borrow(api: web.Client, number: Int, minutes: Int = 1_440) -> json.Doc {
-  wish = json.object().put("equipment", "item-{number}").put("minutes", minutes)
-  post(api, "/requests", wish.put("borrow", true).finish())
+// Runs are booked ahead, since what they used as minutes passed would add to the lenders' shares.
+fn borrow(api: web.Client, number: Int, minutes: Int = 1_440, delay: Duration = 1h) -> json.Doc {
+  wish = json.object().put("equipment", "item-{number}").put("minutes", minutes).put("borrow", true)
+  post(api, "/requests", wish.put("start_at", "{Clock.now() + delay}").finish())
 }
 
 // The sun just carries the refrigerator, so all of the battery is spare.
@@ -117,7 +118,7 @@ fn check_loans(api: web.Client) {
   set_up_lenders(api)
   check("200 runs that borrow from 98 rooms or more", () => borrow_200(api))
   check("a list that frees energy to lend", () => count(borrow(api, 1), "switch_off") >= 10)
-  check("every start tried with borrow", () => borrow(api, 300, 1).at("answer").text() == "no")
+  check("every start tried with borrow", () => borrow(api, 300, 1, 0s).at("answer").text() == "no")
   check("giving it all back", () => count(report(api, 0), "switch_off") == 200)
 }
 
