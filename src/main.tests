@@ -1286,6 +1286,62 @@ test "advice says to cancel a permitted booking too, if its equipment is on unde
   })
 }
 
+// The sterilizer gets 20 minutes, and at 18:05 the clock is set back to 15:05. Returns the run's
+// id.
+fn set_clock_back_on_sterilizer(start_at: Str) -> Text {
+  begin_outage_with_large_kettle()
+  id = ask("sterilizer", 20, start_at: today_at(start_at)).text_at("run.id")
+  move_clock(5m)
+  expect report(85).status() == 200
+  move_clock(-3h)
+  expect_lists(report(85), switch_off: [id], cancel: [])
+  id
+}
+
+test "after the clock is set back, a withdrawn run may already be on, even a booking"
+    with scenarios {
+  (starts_at, ends_at, later) = each(("18:00", "18:21", "18:30"), ("19:00", "19:21", "19:30"))
+  with_server(() => {
+    sterilizer = set_clock_back_on_sterilizer(starts_at)
+    for _ in 0..2 {
+      advice = ask("kettle", 5)
+      expect_over_wattage(advice, [sterilizer], start_at: later)
+      expect advice.text_at("switch_off.0.starts_at") == today_at(starts_at)
+      expect advice.text_at("switch_off.0.ends_at") == today_at(ends_at)
+      power_loss()
+      start([])
+    }
+
+    expect stop(sterilizer).status() == 200
+    kettle = ask("kettle", 5)
+    expect kettle.text_at("run.starts_at") == today_at("15:05")
+    expect kettle.text_at("run.ends_at") == today_at("15:11")
+  })
+}
+
+test "a run from before the clock was set back leaves the lists by its own times" with scenarios {
+  with_server(() => {
+    sterilizer = set_clock_back_on_sterilizer("18:00")
+    expect ask("sterilizer", 1).status() == 201
+    expect_lists(nurse().get("/status"), switch_off: [], cancel: [sterilizer])
+
+    move_clock(2m)
+    expect_over_wattage(ask("kettle", 5), [sterilizer], start_at: "18:30")
+    expect ask("sterilizer", 1, start_at: today_at("18:00")).status() == 201
+    expect_lists(nurse().get("/status"), switch_off: [], cancel: [])
+  })
+}
+
+test "a booking that's made after the clock was set back only counts from its start"
+    with scenarios {
+  with_server(() => {
+    expect stop(set_clock_back_on_sterilizer("18:00")).status() == 200
+    expect ask("sterilizer", 5, start_at: today_at("16:00")).status() == 201
+    expect report(20).int_at("switch_off.size") == 1 and report(85).status() == 200
+    expect ask("kettle", 5).status() == 201
+  })
+}
+
 test "advice can be trusted at the limit of 200 permissions" with scenarios {
   with_server(() => {
     begin_outage()
