@@ -1668,9 +1668,7 @@ fn live_through(edit clinic: Model, event: Event) {
     :clock_goes_back(minutes) => {
       put_room(clinic, 0)  // The step is measured from the last saved change.
       move_clock(-1m * (minutes + 1))
-      clinic.charge = none
-      clinic.withdraw_until_safe()
-      clinic.now -= minutes + 1
+      clinic.set_clock_back(minutes + 1)
     }
     :power_fails => {
       power_loss()
@@ -1842,19 +1840,21 @@ test "the server agrees with a model, however the clinic changes" (steps: [(Wish
 }
 
 // The test above seldom has several runs to switch off and energy to spare. Here a dip in the
-// readings withdraws everything, and the equipment may then be listed with other watts.
+// readings or a clock that's set back withdraws everything, and the equipment may then be listed
+// with other watts.
 test "the server agrees with the model while withdrawn equipment may be on" (
-  steps: [(Wish, Wish, Device, Pick?, Pick); 8],
+  steps: [(Wish, Wish, Span?, Device, Pick?, Pick); 8],
 ) with scenarios {
   with_server(() => {
     var clinic = start_model_clinic()
     clinic.set_plant(Plant { ..clinic.plant, capacity_wh: 20_000 })
     expect put_plant(clinic.plant).status() == 204
     read_battery(edit clinic, 100)
-    for (first, second, device, watts, pause) in steps {
+    for (first, second, step_back, device, watts, pause) in steps {
       make_request(edit clinic, first)
       make_request(edit clinic, second)
       expect_status_of(clinic)
+      if step_back is some(minutes) { live_through(edit clinic, :clock_goes_back(minutes)) }
       for percent in [0, 100] {
         read_battery(edit clinic, percent)
         clinic.withdraw_until_safe()

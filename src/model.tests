@@ -20,7 +20,8 @@ pub data Model {
   used: [Int; 4] = [0; 4],
   permitted: List<Permit> = [],  // in the order that they were asked for
   switch_off: List<Permit> = [],
-  loans: List<Loan> = [],  // of this outage, in the order taken
+  counts_from: Map<Text, Int> = Map(),  // by id, for runs that were listed when the clock went back
+  loans: List<Loan> = [],               // of this outage, in the order taken
 }
 
 fn Model.sun(self, minute: Int) -> Int {
@@ -130,6 +131,13 @@ pub fn Model.withdraw_until_safe(edit self) {
   }
 }
 
+pub fn Model.set_clock_back(edit self, minutes: Int) {
+  @charge = none
+  @withdraw_until_safe()
+  @now -= minutes
+  for run in @switch_off { @counts_from[run.id] = @now }
+}
+
 pub fn Model.allowance(self, room: Int) -> Int {
   var spare = (@charge else panic("there's no reading")) - @floor()
   for minute in @now..@until { spare += @sun(minute) - @essential_watts() }
@@ -216,11 +224,15 @@ pub fn Model.fits(self, wanted: Permit, beside: [Permit]) -> Bool {
     and @is_safe(beside + [wanted])
 }
 
+fn Model.may_be_on(self, run: Permit, minute: Int) -> Bool {
+  (@counts_from.get(run.id) else run.start) <= minute < run.end
+}
+
 // The watts in a minute of this run, if all other equipment is on at the most that it's listed for.
 fn Model.worst_load(self, wanted: Permit, minute: Int) -> Int {
   var watts = Map<Text, Int>()
   for run in @permitted + @switch_off {
-    if run.start <= minute < run.end {
+    if @may_be_on(run, minute) {
       watts[run.name] = max(watts.get(run.name) else 0, run.item.watts)
     }
   }
@@ -238,10 +250,9 @@ pub fn Model.allows(self, wanted: Permit) -> Bool {
 }
 
 pub fn Model.withdrawn_during(self, wanted: Permit) -> List<Text> {
+  minutes = List.filled_by(wanted.end - wanted.start, i => wanted.start + i)
   @switch_off
-    .filter(
-      run => run.name != wanted.name and max(run.start, wanted.start) < min(run.end, wanted.end)
-    )
+    .filter(run => run.name != wanted.name and minutes.any(minute => @may_be_on(run, minute)))
     .map(run => run.id)
 }
 
