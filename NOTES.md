@@ -22,11 +22,11 @@
    outage short. A nurse can't report a battery level, or raise the estimate in any other way.
 7. A permission, a loan or a withdrawal that was reported is still there after the server loses
    power.
-8. A change that withdraws or stops a run is still saved when memory or the disk is full, for as
-   long as the store's reserve lasts. Other changes may then get 507.
+8. A change that withdraws or stops a run, or finds the clock behind, is still saved when memory or
+   the disk is full, for as long as the store's reserve lasts. Other changes may then get 507.
 9. Essential equipment is never listed to be switched off.
 10. No yes takes the system over its wattage limit, even if all other equipment that's still to be
-    switched off or cancelled is on.
+    switched off or cancelled is on, also after the clock is set back.
 11. `lasts_until` is never later than the minute at which the projected battery first goes below its
     floor.
 12. Borrowing makes no energy: all that's borrowed equals all that's lent, and no loan takes what
@@ -122,6 +122,10 @@
 - If the server's clock is found more than about a minute behind the last saved change, every
   permission is withdrawn, and a new reading is needed. A GET that finds this saves it before it
   answers, and fails if it can't. A step back that stays after that change isn't noticed.
+- Nobody can tell then which runs have begun. So every run that's then on either list, even a
+  booking, counts from the clock's new time until its `ends_at`, for the wattage limit and for
+  advice, and still does once the clock is put right. It shows its own times, and leaves the lists
+  by them.
 - The clock never moves an outage's planned end. While that's over 7 days ahead, readings get 409
   `clock_behind`, until the clock is put right or a technician plans the outage again.
 - The limits are 100 rooms, 500 pieces of equipment, 200 permissions at once, 24 hours for a run, 7

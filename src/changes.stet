@@ -46,6 +46,7 @@ fn State.follow_clock(edit self, clock: Moment) {
       and @battery is none
       and @permitted.is_empty()
       and @withdrawn == old @withdrawn + old @permitted
+      and every run in @withdrawn { @may_have_begun.has(run.id) }
   } else {
     identical(self, (old self).as_of(clock))
       and @now == max(clock_minute, old @now)
@@ -142,12 +143,14 @@ fn is_still_listed(withdrawn: Run, permitted: [Run], minute: Minute) -> Bool {
 // A small step back, as when a clock is adjusted, is waited out.
 pub fn State.is_clock_set_back(self, minute: Minute) -> Bool { minute < @now - 1 }
 
-// A clock that was set back, as can happen after a power cut, says nothing of the time that passed.
+// A clock that was set back, as can happen after a power cut, says nothing of the time that passed,
+// or of which runs have begun.
 fn State.restart_clock(edit self, minute: Minute) {
   charged_until = @now
   @now = minute
   @battery = none
   @withdraw_unsafe_runs(charged_until)
+  @may_have_begun = Set.of(@withdrawn.map(run => run.id))
 }
 
 pub fn State.has_recent_reading(self, minute: Minute) -> Bool {
@@ -260,6 +263,7 @@ pub fn State.end_outage(edit self) {
       withdrawn: [],
       records: @records,
       ledger: Ledger.new(),
+      may_have_begun: @may_have_begun,
     })
   }
 
@@ -273,4 +277,5 @@ pub fn State.end_outage(edit self) {
   @withdrawn = []
   @outage = none
   @ledger = Ledger.new()
+  @may_have_begun = Set()
 }

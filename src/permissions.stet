@@ -143,12 +143,14 @@ pub fn State.ask(edit self, wanted: Run, asked_by: Str, may_borrow: Bool = false
   answer
 }
 
-// Whether these runs, each of different equipment, are permitted or still to be switched off.
-// Equipment that's now essential is already among the essential loads.
+// Whether these runs, each of different equipment, are permitted, or are what a run that's still on
+// either list may draw. Equipment that's now essential is already among the essential loads.
 spec fn State.may_be_on_beside(self, wanted: Run, on: [Run]) -> Bool {
   on.all_distinct(run => run.equipment) and every run in on {
     run.equipment != wanted.equipment
-      and (@permitted.has(run) or (@withdrawn.has(run) and not @is_essential(run.equipment)))
+      and (@permitted.has(run) or any listed in @withdrawn {
+        run == @worst_case_of(listed) and not @is_essential(listed.equipment)
+      })
   }
 }
 
@@ -160,7 +162,8 @@ fn takes_over(permission: Run, withdrawn: Run, minute: Minute) -> Bool {
 
 fn State.budget_for(self, wanted: Run, may_borrow: Bool, outlook: Outlook) -> rations.Budget {
   claim result.outlook == outlook
-  claim result.withdrawn == @withdrawn.filter(run => not @is_essential(run.equipment))
+  claim result.withdrawn
+    == @withdrawn.filter(run => not @is_essential(run.equipment)).map(run => @worst_case_of(run))
   claim result.funds.now == @now
   claim every room: Text {
     result.funds.balances.get(room) == @balance_of(room, outlook)
@@ -178,12 +181,24 @@ fn State.budget_for(self, wanted: Run, may_borrow: Bool, outlook: Outlook) -> ra
   lenders: List<Lender> = if may_borrow { @lenders_to(wanted) } else { [] }
   returns = Map.of(@permitted, run => (run, @settle(run, @now).returned))
   funds = Funds { now: @now, balances: @balances(outlook), lenders, returns }
-  rations.Budget { outlook, funds, withdrawn: @to_switch_off() }
+  rations.Budget { outlook, funds, withdrawn: @withdrawn_loads() }
 }
 
 // Data from before rule 9 may list essential equipment, which is counted already and stays on.
-fn State.to_switch_off(self) -> List<Run> {
-  @withdrawn.filter(run => not @is_essential(run.equipment))
+fn State.withdrawn_loads(self) -> List<Run> {
+  @withdrawn.filter(run => not @is_essential(run.equipment)).map(run => @worst_case_of(run))
+}
+
+// A withdrawn run as it counts against the wattage limit. Staff are still shown its record.
+fn State.worst_case_of(self, run: Run) -> Run {
+  claim result == Run { ..run, start: result.start }
+  claim every minute: Int {
+    if minute >= @now {
+      (result.start <= minute) == (run.start <= minute or @may_have_begun.has(run.id))
+    }
+  }
+
+  Run { ..run, start: if @may_have_begun.has(run.id) { @now } else { run.start } }
 }
 
 // Runs that staff are to stop, as the two lists that they're shown.

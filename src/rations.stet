@@ -7,7 +7,7 @@ import ./wattage
 pub data Budget {
   outlook: Outlook,
   funds: Funds,
-  withdrawn: List<Run>,  // still to be switched off, so they may be on
+  withdrawn: List<Run>,  // when they may be on, and at what watts
 }
 
 pub const max_permissions = 200

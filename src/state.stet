@@ -63,6 +63,9 @@ pub type State {
   pub readonly permitted: List<Run> = [],      // running now, or booked for later
   pub readonly withdrawn: List<Run> = [],      // not yet known to be switched off
   pub readonly ledger: Ledger = Ledger.new(),  // of this outage's loans
+
+  // The ids that were in `withdrawn` when the clock was last set back.
+  pub readonly may_have_begun: Set<Text> = Set(),
 }
 
 pub State is store.Tables
@@ -138,7 +141,7 @@ fn State.has_fair_loans(self, run: Run) -> Bool {
 
 fn State.is_clear_of_overload(self, run: Run) -> Bool {
   outlook = @outlook() else return false
-  wattage.overloaded_minutes(outlook, @permitted + @to_switch_off(), run, run.end).is_empty()
+  wattage.overloaded_minutes(outlook, @permitted + @withdrawn_loads(), run, run.end).is_empty()
 }
 
 fn State.is_essential(self, name: Str) -> Bool {
@@ -155,7 +158,8 @@ pub State is saved_state.Stored {
   fn add_to_change(before: State, edit after: State, edit tx: Tx) {
     ends_a_run = has_shrunk(before.permitted, after.permitted, after.now)
       or has_shrunk(before.withdrawn, after.withdrawn, after.now)
-    if ends_a_run and after.records.size() == before.records.size() { tx.allow_when_full() }
+    is_urgent = ends_a_run or after.now < before.now
+    if is_urgent and after.records.size() == before.records.size() { tx.allow_when_full() }
   }
 
   fn rules(before: State, after: State, edit tx: Tx) {
@@ -171,6 +175,7 @@ pub State is saved_state.Stored {
       permitted,
       withdrawn,
       ledger,
+      may_have_begun,
     } = after
 
     is_plan_safe = tx.keeps_rule("the permitted runs are safe", after.is_plan_safe())
@@ -247,6 +252,14 @@ pub State is saved_state.Stored {
     tx.guard_rule(
       "a new permission allows for withdrawn equipment",
       permitted.all(run => before.permitted.has(run) or after.is_clear_of_overload(run)),
+    )
+
+    tx.guard_rule(
+      "a run that was listed when the clock went back may have begun",
+      withdrawn.all(
+        run => may_have_begun.has(run.id)
+          or now >= before.now and not before.may_have_begun.has(run.id)
+      ),
     )
 
     // Data from before this rule may break it, until that run's time is up.

@@ -223,6 +223,18 @@ test "a permission that could overload beside withdrawn equipment is never saved
   expect broken_later(access.nurse_role, state => state.withdrawn.push(heater)) is none
 }
 
+test "what may have begun when the clock went back isn't forgotten while it's listed" {
+  (role, rule) =
+    (access.nurse_role, "a run that was listed when the clock went back may have begun")
+  running = clinic_at_dusk()
+  var behind = copy running
+  behind.follow_clock(at(dusk - 60))
+  forgetful = State { ..copy behind, may_have_begun: Set() }
+  expect broken_rule(running, dusk - 60, role, state => state = copy behind) is none
+  expect broken_rule(running, dusk - 60, role, state => state = copy forgetful) == rule
+  expect broken_rule(behind, dusk - 60, role, state => state = copy forgetful) == rule
+}
+
 test "the limits on rooms, equipment and permissions are exact" {
   extra = each(0, 1)
   role = access.technician_role
