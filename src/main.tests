@@ -1342,6 +1342,35 @@ test "a booking that's made after the clock was set back only counts from its st
   })
 }
 
+test "a clock that's found behind by a refused call isn't forgotten when it's put right"
+    with scenarios {
+  is_reading = each(true, false)
+  with_server(() => {
+    begin_outage_with_large_kettle()
+    centrifuge = ask("centrifuge", 120).text_at("run.id")
+    move_clock(5m)
+
+    step = if is_reading { day * 3_653 } else { 3h }
+    restart_with_clock_moved(-step)
+    refused = if is_reading { report(30) } else { ask("fan", 5) }
+    expect refused.status() == 409
+    expect refused.text_at("error") == if is_reading { "clock_behind" } else { "no_reading" }
+
+    restart_with_clock_moved(step)
+    kettle = ask("kettle", 15)
+    expect kettle.status() == 409 and kettle.text_at("error") == "no_reading"
+    status = nurse().get("/status")
+    expect status.json_at("battery") == "null" and status.int_at("permitted.size") == 0
+    expect_lists(status, switch_off: [centrifuge], cancel: [])
+  })
+}
+
+fn restart_with_clock_moved(by: Duration) {
+  power_loss()
+  move_clock(by)
+  start([])
+}
+
 test "advice can be trusted at the limit of 200 permissions" with scenarios {
   with_server(() => {
     begin_outage()
