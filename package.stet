@@ -6,4 +6,6 @@ limits src/main.stet
   may read $BACKUP_SENT
   // `including` lets an operator link a subfolder to another disk, which they name in MORE_DATA.
   may edit ($DATA or data) including $MORE_DATA
+  // Only `live` saves that the clock was found behind when the change itself is refused.
+  only src/live may use saved_state.Database.write, saved_state.Database.change
   nobody may use saved_state.Tx.skip_proof

@@ -1371,6 +1371,75 @@ fn restart_with_clock_moved(by: Duration) {
   start([])
 }
 
+// A call that each route refuses under a clock that's 3 hours behind, with its status and error.
+fn refused_calls() -> List<(TestClient, Text, Text, Text, Int, Text)> {
+  until_11 = json.object().put("until", today_at("11:00")).finish()
+  until_8 = json.object().put("until", today_at("08:00")).finish()
+  used_key = technician().with_header("idempotency-key", "used")
+  [
+    (nurse(), "POST", "/requests", `{"equipment":"fan","minutes":1}`, 409, "no_reading"),
+    (nurse(), "POST", "/requests", `{"equipment":"fridge","minutes":1}`, 409, "essential"),
+    (nurse(), "POST", "/requests", `{"equipment":"radio","minutes":1}`, 404, "not_found"),
+    (nurse(), "POST", "/runs/unknown/stop", "", 404, "not_found"),
+    (nurse(), "GET", "/runs/unknown", "", 404, "not_found"),
+    (nurse(), "PUT", "/outage", until_8, 400, "bad_until"),
+    (nurse(), "PUT", "/outage", until_11, 409, "conflict"),
+    (technician(), "PUT", "/system", system_with_sun(0, max_watts: 49), 409, "conflict"),
+    (technician(), "DELETE", "/rooms/ward", "", 409, "conflict"),
+    (technician(), "DELETE", "/rooms/attic", "", 404, "not_found"),
+    (
+      technician(),
+      "PUT",
+      "/equipment/fan",
+      `{"room":"attic","watts":5,"priority":1}`,
+      409,
+      "conflict",
+    ),
+    (technician(), "DELETE", "/equipment/radio", "", 404, "not_found"),
+    (used_key, "PUT", "/rooms/ward", `{"share":2}`, 409, "key_reused"),
+    (used_key, "POST", "/readings", `{"percent":30}`, 409, "key_reused"),
+    (used_key, "DELETE", "/outage", "", 409, "key_reused"),
+  ]
+}
+
+test "whatever a call is refused for, it saves that the clock was behind, and nothing else"
+    with scenarios {
+  at = each(0..refused_calls().size)
+  with_server(() => {
+    begin_outage()
+    lamp = ask("lamp", 120)
+    first_use = technician().with_header("idempotency-key", "used")
+    expect first_use.put("/rooms/ward", `{"share":1}`).status() == 204
+    setup = nurse().get("/setup").body
+
+    move_clock(-3h)
+    (client, method, path, body, status, code) = refused_calls()[at]
+    refused = client.call(method, path, body)
+    expect refused.status() == status and refused.text_at("error") == code
+
+    restart_with_clock_moved(3h)
+    after = nurse().get("/status")
+    expect after.json_at("battery") == "null" and after.text_at("outage_until") == today_at("22:00")
+    expect status_of(lamp) == "withdrawn" and nurse().get("/setup").body == setup
+  })
+}
+
+test "a clock that moves during a refused call is saved as behind, whatever else fails"
+    with scenarios {
+  (step, is_put_right) = (day * 3_650, each(true, false))
+  with_server(() => {
+    begin_outage()
+    lamp = ask("lamp", 120)
+    if is_put_right { move_clock(-step) }
+    (reading, _) = simulate(
+      () => tasks.all(() => report(100), () => move_clock(if is_put_right { step } else { -step }))
+    )
+
+    restart_with_clock_moved(if is_put_right { 0s } else { step })
+    if reading.end is :status(409) { expect status_of(lamp) == "withdrawn" }
+  })
+}
+
 test "advice can be trusted at the limit of 200 permissions" with scenarios {
   with_server(() => {
     begin_outage()
