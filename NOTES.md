@@ -120,8 +120,10 @@
 - Lowering the battery's capacity scales the estimate down. Raising it adds nothing until a reading.
 - The server's clock is trusted. A wrong one can count on sun that won't come.
 - If the server's clock is found more than about a minute behind the last saved change, every
-  permission is withdrawn, and a new reading is needed. A GET that finds this saves it before it
-  answers, and fails if it can't. A step back that stays after that change isn't noticed.
+  permission is withdrawn, and a new reading is needed. A call that finds this saves it before it
+  answers, even if it's then refused, and gets the store's error if it can't. `GET /setup` doesn't
+  look at the clock, nor does a call that's refused for its token, its role or its form. A step back
+  that stays after the last saved change isn't noticed.
 - Nobody can tell then which runs have begun. So every run that's then on either list, even a
   booking, counts from the clock's new time until its `ends_at`, for the wattage limit and for
   advice, and still does once the clock is put right. It shows its own times, and leaves the lists

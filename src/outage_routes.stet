@@ -6,7 +6,7 @@ import server/verbs { Verbs }
 import ./access { Nurse, Reporter, Technician }
 import ./forecast { Percent }
 import ./live
-import ./state { database, State }
+import ./state { State }
 import ./times
 import ./views { Status }
 
@@ -24,7 +24,7 @@ fn show_status(caller: SignedIn<Text>, request: Request) -> Status {
 data NewReading is Json { percent: Percent }
 
 fn record_reading(by: Reporter, request: Request, new: NewReading) -> Response {
-  saved = database.write(request, by.caller, (state, tx) => {
+  saved = live.write(by.caller, request, (state, tx) => {
     // A proof doesn't know that the change is made in the Reporter's role.
     access.require_reporter(tx.role)
     state.change(tx.now, present => present.record_reading(new.percent))
@@ -51,7 +51,7 @@ fn change_and_report(
   request: Request,
   change: fn(edit State) fails error.Error,
 ) -> Response {
-  saved = database.write(request, caller, (state, tx) => {
+  saved = live.write(caller, request, (state, tx) => {
     state.change(tx.now, change)
     http.empty(204)
   })

@@ -6,7 +6,7 @@ import server/verbs { Verbs }
 import ./access { Nurse }
 import ./live
 import ./rations { Refusal }
-import ./state { database, Name, RunMinutes }
+import ./state { Name, RunMinutes }
 import ./times { kenyan_time }
 import ./views { LoanView, RunView }
 
@@ -42,7 +42,7 @@ data Later { reason: Refusal, start_at: Text }
 data No { reason: Refusal, grid_due_at: Text, could_borrow: List<LoanView>? }
 
 fn ask(by: Nurse, request: Request, new: NewRequest) -> Response {
-  response = database.write(request, by.caller, (state, tx) => {
+  response = live.write(by.caller, request, (state, tx) => {
     id = tx.new_id()
     start = times.minute_of(new.start_at else tx.now)
     (wanted, answer) = state.change(tx.now, present => {
@@ -103,7 +103,7 @@ fn show_run(caller: SignedIn<Text>, request: Request, id: Str) -> RunView {
 }
 
 fn stop_run(by: Nurse, request: Request, id: Str) -> Response {
-  database.write(request, by.caller, (state, tx) => {
+  live.write(by.caller, request, (state, tx) => {
     state.change(tx.now, present => present.stop(id, tx.user_id))
     http.json_of(200, views.run(state, id))
   })

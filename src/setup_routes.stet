@@ -5,6 +5,7 @@ import server/http { Request, Response, SignedIn }
 import server/verbs { Verbs }
 import ./access { Technician }
 import ./forecast { Percent, Priority, System, WattHours, Watts }
+import ./live
 import ./state { database, Equipment, Importance, Keep, Name, Room, Share, State }
 
 pub fn add_routes(edit router: http.Router<Text>) {
@@ -95,7 +96,7 @@ fn change_setup(
   request: Request,
   change: fn(edit State) fails error.Error,
 ) -> Response {
-  database.write(request, by.caller, (state, tx) => {
+  live.write(by.caller, request, (state, tx) => {
     state.change(tx.now, change)
     http.empty(204)
   })
