@@ -1166,7 +1166,8 @@ test "more time is offered after the last quarter hour, but not once the grid is
 
     expect ask("oxygen", 29, start_at: tomorrow_at("05:30")).text_at("run.ends_at")
       == tomorrow_at("06:00")
-    expect is_refused(ask("oxygen", 5, start_at: tomorrow_at("05:40")), "already_permitted")
+    too_late = ask("oxygen", 5, start_at: tomorrow_at("05:40"))
+    expect is_refused(too_late, "already_permitted") and not too_late.contains("answered_for")
   })
 }
 
@@ -1437,6 +1438,48 @@ test "a clock that moves during a refused call is saved as behind, whatever else
 
     restart_with_clock_moved(if is_put_right { 0s } else { step })
     if reading.end is :status(409) { expect status_of(lamp) == "withdrawn" }
+  })
+}
+
+test "oxygen is told of the kettle that's in the way of more time, and needn't take a break"
+    with scenarios {
+  with_server(() => {
+    begin_outage_with_large_kettle()
+    expect ask("oxygen", 30).status() == 201
+    kettle = ask("kettle", 15, start_at: today_at("18:31")).text_at("run.id")
+    advice = ask("oxygen", 30)
+    expect_over_wattage(advice, [kettle], start_at: "19:00")
+    expect advice.text_at("answered_for") == today_at("18:31")
+    expect not ask("oxygen", 30, start_at: today_at("18:31")).contains("answered_for")
+
+    expect stop(kettle).status() == 200
+    expect is_offered(ask("oxygen", 30), today_at("18:31"))
+    more = ask("oxygen", 30, start_at: today_at("18:31"))
+    expect more.text_at("run.ends_at") == today_at("19:02") and not more.contains("answered_for")
+  })
+}
+
+test "oxygen is told what it could borrow to stay on" with scenarios {
+  with_server(() => {
+    begin_outage_with_large_kettle()
+    expect ask("oxygen", 109).status() == 201
+    refused = ask("oxygen", 59)
+    expect is_refused(refused, "over_room_share")
+    expect refused.text_at("answered_for") == today_at("19:50")
+    expect loans_at(refused, "could_borrow") == [("ward", 230)]
+    expect borrowed_by(borrow("oxygen", 59, start_at: today_at("19:50"))) == [("ward", 230)]
+  })
+}
+
+test "equipment that has to take a break is told why" with scenarios {
+  with_server(() => {
+    begin_outage_with_large_kettle()
+    expect ask("kettle", 5).status() == 201
+    expect ask("oxygen", 10, start_at: today_at("18:06")).status() == 201
+    advice = ask("kettle", 5)
+    expect advice.text_at("answer") == "later" and advice.text_at("reason") == "over_wattage"
+    expect advice.text_at("answered_for") == today_at("18:06")
+    expect advice.text_at("start_at") == today_at("18:30")
   })
 }
 
