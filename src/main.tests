@@ -1857,9 +1857,9 @@ fn ids_at(reply: Reply, list: Str) -> List<Text> { listed_ids(reply, list).sorte
 fn make_request(edit clinic: Model, wish: Wish) {
   (name, start) = (wish.device.name, clinic.now + (wish.delay else 0))
   end = start + wish.minutes + 1
-  wanted = Permit { id: "", name, item: clinic.items[name], start, end, borrows: wish.borrows }
-  reply = ask_for(wanted, is_for_now: wish.delay is none)
-  if wanted.item.priority == 0 {
+  asked = Permit { id: "", name, item: clinic.items[name], start, end, borrows: wish.borrows }
+  reply = ask_for(asked, is_for_now: wish.delay is none)
+  if asked.item.priority == 0 {
     expect reply.text_at("error") == "essential"
     return
   }
@@ -1867,6 +1867,16 @@ fn make_request(edit clinic: Model, wish: Wish) {
   if not clinic.takes_requests() or start >= clinic.until {
     expect reply.status() == if clinic.takes_requests() { 400 } else { 409 }
     return
+  }
+
+  // More time that can't be had gets the answer for the permission's end, word for word.
+  answered_for = clinic.answered_for(asked)
+  wanted = asked.at(answered_for else start)
+  expect reply.contains("answered_for") == (answered_for is not none)
+  if answered_for is some(minute) {
+    expect minute_at(reply, "answered_for") == minute
+    field = `,"answered_for":` + reply.json_at("answered_for")
+    expect reply.body.replace(field, "") == ask_for(wanted).body
   }
 
   if clinic.allows(wanted) { return expect_yes(edit clinic, wanted, reply) }

@@ -271,16 +271,24 @@ pub fn Model.is_already_permitted(self, wanted: Permit) -> Bool {
   @permitted.any(run => overlap(run, wanted))
 }
 
-pub fn Model.later_start(self, wanted: Permit) -> Int? {
-  if @is_already_permitted(wanted) {
-    for start in wanted.start + 1..@until {
-      is_an_end = @permitted.any(run => run.name == wanted.name and run.end == start)
-      if not is_an_end or @is_already_permitted(wanted.at(start)) { continue }
-      if @allows(wanted.at(start)) { return start }
-      break
-    }
+// The end from which more time would be offered, unless the grid is due back by then.
+fn Model.end_to_offer(self, wanted: Permit) -> Int? {
+  if not @is_already_permitted(wanted) { return none }
+  for start in wanted.start + 1..@until {
+    is_an_end = @permitted.any(run => run.name == wanted.name and run.end == start)
+    if is_an_end and not @is_already_permitted(wanted.at(start)) { return start }
   }
 
+  none
+}
+
+pub fn Model.answered_for(self, asked: Permit) -> Int? {
+  end = try @end_to_offer(asked)
+  if @allows(asked.at(end)) { none } else { end }
+}
+
+pub fn Model.later_start(self, wanted: Permit) -> Int? {
+  if @end_to_offer(wanted) is some(end) { return end }
   for start in wanted.start + 1..@until {
     if start % 15 == 0 and @allows(wanted.at(start)) { return start }
   }
