@@ -1,10 +1,11 @@
 # Notes
 
 ## Open questions about the spec
-- What should a nurse be told when more time wouldn't be allowed from the minute that her
-  equipment's permission ends? The ticket offers that minute without exception, but rule 5 says that
-  an offered start is allowed. Rule 5 is kept, so she gets a quarter hour or `no`. The reason is
-  still `already_permitted`, so she only learns what's in the way by asking for that minute herself.
+- Should a booking clear a run that may have begun? After the clock is set back to 15:05, the
+  sterilizer's withdrawn run from 18:00 counts at once. But booking the sterilizer again from 18:00
+  takes that run off the lists, as it always has, and then nothing counts it before 18:00, though
+  nobody has said that it's off. The ticket says that when a run leaves the lists doesn't change, so
+  that's kept.
 
 ## Rules that must always hold
 1. Nothing is allowed to run unless the projected battery still carries the essential loads, such
@@ -48,9 +49,11 @@
   `already_permitted`. It gets `later`, at the first end of that equipment's permissions, after the
   start asked for, from which the run and its extra minute would overlap none of them. Asking with
   that `start_at` gives an ordinary run, with its own id and loans.
-- That end isn't offered if the run would be refused there, or if the grid is due back by then
-  (rule 5). Then, as for every other reason, a later start is the first quarter hour that would be
-  allowed.
+- If the run would be refused from that end, the request gets instead the whole answer that it would
+  get with that `start_at`, and `answered_for` is that end. Its advice, under rule 5, is about that
+  start. No other reply has `answered_for`.
+- If the grid is due back by that end, it isn't offered, and the reason stays `already_permitted`.
+  Then, as for every other reason, a later start is the first quarter hour that would be allowed.
 - When neither waiting nor switching things off would help, the answer is `no`. So it is while the
   battery is below its floor, even for a start after the sun would have filled it.
 - The plan has no margin beyond the floor and the planned end. All the energy above the floor may be

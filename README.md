@@ -89,8 +89,9 @@ The status and a `switch_off` answer always have both lists, and either may be e
 
 **To keep something running,** ask for the extra minutes before its permission ends, and then ask
 again with the `start_at` that you're given, which books a second run from the first one's
-`ends_at`. If you get `no`, or a `start_at` that would leave a break, ask with that `ends_at` as
-your `start_at` to see what's in the way.
+`ends_at`. If something's in the way then, the reply has that time as `answered_for`, and its answer,
+reason and advice are all about that start. Follow the advice and ask again with `answered_for` as
+your `start_at`, or take a break until the later `start_at`.
 
 ## Borrowing
 A request is measured against its room's *free energy*: the allowance, plus what the room has

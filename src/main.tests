@@ -1175,7 +1175,7 @@ test "more time may need a loan of its own, and is then only offered with borrow
   with_server(() => {
     begin_outage_in_five_rooms()
     first = ask("oxygen", 109)
-    expect is_refused(ask("oxygen", 59), "already_permitted")
+    expect is_refused(ask("oxygen", 59), "over_room_share")
     expect loans_at(ask("oxygen", 59, start_at: today_at("19:50")), "could_borrow")
       == [("ward", 230)]
 
@@ -1201,14 +1201,16 @@ test "a permission's end isn't offered if other equipment may be in the way then
   is_withdrawn = each(false, true)
   with_server(() => {
     begin_outage_in_five_rooms()
-    expect ask("sterilizer", 9, start_at: today_at("18:40")).status() == 201
+    sterilizer = ask("sterilizer", 9, start_at: today_at("18:40")).text_at("run.id")
     if is_withdrawn {
       expect report(20).int_at("switch_off.size") == 1 and report(90).status() == 200
     }
 
     expect ask("oxygen", 30).status() == 201
     expect is_offered(ask("oxygen", 8), today_at("18:31"))
-    expect is_offered(ask("oxygen", 9), today_at("19:00"))
+    advice = ask("oxygen", 9)
+    expect_over_wattage(advice, [sterilizer], start_at: "19:00")
+    expect advice.text_at("answered_for") == today_at("18:31")
     expect ask("oxygen", 9, start_at: today_at("18:31")).text_at("answer") == "switch_off"
     expect ask("oxygen", 9, start_at: today_at("19:00")).status() == 201
   })

@@ -37,6 +37,32 @@ pub fn State.run_for(self, id: Str, name: Str, start: Minute, minutes: RunMinute
   Run { id, equipment: name, room: item.room, watts: item.watts, priority, start: first, end }
 }
 
+// More time that wouldn't be allowed is answered as a request from the permission's end, so that
+// the nurse learns what's in the way. Any other request is answered as it was asked.
+pub fn State.run_to_answer(self, asked: Run, may_borrow: Bool) -> Run {
+  claim if @outlook() is some(known) {
+    every more: Run {
+      is_refused = rations.is_more_time(@permitted, asked, known.until, more)
+        and not rations.is_allowed(@budget_for(more, may_borrow, known), @permitted, more)
+      if is_refused { result == more } else { result != more or more == asked }
+    }
+  } else {
+    result == asked
+  }
+
+  // A moved request is never refused for the equipment's own permission, which would hide the
+  // cause.
+  claim result == asked or every run in @permitted { not rations.clash(run, result) }
+
+  outlook = @outlook() else return asked
+  more = rations.more_time(@permitted, asked, outlook.until) else return asked
+  if rations.allows(@budget_for(more, may_borrow, outlook), @permitted, more) {
+    asked
+  } else {
+    more
+  }
+}
+
 // Answers a request, and gives the permission if that's a yes.
 pub fn State.ask(edit self, wanted: Run, asked_by: Str, may_borrow: Bool = false) -> Answer {
   claim succeeds == ((old self).takes_requests() and wanted.start < (old @outage?.until else 0))

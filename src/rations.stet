@@ -173,13 +173,16 @@ spec fn is_clear_end(permitted: [Run], wanted: Run, minute: Minute) -> Bool {
     }
 }
 
-spec fn can_carry_on_at(budget: Budget, permitted: [Run], wanted: Run, start: Minute) -> Bool {
+spec fn is_end_to_offer(permitted: [Run], wanted: Run, start: Minute) -> Bool {
   (any run in permitted { clash(run, wanted) })
     and is_clear_end(permitted, wanted, start)
-    and (every run in permitted {
+    and every run in permitted {
       start <= run.end or not is_clear_end(permitted, wanted, run.end)
-    })
-    and is_allowed_from(budget, permitted, wanted, start)
+    }
+}
+
+spec fn can_carry_on_at(budget: Budget, permitted: [Run], wanted: Run, start: Minute) -> Bool {
+  is_end_to_offer(permitted, wanted, start) and is_allowed_from(budget, permitted, wanted, start)
 }
 
 // The minute from which equipment that's already permitted can stay on without a break.
@@ -189,13 +192,26 @@ fn carry_on_at(budget: Budget, permitted: [Run], wanted: Run) -> Minute? {
     none => every run in permitted { not can_carry_on_at(budget, permitted, wanted, run.end) }
   }
 
+  more = try more_time(permitted, wanted, budget.outlook.until)
+  if allows(budget, permitted, more) { more.start } else { none }
+}
+
+pub spec fn is_more_time(permitted: [Run], wanted: Run, until: Minute, more: Run) -> Bool {
+  differs_only_in_start(wanted, more)
+    and is_end_to_offer(permitted, wanted, more.start)
+    and more.start < until
+}
+
+// Moves a run that overlaps its equipment's own permission to the end that would be offered. It's
+// none for any other run, and if the grid is due back by then.
+pub fn more_time(permitted: [Run], wanted: Run, until: Minute) -> Run? {
+  claim every more: Run {
+    (result == more) == is_more_time(permitted, wanted, until, more)
+  }
+
   if not permitted.any(run => clash(run, wanted)) { return none }
   start = try first_clear_end(permitted, wanted)
-  if start < budget.outlook.until and allows(budget, permitted, moved_to(wanted, start)) {
-    start
-  } else {
-    none
-  }
+  if start < until { moved_to(wanted, start) } else { none }
 }
 
 fn first_clear_end(permitted: [Run], wanted: Run) -> Minute? {

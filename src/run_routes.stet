@@ -35,21 +35,24 @@ data SwitchOff {
   cancel: List<RunView>,
   start_at: Text?,
   could_borrow: List<LoanView>?,
+  answered_for: Text?,
 }
 
 // A request that can wait has no need to borrow, since a run takes as much energy at any start.
-data Later { reason: Refusal, start_at: Text }
-data No { reason: Refusal, grid_due_at: Text, could_borrow: List<LoanView>? }
+data Later { reason: Refusal, start_at: Text, answered_for: Text? }
+data No { reason: Refusal, grid_due_at: Text, could_borrow: List<LoanView>?, answered_for: Text? }
 
 fn ask(by: Nurse, request: Request, new: NewRequest) -> Response {
   response = live.write(by.caller, request, (state, tx) => {
     id = tx.new_id()
     start = times.minute_of(new.start_at else tx.now)
-    (wanted, answer) = state.change(tx.now, present => {
-      run = present.run_for(id, new.equipment, start, new.minutes)
-      (run, present.ask(run, tx.user_id, new.borrow))
+    (is_moved, wanted, answer) = state.change(tx.now, present => {
+      asked = present.run_for(id, new.equipment, start, new.minutes)
+      run = present.run_to_answer(asked, new.borrow)
+      (run != asked, run, present.ask(run, tx.user_id, new.borrow))
     })
 
+    answered_for: Text? = if is_moved { kenyan_time(wanted.start) } else { none }
     could_borrow: List<LoanView>? = if answer is :yes or new.borrow {
       none
     } else {
@@ -67,10 +70,12 @@ fn ask(by: Nurse, request: Request, new: NewRequest) -> Response {
           cancel: views.run_views(state, lists.cancel),
           start_at: later.map(minute => kenyan_time(minute)),
           could_borrow,
+          answered_for,
         })
       }
-      :later(reason, later) => :later(Later { reason, start_at: kenyan_time(later) })
-      :no(reason) => :no(No { reason, grid_due_at: kenyan_time(outage.until), could_borrow })
+      :later(reason, later) => :later(Later { reason, start_at: kenyan_time(later), answered_for })
+      :no(reason) =>
+        :no(No { reason, grid_due_at: kenyan_time(outage.until), could_borrow, answered_for })
     }
 
     http.json_of(if answer is :yes { 201 } else { 200 }, reply)
