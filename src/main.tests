@@ -1485,6 +1485,39 @@ test "equipment that has to take a break is told why" with scenarios {
   })
 }
 
+// The centrifuge was to run at 200 W until 20:01, and nobody has stopped it. Returns that run's id.
+fn correct_withdrawn_centrifuge(watts: Int) -> Text {
+  begin_outage_with_large_kettle()
+  id = ask("centrifuge", 120).text_at("run.id")
+  expect_lists(report(40), switch_off: [id], cancel: [])
+  expect report(90).status() == 200
+  corrected = json.object().put("room", "lab").put("watts", watts).put("priority", 3)
+  put_setup("/equipment/centrifuge", corrected.finish())
+  id
+}
+
+test "a withdrawn run counts at the higher of its own watts and corrected ones, and shows its own"
+    with scenarios {
+  (watts, equipment) = each((600, "kettle"), (100, "sterilizer"))
+  with_server(() => {
+    centrifuge = correct_withdrawn_centrifuge(watts)
+    advice = ask(equipment, 5)
+    expect_over_wattage(advice, [centrifuge], start_at: "20:15")
+    expect advice.int_at("switch_off.0.watts") == 200
+    expect nurse().get("/status").int_at("switch_off.0.watts") == 200
+    expect stop(centrifuge).status() == 200 and ask(equipment, 5).status() == 201
+  })
+}
+
+test "a withdrawn run of equipment that's no longer listed counts at its own watts" with scenarios {
+  with_server(() => {
+    centrifuge = correct_withdrawn_centrifuge(600)
+    expect technician().delete("/equipment/centrifuge").status() == 204
+    expect_over_wattage(ask("sterilizer", 5), [centrifuge], start_at: "20:15")
+    expect ask("kettle", 5).status() == 201
+  })
+}
+
 test "advice can be trusted at the limit of 200 permissions" with scenarios {
   with_server(() => {
     begin_outage()
