@@ -233,7 +233,8 @@ fn Model.worst_load(self, wanted: Permit, minute: Int) -> Int {
   var watts = Map<Text, Int>()
   for run in @permitted + @switch_off {
     if @may_be_on(run, minute) {
-      watts[run.name] = max(watts.get(run.name) else 0, run.item.watts)
+      most = max(run.item.watts, @items[run.name].watts)
+      watts[run.name] = max(watts.get(run.name) else 0, most)
     }
   }
 

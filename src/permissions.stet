@@ -217,7 +217,12 @@ fn State.withdrawn_loads(self) -> List<Run> {
 
 // A withdrawn run as it counts against the wattage limit. Staff are still shown its record.
 fn State.worst_case_of(self, run: Run) -> Run {
-  claim result == Run { ..run, start: result.start }
+  claim result == Run { ..run, start: result.start, watts: result.watts }
+  claim match @equipment.row(run.equipment) {
+    some(item) => result.watts == max(run.watts, item.watts)
+    none => result.watts == run.watts
+  }
+
   claim every minute: Int {
     if minute >= @now {
       (result.start <= minute) == (run.start <= minute or @may_have_begun.has(run.id))
