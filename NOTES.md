@@ -27,7 +27,7 @@
    the disk is full, for as long as the store's reserve lasts. Other changes may then get 507.
 9. Essential equipment is never listed to be switched off.
 10. No yes takes the system over its wattage limit, even if all other equipment that's still to be
-    switched off or cancelled is on, also after the clock is set back.
+    switched off or cancelled is on, also after the clock is set back or watts are corrected.
 11. `lasts_until` is never later than the minute at which the projected battery first goes below its
     floor.
 12. Borrowing makes no energy: all that's borrowed equals all that's lent, and no loan takes what
@@ -84,6 +84,8 @@
   later start that's offered. A piece of equipment counts once in a minute, at the highest watts of
   its runs then, whether they're permitted or withdrawn. One that's now essential counts only as
   that.
+- A withdrawn run counts at the higher of its own watts and those now listed for its equipment, or at
+  its own if that's been removed. It still shows its own.
 - A request that only withdrawn runs refuse gets `switch_off`, with the reason `over_wattage`. Any
   other refusal has the reason that it would have without them.
 - A `switch_off` answer has all the listed withdrawn runs of other equipment that count in the time

@@ -229,7 +229,9 @@ fn State.worst_case_of(self, run: Run) -> Run {
     }
   }
 
-  Run { ..run, start: if @may_have_begun.has(run.id) { @now } else { run.start } }
+  start = if @may_have_begun.has(run.id) { @now } else { run.start }
+  watts = max(run.watts, @equipment.get(run.equipment)?.watts else run.watts)
+  Run { ..run, start, watts }
 }
 
 // Runs that staff are to stop, as the two lists that they're shown.
