@@ -300,7 +300,7 @@ test "a lower reading withdraws the least important first" with scenarios {
     expect report(100).int_at("switch_off.size") == 3
     expect stop(fan.text_at("run.id")).text_at("status") == "withdrawn"
     expect ask("lamp", 59).status() == 201
-    expect nurse().get("/status").int_at("switch_off.size") == 1
+    expect_lists(nurse().get("/status"), switch_off: [sterilizer.text_at("run.id")], cancel: [])
   })
 }
 
@@ -312,15 +312,19 @@ fn withdraw_fan() {
   expect report(100).int_at("switch_off.size") == 1
 }
 
-fn count_to_switch_off() -> Int { nurse().get("/status").int_at("switch_off.size") }
+// How many runs the status has under `switch_off` and under `cancel`.
+fn count_listed() -> (Int, Int) {
+  status = nurse().get("/status")
+  (status.int_at("switch_off.size"), status.int_at("cancel.size"))
+}
 
 test "a withdrawn run is listed until its time is up" with scenarios {
   with_server(() => {
     withdraw_fan()
     move_clock(29m)
-    expect count_to_switch_off() == 1
+    expect count_listed() == (1, 0)
     move_clock(1m)
-    expect count_to_switch_off() == 0
+    expect count_listed() == (0, 0)
   })
 }
 
@@ -336,9 +340,9 @@ test "a withdrawn run is listed until that equipment is permitted for that time"
     withdraw_fan()
     expect ask("lamp", 29).status() == 201
     expect ask("fan", 9, start_at: today_at("12:30")).status() == 201
-    expect count_to_switch_off() == 1
+    expect count_listed() == (1, 0)
     expect ask("fan", 9).status() == 201
-    expect count_to_switch_off() == 0
+    expect count_listed() == (0, 0)
   })
 }
 
@@ -347,13 +351,13 @@ test "booking withdrawn equipment for later doesn't stop the call to switch it o
   with_server(() => {
     withdraw_fan()
     expect ask("fan", 4, start_at: today_at("12:15")).status() == 201
-    expect count_to_switch_off() == 1
+    expect count_listed() == (1, 0)
     move_clock(14m)
-    expect count_to_switch_off() == 1
+    expect count_listed() == (1, 0)
     move_clock(1m)
-    expect count_to_switch_off() == 0
+    expect count_listed() == (0, 0)
     move_clock(10m)
-    expect count_to_switch_off() == 0
+    expect count_listed() == (0, 0)
   })
 }
 
@@ -362,7 +366,7 @@ test "a withdrawn run stays listed if a later booking for it is given back" with
     withdraw_fan()
     _ = stop(ask("fan", 4, start_at: today_at("12:15")).text_at("run.id"))
     move_clock(20m)
-    expect count_to_switch_off() == 1
+    expect count_listed() == (1, 0)
   })
 }
 
@@ -671,7 +675,7 @@ test "what fits beside a withdrawn run gets a yes, and so does its own equipment
     expect ask("fan", 60).text_at("answer") == "yes"
     expect listed_ids(nurse().get("/status"), "switch_off") == [sterilizer]
     expect ask("sterilizer", 20).text_at("answer") == "yes"
-    expect count_to_switch_off() == 0
+    expect count_listed() == (0, 0)
   })
 }
 

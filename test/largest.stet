@@ -129,6 +129,11 @@ fn main() {
   check("200 permissions", () => permit_200(api, day: 0))
   check("a refusal after trying every start", () => ask(api, 0).at("answer").text() == "no")
   check("a long list to switch off", () => count(ask(api, 1), "switch_off") == 13)
+  check("more time refused at every start", () => {
+    advice = ask(api, 99)
+    advice.at("reason").text() == "too_many_runs"
+      and advice.at("answered_for").opt_text() is not none
+  })
 
   _ = exec.stop(server, :kill, 0s)
   server = start()
