@@ -44,7 +44,7 @@ pub fn State.run_to_answer(self, asked: Run, may_borrow: Bool) -> Run {
     every more: Run {
       is_refused = rations.is_more_time(@permitted, asked, known.until, more)
         and not rations.is_allowed(@budget_for(more, may_borrow, known), @permitted, more)
-      if is_refused { result == more } else { result != more or more == asked }
+      is_refused == (result == more and result != asked)
     }
   } else {
     result == asked
