@@ -84,8 +84,8 @@
   later start that's offered. A piece of equipment counts once in a minute, at the highest watts of
   its runs then, whether they're permitted or withdrawn. One that's now essential counts only as
   that.
-- A withdrawn run counts at the higher of its own watts and those now listed for its equipment, or at
-  its own if that's been removed. It still shows its own.
+- A withdrawn run counts at the higher of its own watts and those now listed for its equipment, or
+  at its own if that's been removed. It still shows its own.
 - A request that only withdrawn runs refuse gets `switch_off`, with the reason `over_wattage`. Any
   other refusal has the reason that it would have without them.
 - A `switch_off` answer has all the listed withdrawn runs of other equipment that count in the time
@@ -132,7 +132,8 @@
 - Nobody can tell then which runs have begun. So every run that's then on either list, even a
   booking, counts from the clock's new time until its `ends_at`, for the wattage limit and for
   advice, and still does once the clock is put right. It shows its own times, and leaves the lists
-  by them.
+  by them. A step back that an earlier release saved isn't known, so those runs count from their
+  starts.
 - The clock never moves an outage's planned end. While that's over 7 days ahead, readings get 409
   `clock_behind`, until the clock is put right or a technician plans the outage again.
 - The limits are 100 rooms, 500 pieces of equipment, 200 permissions at once, 24 hours for a run, 7

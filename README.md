@@ -19,7 +19,8 @@ speaks plain HTTP, so put a proxy with TLS in front of it before others can reac
 
 - **Plan each outage longer than you expect.** The plan keeps no margin for a grid that's late.
 - **Keep the server's clock right.** It decides when the sun is counted on, and how old a reading
-  is.
+  is. If it's found behind, every permission is withdrawn, and even a booking is taken to be on
+  until it's stopped or its time is up.
 - **If the monitor fails, a technician can report readings by hand,** with `POST /readings`. After
   30 minutes without one, requests are refused, and once nothing is permitted the status shows no
   `battery`, and so no `lasts_until`.
@@ -89,9 +90,9 @@ The status and a `switch_off` answer always have both lists, and either may be e
 
 **To keep something running,** ask for the extra minutes before its permission ends, and then ask
 again with the `start_at` that you're given, which books a second run from the first one's
-`ends_at`. If something's in the way then, the reply has that time as `answered_for`, and its answer,
-reason and advice are all about that start. Follow the advice and ask again with `answered_for` as
-your `start_at`, or take a break until the later `start_at`.
+`ends_at`. If something's in the way then, the reply has that time as `answered_for`, and its
+answer, reason and advice are all about that start. Follow the advice and ask again with
+`answered_for` as your `start_at`, or take a break until the later `start_at`.
 
 ## Borrowing
 A request is measured against its room's *free energy*: the allowance, plus what the room has
@@ -129,19 +130,21 @@ that crash, and trust the store to give back what was put in it.
   than 200 runs are. With `borrow`, what the lenders can spare counts too. Only a yes adds a
   permission.
 - **Withdrawn equipment.** A yes stays within the wattage limit even if other equipment that's still
-  to be switched off is on. If only that is in the way, the answer is `switch_off` for
-  `over_wattage`, and lists only withdrawn runs. A withdrawn run counts only at the times and watts
-  that it was permitted for, so this can miss equipment after the clock is set back, or after its
-  watts are corrected.
+  to be switched off or cancelled is on. A withdrawn run counts at the higher of its own watts and
+  those now listed, and from now if the clock went back while it was permitted or listed. If only
+  such runs are in the way, the answer is `switch_off` for `over_wattage`, and lists only them.
+  That's as of the yes: watts that are corrected afterwards take no permission back.
 - **More time.** A request that overlaps its equipment's own permission is offered the minute when
   that ends, or the first later permission's end with room for the run after it. It's offered
-  exactly when the run would be allowed then, and that's before the planned end. Asking leaves every
-  other run's permission, record and loans as they were.
-- **Advice.** Any other later start is the first quarter hour that would be allowed. A list to
-  switch off has every withdrawn run of other, non-essential equipment in the time asked for, and
-  then only less important permitted runs. Without them the request is allowed. A `no` means that no
-  such start would do, and no such list. A start at another minute still might, and so might waiting
-  and switching off together.
+  exactly when the run would be allowed then, and that's before the planned end. If it's before the
+  planned end and wouldn't be allowed, the request is moved there, and no other request is moved.
+  That the route then answers the moved request, with `answered_for`, is only tested. Asking leaves
+  every other run's permission, record and loans as they were.
+- **Advice.** Any other later start is the first quarter hour that would be allowed. The runs to
+  stop are every withdrawn run of other, non-essential equipment that counts in the time asked for,
+  and then only less important permitted runs. Without them the request is allowed. A `no` means
+  that no such start would do, and no such list. A start at another minute still might, and so might
+  waiting and switching off together.
 - **Loans.** All that's borrowed equals all that's lent. Nothing is lent without `borrow`, or by a
   room with non-essential equipment that's as important. A run borrows exactly what its room's free
   energy lacks. No loan takes what its lender has used, booked, lent or asked to keep.
@@ -156,8 +159,10 @@ that crash, and trust the store to give back what was put in it.
   withdraws couldn't have been kept with the rest. A clock that's two or more minutes behind the
   last saved change withdraws everything and drops the estimate, and leaves the outage's planned end
   alone.
-- **`switch_off`.** A withdrawn run is put on the list. A yes takes it off only if the equipment is
-  then permitted for that run's next minute, and a stop takes off only the run that's stopped.
+- **`switch_off` and `cancel`.** A withdrawn run is listed. A yes takes it off only if the equipment
+  is then permitted for that run's next minute, and a stop takes off only the run that's stopped.
+  Each listed run is on just one of the two lists, and that's `cancel` exactly when its equipment is
+  on under another permission. The order within `cancel` is only tested.
 - **Time.** Between readings, the estimate and each room's use follow the plan exactly, and the
   passing of time never makes a permission unsafe. A reading is rounded down, and a new system never
   adds charge.
@@ -174,7 +179,8 @@ that crash, and trust the store to give back what was put in it.
 - Whichever route adds a loan, its lender can spare it and has only less important equipment. The
   rooms have lent as much in all as the outage's runs have borrowed, a run's loans only change when
   it ends early, and a room with a loan standing isn't removed.
-- Essential equipment is never listed under `switch_off`.
+- Essential equipment is never listed under `switch_off` or `cancel`.
+- A run that was listed when the clock went back counts as begun for as long as it stays listed.
 - The essential loads alone are within the wattage limit, permitted equipment isn't changed,
   equipment is in a listed room, and the clinic is within its limits of size.
 
@@ -185,12 +191,13 @@ that crash, and trust the store to give back what was put in it.
 - Which `reason` any other refusal has, that each permitted run on a list to switch off is really in
   the way, and the order of withdrawal among equal priorities.
 - That the estimate is never above a simulated real battery, where runs stop on the minute.
-- When time takes a run off `switch_off`, and that a retry never gets a yes that has ended.
+- When time takes a run off the lists, and that a retry never gets a yes that has ended.
 - Who may call each route, and that no token has two roles.
-- That a GET saves what a clock that was set back withdraws, before showing it.
+- That a call saves what a clock that was set back withdraws before it answers, even if it's a GET
+  or is refused. The compiler lets routes save only through the module that does this.
 - Requests that race, and keeping what was reported through crashes, power cuts and disk faults.
 - That runs can be withdrawn and stopped when memory is full. A full disk isn't tested for that,
-  and runs with loans were only tried by hand.
+  and runs with loans and a clock that's set back were only tried by hand.
 - The largest clinic, also with 1,400 runs to switch off, with 200 runs that follow each other
   without a break, or with 200 that each borrow from nearly every room. Its slowest request took
   about 0.3 s.
