@@ -133,7 +133,8 @@ that crash, and trust the store to give back what was put in it.
   to be switched off or cancelled is on. A withdrawn run counts at the higher of its own watts and
   those now listed, and from now if the clock went back while it was permitted or listed. If only
   such runs are in the way, the answer is `switch_off` for `over_wattage`, and lists only them.
-  That's as of the yes: watts that are corrected afterwards take no permission back.
+  That's as of the yes: watts that are corrected afterwards take no permission back. That later
+  changes don't forget the clock's step is only checked on every save.
 - **More time.** A request that overlaps its equipment's own permission is offered the minute when
   that ends, or the first later permission's end with room for the run after it. It's offered
   exactly when the run would be allowed then, and that's before the planned end. If it's before the
