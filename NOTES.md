@@ -54,8 +54,10 @@
   start. No other reply has `answered_for`.
 - If the grid is due back by that end, it isn't offered, and the reason stays `already_permitted`.
   Then, as for every other reason, a later start is the first quarter hour that would be allowed.
-- When neither waiting nor switching things off would help, the answer is `no`. So it is while the
-  battery is below its floor, even for a start after the sun would have filled it.
+- When neither waiting nor switching things off would help, the answer is `no`. So it is if the
+  battery would be below its floor at the end of the present minute, even for a start after the sun
+  would have filled it. One that's below now, but that the sun lifts to its floor by then, can give
+  a yes.
 - The plan has no margin beyond the floor and the planned end. All the energy above the floor may be
   gone by then.
 - `lasts_until` is the first minute at which the projected battery is below its floor if the grid
@@ -69,7 +71,8 @@
 - If the monitor goes silent, permissions stand on the estimate, and bookings still start, since its
   failure shouldn't stop planned care. Once the last reading is over 30 minutes old and nothing is
   permitted, the status shows no battery. `lasts_until` goes with it, since an old estimate could
-  falsely reassure.
+  falsely reassure. If the last permission ends early, the estimate stays for the rest of that
+  minute.
 - Any change that makes the plan unsafe withdraws as a low reading does. Among equal priorities, the
   run that starts last goes first, and then the one that was asked for last.
 - A withdrawn permission never comes back by itself. It's listed in the status until someone stops

@@ -23,7 +23,8 @@ speaks plain HTTP, so put a proxy with TLS in front of it before others can reac
   until it's stopped or its time is up.
 - **If the monitor fails, a technician can report readings by hand,** with `POST /readings`. After
   30 minutes without one, requests are refused, and once nothing is permitted the status shows no
-  `battery`, and so no `lasts_until`.
+  `battery`, and so no `lasts_until`. If the last permission ends early, that takes until the next
+  minute.
 - **Give the server at least 48 MB of memory.** With less, a full server may refuse even a reading.
   Give it more if many runs each borrow from dozens of rooms. A full server with 48 MB still saves
   their withdrawal, but answers 500 in place of a status that lists 10,000 loans.
@@ -108,6 +109,7 @@ ends early, what it won't take goes back to them, the last one first. NOTES.md h
 ## What's proved
 A plan is *safe* if the essential loads and the permitted runs stay within the wattage limit, and
 keep the projected battery at or above its floor, until the outage's planned end and the last run's.
+The battery is judged at the end of each minute, so it may start just below its floor in strong sun.
 
 No route, even one that's added later, can save any of these. They're also checked on every save.
 - Permissions that make an unsafe plan. The projection is proved to use the saved system, essential
@@ -119,7 +121,7 @@ No route, even one that's added later, can save any of these. They're also check
 The rules below are proved, for every input, of the code that decides. That the routes pass on what
 they're sent, and that replies show what was decided, is only tested. The proofs leave out calls
 that crash, and trust the store to give back what was put in it.
-- **The refrigerator.** Under a safe plan, a real battery stays at or above its floor until the
+- **The refrigerator.** Under a safe plan, a real battery ends each minute at or above its floor until the
   planned end, if it starts no lower than the estimate, gets no less sun and gives no more power
   than planned. The plan counts whole minutes, and takes withdrawn equipment to use no energy. With
   nothing permitted, the plan may still be unsafe: the essential loads alone can be too much.

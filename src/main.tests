@@ -454,6 +454,39 @@ test "nothing is allowed on facts that are missing or old" with scenarios {
   })
 }
 
+test "an old estimate is shown for the rest of the minute in which the last run is stopped"
+    with scenarios {
+  with_server(() => {
+    begin_outage_in_five_rooms()
+    fan = ask("fan", 400).text_at("run.id")
+    move_clock(5h)
+    expect stop(fan).status() == 200
+    expect nurse().get("/status").int_at("battery.estimated_wh") == 3_800
+    expect ask("fan", 1).text_at("error") == "no_reading"
+    move_clock(1m)
+    expect nurse().get("/status").json_at("battery") == "null"
+  })
+}
+
+test "below the floor, a yes takes enough sun to reach the floor within the minute" with scenarios {
+  with_server(() => {
+    begin_outage_in_five_rooms()
+    sunny = json.object()
+      .put("capacity_wh", 1_000)
+      .put("floor_percent", 20)
+      .put("max_watts", 2_000)
+      .put("solar_watts", List.filled(24, 800))
+    put_setup("/system", sunny.finish())
+    expect report(18).status() == 200
+    expect is_refused(ask("fan", 30), "battery_too_low")
+    expect is_refused(ask("fan", 30, start_at: today_at("19:00")), "battery_too_low")
+
+    expect report(19).text_at("battery.below_floor_at") == today_at("18:00")
+    expect ask("fan", 30).status() == 201
+    expect report(19).int_at("permitted.size") == 1
+  })
+}
+
 test "a clock that's set back withdraws everything until the next reading" with scenarios {
   with_server(() => {
     begin_outage()
