@@ -8,6 +8,10 @@ import server/scenarios {
   Reply, TestClient, anonymous, as_user, day, kill, move_clock, power_loss, start, stored_rows,
 }
 import ./model { Item, Loan, Model, Permit, Plant, room_names }
+import ./scenes/staff {
+  System, ask, daylight, monitor, nurse, plan_outage, put_setup, put_system, report,
+  restart_with_clock_moved, signed_in, status_of, stop, technician, today_at, tomorrow_at,
+}
 
 const tokens: List<Text> = [
   "TECHNICIAN_TOKENS=otieno:[REDACTED]otieno",
@@ -15,15 +19,7 @@ const tokens: List<Text> = [
   "MONITOR_TOKENS=meter:[REDACTED]meter",
 ]
 
-fn with_server(scene: fn()) { scenarios.run(main, settings: tokens, scene) }
-
-fn signed_in(name: Str) -> TestClient {
-  as_user(name).with_header("authorization", "Bearer [REDACTED]{name}")
-}
-
-fn technician() -> TestClient { signed_in("otieno") }
-fn nurse() -> TestClient { signed_in("amina") }
-fn monitor() -> TestClient { signed_in("meter") }
+pub fn with_server(scene: fn()) { scenarios.run(main, settings: tokens, scene) }
 
 test "only a technician adds a room, and it survives a crash" with scenarios {
   with_server(() => {
@@ -50,27 +46,14 @@ test "the server won't start if one token has two roles" with scenarios {
   })
 }
 
-// 1,000 Wh with a floor of 20%, a limit of 1,000 W, and this much sun from 08:00 to 16:00.
-fn system_with_sun(watts: Int, max_watts: Int = 1_000) -> Text {
-  json.object()
-    .put("capacity_wh", 1_000)
-    .put("floor_percent", 20)
-    .put("max_watts", max_watts)
-    .put("solar_watts", List.filled_by(24, hour => if 8 <= hour < 16 { watts } else { 0 }))
-    .finish()
-}
-
+// The battery has 1,000 Wh and a floor of 20%, the limit is 1,000 W, and there's no sun.
 fn set_up_clinic() {
-  for (path, body) in [
-    ("/system", system_with_sun(0)[..]),
-    ("/rooms/ward", `{"share":1}`),
-    ("/equipment/fridge", `{"room":"ward","watts":50,"essential":true}`),
-    ("/equipment/sterilizer", `{"room":"ward","watts":800,"priority":1}`),
-    ("/equipment/lamp", `{"room":"ward","watts":40,"priority":2}`),
-    ("/equipment/fan", `{"room":"ward","watts":120,"priority":3}`),
-  ] {
-    expect technician().put(path, body).status() == 204
-  }
+  expect put_system(System {}).status() == 204
+  put_setup("/rooms/ward", `{"share":1}`)
+  put_setup("/equipment/fridge", `{"room":"ward","watts":50,"essential":true}`)
+  put_setup("/equipment/sterilizer", `{"room":"ward","watts":800,"priority":1}`)
+  put_setup("/equipment/lamp", `{"room":"ward","watts":40,"priority":2}`)
+  put_setup("/equipment/fan", `{"room":"ward","watts":120,"priority":3}`)
 }
 
 test "the setup shows what the technician listed" with scenarios {
@@ -81,7 +64,7 @@ test "the setup shows what the technician listed" with scenarios {
     expect technician().delete("/equipment/fan").status() == 404
 
     setup = nurse().get("/setup")
-    expect setup.json_at("system") == system_with_sun(0)
+    expect setup.json_at("system") == json.encode(System {})
     expect setup.json_at("rooms") == `{"ward":{"share":1,"keep_wh":0}}`
     expect setup.json_at("equipment.fridge") == `{"room":"ward","watts":50,"essential":true}`
     expect setup.int_at("equipment.lamp.priority") == 2
@@ -114,8 +97,8 @@ test "a setup that makes no sense is refused" with scenarios {
       ("/equipment/kettle", `{"room":"ward","watts":0,"priority":1}`, 400),
       ("/equipment/kettle", `{"room":"attic","watts":5,"priority":1}`, 409),
       ("/equipment/oxygen", `{"room":"ward","watts":951,"essential":true}`, 409),
-      ("/system", system_with_sun(0, max_watts: 49)[..], 409),
-      ("/system", system_with_sun(-1)[..], 400),
+      ("/system", json.encode(System { max_watts: 49 })[..], 409),
+      ("/system", json.encode(System { solar_watts: daylight(-1) })[..], 400),
     ] {
       expect technician().put(path, body).status() == status
     }
@@ -124,17 +107,6 @@ test "a setup that makes no sense is refused" with scenarios {
     expect technician().delete("/rooms/attic").status() == 404
     expect technician().get("/setup").body == before
   })
-}
-
-// A scene starts just after 12:00 in Kenya.
-fn today_at(clock: Str) -> Text { "2027-03-01T{clock}:00+03:00" }
-
-fn plan_outage(by: TestClient, until: Str) -> Reply {
-  by.put("/outage", json.object().put("until", until).finish())
-}
-
-fn report(percent: Int, by: TestClient = monitor()) -> Reply {
-  by.post("/readings", json.object().put("percent", percent).finish())
 }
 
 test "the status warns when the battery won't carry the refrigerator" with scenarios {
@@ -159,14 +131,13 @@ test "the estimate falls between readings, and a new setup doesn't rewrite the p
     set_up_clinic()
     _ = report(50)
     move_clock(24m)
-    expect technician().put("/system", system_with_sun(400)).status() == 204
+    expect put_system(System { solar_watts: daylight(400) }).status() == 204
     expect nurse().get("/status").int_at("battery.estimated_wh") == 480
 
     move_clock(6m)
     expect nurse().get("/status").int_at("battery.estimated_wh") == 515
 
-    half_the_size = system_with_sun(400).replace(`"capacity_wh":1000`, `"capacity_wh":500`)
-    expect technician().put("/system", half_the_size).status() == 204
+    expect put_system(System { capacity_wh: 500, solar_watts: daylight(400) }).status() == 204
     expect nurse().get("/status").int_at("battery.estimated_wh") == 257
 
     move_clock(1m)
@@ -174,15 +145,11 @@ test "the estimate falls between readings, and a new setup doesn't rewrite the p
   })
 }
 
-fn resize_battery(wh: Int) -> Reply {
-  technician().put("/system", system_with_sun(0).replace(`_wh":1000`, `_wh":` + "{wh}"))
-}
-
 test "a larger battery isn't taken to hold more" with scenarios {
   with_server(() => {
     set_up_clinic()
     _ = report(50)
-    expect resize_battery(2_000).status() == 204
+    expect put_system(System { capacity_wh: 2_000 }).status() == 204
     expect nurse().get("/status").int_at("battery.estimated_wh") == 500
     expect report(50).int_at("battery.estimated_wh") == 1_000
   })
@@ -194,7 +161,8 @@ test "a battery that's estimated to have run out can be resized again and again"
     _ = report(0)
     move_clock(10m)
     for _ in 0..4 {
-      expect resize_battery(1).status() == 204 and resize_battery(10_000_000).status() == 204
+      expect put_system(System { capacity_wh: 1 }).status() == 204
+      expect put_system(System { capacity_wh: 10_000_000 }).status() == 204
     }
   })
 }
@@ -247,20 +215,6 @@ fn begin_outage() {
   expect plan_outage(technician(), today_at("22:00")).status() == 200
   expect report(100).status() == 200
 }
-
-fn ask(equipment: Str, minutes: Int, start_at: Str? = none, by: TestClient = nurse()) -> Reply {
-  body = json.object().put("equipment", equipment).put("minutes", minutes)
-  by.post(
-    "/requests",
-    (if start_at is some(at) { body.put("start_at", at) } else { body }).finish(),
-  )
-}
-
-fn status_of(granted: Reply) -> Text {
-  nurse().get("/runs/{granted.text_at("run.id")}").text_at("status")
-}
-
-fn stop(id: Str) -> Reply { signed_in("wanjiru").post("/runs/{id}/stop", "") }
 
 test "a sterilizer cycle is allowed only if the refrigerator can spare it" with scenarios {
   with_server(() => {
@@ -374,7 +328,7 @@ test "a longer outage, a new essential load or a lower limit also withdraws" wit
   with_server(() => {
     begin_outage()
     (sterilizer, fan) = (ask("sterilizer", 11), ask("fan", 29))
-    expect technician().put("/system", system_with_sun(0, max_watts: 969)).status() == 204
+    expect put_system(System { max_watts: 969 }).status() == 204
     expect status_of(fan) == "withdrawn" and status_of(sterilizer) == "running"
 
     _ = stop(fan.text_at("run.id"))
@@ -471,12 +425,7 @@ test "an old estimate is shown for the rest of the minute in which the last run 
 test "below the floor, a yes takes enough sun to reach the floor within the minute" with scenarios {
   with_server(() => {
     begin_outage_in_five_rooms()
-    sunny = json.object()
-      .put("capacity_wh", 1_000)
-      .put("floor_percent", 20)
-      .put("max_watts", 2_000)
-      .put("solar_watts", List.filled(24, 800))
-    put_setup("/system", sunny.finish())
+    expect put_system(System { max_watts: 2_000, solar_watts: [800; 24] }).status() == 204
     expect report(18).status() == 200
     expect is_refused(ask("fan", 30), "battery_too_low")
     expect is_refused(ask("fan", 30, start_at: today_at("19:00")), "battery_too_low")
@@ -516,9 +465,7 @@ test "a withdrawal that was shown stays when the clock is put right" with scenar
       expect status_of(lamp) == "withdrawn"
     }
 
-    power_loss()
-    move_clock(step)
-    start([])
+    restart_with_clock_moved(step)
     expect status_of(lamp) == "withdrawn"
     expect ask("fan", 1).text_at("error") == "no_reading"
   })
@@ -606,7 +553,7 @@ test "a nurse is told when the sun will have charged enough, and can book that t
     with scenarios {
   with_server(() => {
     set_up_clinic()
-    _ = technician().put("/system", system_with_sun(400))
+    _ = put_system(System { solar_watts: daylight(400) })
     _ = plan_outage(nurse(), today_at("22:00"))
     _ = report(25)
 
@@ -644,32 +591,18 @@ test "a nurse is told what to switch off, and is then allowed" with scenarios {
   })
 }
 
-// 5,000 Wh with a floor of 20%, a limit of 2,000 W, and this much sun in every hour.
-fn put_large_system(sun_watts: Int) {
-  body = json.object()
-    .put("capacity_wh", 5_000)
-    .put("floor_percent", 20)
-    .put("max_watts", 2_000)
-    .put("solar_watts", List.filled(24, sun_watts))
-  expect technician().put("/system", body.finish()).status() == 204
-}
+const large_system = System { capacity_wh: 5_000, max_watts: 2_000 }
 
 fn set_up_large_clinic_at_dusk() {
   move_clock(6h)
-  put_large_system(sun_watts: 0)
-  for (path, body) in [
-    ("/rooms/ward", `{"share":1}`),
-    ("/equipment/fridge", `{"room":"ward","watts":80,"essential":true}`),
-    ("/equipment/sterilizer", `{"room":"ward","watts":1800,"priority":2}`),
-    ("/equipment/kettle", `{"room":"ward","watts":1500,"priority":5}`),
-    ("/equipment/fan", `{"room":"ward","watts":60,"priority":8}`),
-    ("/equipment/heater", `{"room":"ward","watts":500,"priority":9}`),
-  ] {
-    expect technician().put(path, body).status() == 204
-  }
+  expect put_system(large_system).status() == 204
+  put_setup("/rooms/ward", `{"share":1}`)
+  put_setup("/equipment/fridge", `{"room":"ward","watts":80,"essential":true}`)
+  put_setup("/equipment/sterilizer", `{"room":"ward","watts":1800,"priority":2}`)
+  put_setup("/equipment/kettle", `{"room":"ward","watts":1500,"priority":5}`)
+  put_setup("/equipment/fan", `{"room":"ward","watts":60,"priority":8}`)
+  put_setup("/equipment/heater", `{"room":"ward","watts":500,"priority":9}`)
 }
-
-fn tomorrow_at(clock: Str) -> Text { "2027-03-02T{clock}:00+03:00" }
 
 // The sterilizer was to run from 18:00 to 18:41, and nobody has stopped it. Returns that run's id.
 fn withdraw_sterilizer() -> Text {
@@ -783,21 +716,19 @@ test "how long the battery lasts is given with no outage, up to 7 days ahead" wi
   with_server(() => {
     set_up_large_clinic_at_dusk()
     expect report(40).text_at("battery.lasts_until") == tomorrow_at("06:31")
-    put_large_system(sun_watts: 80)
+    expect put_system(System { ..large_system, solar_watts: [80; 24] }).status() == 204
     expect nurse().get("/status").json_at("battery.lasts_until") == "null"
 
-    put_large_system(sun_watts: 79)
+    expect put_system(System { ..large_system, solar_watts: [79; 24] }).status() == 204
     expect report(23).text_at("battery.lasts_until") == "2027-03-08T00:01:00+03:00"
     expect report(24).json_at("battery.lasts_until") == "null"
   })
 }
 
-fn put_setup(path: Str, body: Str) { expect technician().put(path, body).status() == 204 }
-
 // It's 18:00, and 2,540 Wh are spare until 06:00, which is 254 Wh for each share.
 fn begin_outage_in_five_rooms() {
   move_clock(6h)
-  put_large_system(sun_watts: 0)
+  expect put_system(large_system).status() == 204
   for (room, share) in [
     ("pharmacy", 0),
     ("maternity", 3),
@@ -816,14 +747,6 @@ fn begin_outage_in_five_rooms() {
   put_setup("/equipment/kettle", `{"room":"ward","watts":1500,"priority":9}`)
   expect plan_outage(nurse(), tomorrow_at("06:00")).status() == 200
   expect report(90).status() == 200
-}
-
-fn borrow(equipment: Str, minutes: Int, start_at: Str? = none, by: TestClient = nurse()) -> Reply {
-  body = json.object().put("equipment", equipment).put("minutes", minutes).put("borrow", true)
-  by.post(
-    "/requests",
-    (if start_at is some(at) { body.put("start_at", at) } else { body }).finish(),
-  )
 }
 
 fn loans_at(reply: Reply, list: Str) -> List<(Text, Int)> {
@@ -850,7 +773,7 @@ test "oxygen borrows what its room lacks from the ward, which then has that much
     refused = ask("oxygen", 180)
     expect is_refused(refused, "over_room_share")
     expect refused.json_at("could_borrow") == `[{"room":"ward","wh":294}]`
-    expect borrow("oxygen", 180).json_at("run.borrowed") == `[{"room":"ward","wh":294}]`
+    expect ask("oxygen", 180, borrow: true).json_at("run.borrowed") == `[{"room":"ward","wh":294}]`
 
     for _ in 0..2 {
       status = nurse().get("/status")
@@ -865,7 +788,7 @@ test "oxygen borrows what its room lacks from the ward, which then has that much
 
     kettle = ask("kettle", 15)
     expect is_refused(kettle, "over_room_share") and not kettle.contains("could_borrow")
-    fan = borrow("fan", 60)
+    fan = ask("fan", 60, borrow: true)
     expect fan.status() == 201 and not fan.contains("borrowed")
   })
 }
@@ -873,10 +796,10 @@ test "oxygen borrows what its room lacks from the ward, which then has that much
 test "more important rooms don't lend, and the floor still comes first" with scenarios {
   with_server(() => {
     begin_outage_in_five_rooms()
-    expect is_refused(borrow("sterilizer", 59), "over_room_share")
-    expect is_refused(borrow("oxygen", 480), "battery_too_low")
+    expect is_refused(ask("sterilizer", 59, borrow: true), "over_room_share")
+    expect is_refused(ask("oxygen", 480, borrow: true), "battery_too_low")
     expect room_figure("ward.lent_wh") == 0
-    expect borrowed_by(borrow("sterilizer", 58)) == [("ward", 508), ("lab", 500)]
+    expect borrowed_by(ask("sterilizer", 58, borrow: true)) == [("ward", 508), ("lab", 500)]
   })
 }
 
@@ -890,7 +813,7 @@ test "a room with equipment that's as important doesn't lend, unless that's esse
   with_server(() => {
     begin_outage_in_five_rooms()
     put_setup("/equipment/lamp", lamp)
-    expect borrowed_by(borrow("sterilizer", 40)) == [(copy lender.0, lender.1)]
+    expect borrowed_by(ask("sterilizer", 40, borrow: true)) == [(copy lender.0, lender.1)]
   })
 }
 
@@ -900,7 +823,7 @@ test "a room doesn't lend what it keeps, and can still use it" with scenarios {
     expect nurse().post("/requests", `{"equipment":"fan","minutes":1,"borrow":"yes"}`).status()
       == 400
     put_setup("/rooms/ward", `{"share":2,"keep_wh":400}`)
-    expect borrowed_by(borrow("oxygen", 179)) == [("ward", 108), ("lab", 180)]
+    expect borrowed_by(ask("oxygen", 179, borrow: true)) == [("ward", 108), ("lab", 180)]
     expect ask("kettle", 15).status() == 201
   })
 }
@@ -913,14 +836,14 @@ test "a room that has overspent borrows the run's own energy and no more" with s
     status = report(60)
     expect status.int_at("rooms.maternity.allowance_wh") == 570
     expect status.int_at("rooms.maternity.used_wh") == 700
-    expect borrowed_by(borrow("oxygen", 59)) == [("ward", 350)]
+    expect borrowed_by(ask("oxygen", 59, borrow: true)) == [("ward", 350)]
   })
 }
 
 // Returns the id of a run of 1,750 Wh, which has now taken 1,050.
 fn run_oxygen_until_21_00() -> Text {
   begin_outage_in_five_rooms()
-  granted = borrow("oxygen", 299)
+  granted = ask("oxygen", 299, borrow: true)
   expect borrowed_by(granted) == [("ward", 508), ("lab", 480)]
   move_clock(3h)
   granted.text_at("run.id")
@@ -967,9 +890,10 @@ test "the grid's return gives back too, and the next outage starts with no loans
 test "loans are counted exactly, and each figure is rounded up when it's shown" with scenarios {
   with_server(() => {
     begin_outage_in_five_rooms()
-    first = borrow("oxygen", 130)
+    first = ask("oxygen", 130, borrow: true)
     expect borrowed_by(first) == [("ward", 3)]
-    expect borrowed_by(borrow("oxygen", 3, start_at: today_at("22:00"))) == [("ward", 24)]
+    expect borrowed_by(ask("oxygen", 3, start_at: today_at("22:00"), borrow: true))
+      == [("ward", 24)]
     expect room_figure("ward.lent_wh") == 26 and room_figure("maternity.borrowed_wh") == 26
 
     expect not stop(first.text_at("run.id")).contains("borrowed")
@@ -981,7 +905,7 @@ test "a loan stands whatever happens to readings, shares, priorities or what's k
     with scenarios {
   with_server(() => {
     begin_outage_in_five_rooms()
-    expect borrowed_by(borrow("oxygen", 180)) == [("ward", 294)]
+    expect borrowed_by(ask("oxygen", 180, borrow: true)) == [("ward", 294)]
     put_setup("/rooms/ward", `{"share":0,"keep_wh":5000}`)
     put_setup("/equipment/kettle", `{"room":"ward","watts":1500,"priority":1}`)
     for percent in [100, 65] {
@@ -1004,9 +928,9 @@ test "with borrow, a list may name another room's run, to free energy to lend" w
     begin_outage_in_five_rooms()
     kettle = ask("kettle", 15, start_at: today_at("19:00")).text_at("run.id")
     expect is_refused(ask("sterilizer", 58), "over_room_share")
-    expect is_told_to_stop(borrow("sterilizer", 58), kettle)
+    expect is_told_to_stop(ask("sterilizer", 58, borrow: true), kettle)
     expect stop(kettle).status() == 200
-    expect borrowed_by(borrow("sterilizer", 58)) == [("ward", 508), ("lab", 500)]
+    expect borrowed_by(ask("sterilizer", 58, borrow: true)) == [("ward", 508), ("lab", 500)]
   })
 }
 
@@ -1016,9 +940,10 @@ test "with borrow, a later start is offered that needs a loan" with scenarios {
     expect ask("oxygen", 19).status() == 201
     expect is_refused(ask("sterilizer", 40), "over_wattage")
 
-    advice = borrow("sterilizer", 40)
+    advice = ask("sterilizer", 40, borrow: true)
     expect advice.text_at("answer") == "later" and advice.text_at("start_at") == today_at("18:30")
-    expect borrowed_by(borrow("sterilizer", 40, start_at: today_at("18:30"))) == [("ward", 468)]
+    expect borrowed_by(ask("sterilizer", 40, start_at: today_at("18:30"), borrow: true))
+      == [("ward", 468)]
   })
 }
 
@@ -1027,7 +952,7 @@ test "a list counts what a run would give back for its lender, and not for its o
   room = each("ward", "lab")
   with_server(() => {
     begin_outage_in_five_rooms()
-    centrifuge = borrow("centrifuge", 299)
+    centrifuge = ask("centrifuge", 299, borrow: true)
     expect borrowed_by(centrifuge) == [("ward", 492)]
 
     // Once the centrifuge is stopped, each of the two rooms has 508 Wh.
@@ -1051,7 +976,7 @@ test "a list to switch off says what could be borrowed instead" with scenarios {
     advice = ask("oxygen", 119)
     expect is_told_to_stop(advice, warmer)
     expect loans_at(advice, "could_borrow") == [("ward", 508), ("lab", 30)]
-    expect borrowed_by(borrow("oxygen", 119)) == [("ward", 508), ("lab", 30)]
+    expect borrowed_by(ask("oxygen", 119, borrow: true)) == [("ward", 508), ("lab", 30)]
   })
 }
 
@@ -1062,7 +987,7 @@ test "borrowing isn't offered while withdrawn equipment would still be in the wa
     expect report(20).int_at("switch_off.size") == 1 and report(90).status() == 200
     refused = ask("sterilizer", 40)
     expect is_refused(refused, "over_room_share") and not refused.contains("could_borrow")
-    expect_over_wattage(borrow("sterilizer", 40), [kettle], start_at: "18:30")
+    expect_over_wattage(ask("sterilizer", 40, borrow: true), [kettle], start_at: "18:30")
 
     expect stop(kettle).status() == 200
     expect loans_at(ask("sterilizer", 40), "could_borrow") == [("ward", 468)]
@@ -1074,7 +999,7 @@ test "empty rooms lend first, by name, and can't then be removed until the outag
   with_server(() => {
     begin_outage_in_five_rooms()
     for room in ["office", "hall"] { put_setup("/rooms/{room}", `{"share":5}`) }
-    granted = borrow("oxygen", 179)
+    granted = ask("oxygen", 179, borrow: true)
     expect borrowed_by(granted) == [("hall", 635), ("office", 34)]
     expect technician().delete("/rooms/hall").status() == 409
 
@@ -1098,7 +1023,7 @@ test "a room can be removed once its loans are all given back" with scenarios {
   with_server(() => {
     begin_outage_in_five_rooms()
     put_setup("/rooms/hall", `{"share":10}`)
-    granted = borrow("oxygen", 179)
+    granted = ask("oxygen", 179, borrow: true)
     expect borrowed_by(granted) == [("hall", 669)]
     expect stop(granted.text_at("run.id")).status() == 200
     expect technician().delete("/equipment/oxygen").status() == 204
@@ -1116,8 +1041,8 @@ test "when two nurses borrow the last of the energy at once, it's lent once" wit
     (oxygen, sterilizer) = simulate(
       only: [],
       () => tasks.all(
-        () => borrow("oxygen", 179, start_at: today_at("19:00")),
-        () => borrow("sterilizer", 34, by: signed_in("wanjiru")),
+        () => ask("oxygen", 179, start_at: today_at("19:00"), borrow: true),
+        () => ask("sterilizer", 34, borrow: true, by: signed_in("wanjiru")),
       ),
     )
 
@@ -1216,8 +1141,9 @@ test "more time may need a loan of its own, and is then only offered with borrow
     expect loans_at(ask("oxygen", 59, start_at: today_at("19:50")), "could_borrow")
       == [("ward", 230)]
 
-    expect is_offered(borrow("oxygen", 59), today_at("19:50"))
-    expect borrowed_by(borrow("oxygen", 59, start_at: today_at("19:50"))) == [("ward", 230)]
+    expect is_offered(ask("oxygen", 59, borrow: true), today_at("19:50"))
+    expect borrowed_by(ask("oxygen", 59, start_at: today_at("19:50"), borrow: true))
+      == [("ward", 230)]
     expect nurse().get("/runs/{first.text_at("run.id")}").body == first.json_at("run")
   })
 }
@@ -1405,12 +1331,6 @@ test "a clock that's found behind by a refused call isn't forgotten when it's pu
   })
 }
 
-fn restart_with_clock_moved(by: Duration) {
-  power_loss()
-  move_clock(by)
-  start([])
-}
-
 // A call that each route refuses under a clock that's 3 hours behind, with its status and error.
 fn refused_calls() -> List<(TestClient, Text, Text, Text, Int, Text)> {
   until_11 = json.object().put("until", today_at("11:00")).finish()
@@ -1424,7 +1344,7 @@ fn refused_calls() -> List<(TestClient, Text, Text, Text, Int, Text)> {
     (nurse(), "GET", "/runs/unknown", "", 404, "not_found"),
     (nurse(), "PUT", "/outage", until_8, 400, "bad_until"),
     (nurse(), "PUT", "/outage", until_11, 409, "conflict"),
-    (technician(), "PUT", "/system", system_with_sun(0, max_watts: 49), 409, "conflict"),
+    (technician(), "PUT", "/system", json.encode(System { max_watts: 49 }), 409, "conflict"),
     (technician(), "DELETE", "/rooms/ward", "", 409, "conflict"),
     (technician(), "DELETE", "/rooms/attic", "", 404, "not_found"),
     (
@@ -1506,7 +1426,8 @@ test "oxygen is told what it could borrow to stay on" with scenarios {
     expect is_refused(refused, "over_room_share")
     expect refused.text_at("answered_for") == today_at("19:50")
     expect loans_at(refused, "could_borrow") == [("ward", 230)]
-    expect borrowed_by(borrow("oxygen", 59, start_at: today_at("19:50"))) == [("ward", 230)]
+    expect borrowed_by(ask("oxygen", 59, start_at: today_at("19:50"), borrow: true))
+      == [("ward", 230)]
   })
 }
 
@@ -1754,17 +1675,8 @@ fn minute_at(reply: Reply, path: Str) -> Int {
 }
 
 fn put_plant(plant: Plant) -> Reply {
-  body = json.object()
-    .put("capacity_wh", plant.capacity_wh)
-    .put("floor_percent", plant.floor_percent)
-    .put("max_watts", plant.max_watts)
-    .put("solar_watts", List.filled_by(24, hour => if 8 <= hour < 16 {
-      plant.sun_watts
-    } else {
-      0
-    }))
-
-  technician().put("/system", body.finish())
+  Plant { capacity_wh, floor_percent, max_watts, sun_watts } = plant
+  put_system(System { capacity_wh, floor_percent, max_watts, solar_watts: daylight(sun_watts) })
 }
 
 fn put_fridge(watts: Int) -> Reply {
@@ -1895,7 +1807,7 @@ fn live_through(edit clinic: Model, event: Event) {
 fn ask_for(run: Permit, is_for_now: Bool = false) -> Reply {
   minutes = run.end - run.start - 1
   start_at: Text? = if is_for_now { none } else { time_of(run.start) }
-  if run.borrows { borrow(run.name, minutes, start_at) } else { ask(run.name, minutes, start_at) }
+  ask(run.name, minutes, start_at, borrow: run.borrows)
 }
 
 fn expect_listed(reply: Reply, list: Str, loans: [Loan]) {
