@@ -8,6 +8,13 @@ import server/scenarios {
   Reply, TestClient, anonymous, as_user, day, kill, move_clock, power_loss, start, stored_rows,
 }
 import ./model { Item, Loan, Model, Permit, Plant, room_names }
+import ./scenes/clinics {
+  add_lab, begin_outage, begin_outage_in_five_rooms, begin_outage_with_large_kettle, large_system,
+  set_up_clinic, set_up_large_clinic_at_dusk, withdraw_sterilizer,
+}
+import ./scenes/replies {
+  borrowed_by, expect_lists, expect_over_wattage, is_offered, is_refused, listed_ids, loans_at,
+}
 import ./scenes/staff {
   System, ask, daylight, monitor, nurse, plan_outage, put_setup, put_system, report,
   restart_with_clock_moved, signed_in, status_of, stop, technician, today_at, tomorrow_at,
@@ -44,16 +51,6 @@ test "the server won't start if one token has two roles" with scenarios {
     ended = scenarios.run_command("")
     expect ended.exit_code == 2 and ended.stderr.contains("a token can't be listed for two roles")
   })
-}
-
-// The battery has 1,000 Wh and a floor of 20%, the limit is 1,000 W, and there's no sun.
-fn set_up_clinic() {
-  expect put_system(System {}).status() == 204
-  put_setup("/rooms/ward", `{"share":1}`)
-  put_setup("/equipment/fridge", `{"room":"ward","watts":50,"essential":true}`)
-  put_setup("/equipment/sterilizer", `{"room":"ward","watts":800,"priority":1}`)
-  put_setup("/equipment/lamp", `{"room":"ward","watts":40,"priority":2}`)
-  put_setup("/equipment/fan", `{"room":"ward","watts":120,"priority":3}`)
 }
 
 test "the setup shows what the technician listed" with scenarios {
@@ -209,13 +206,6 @@ test "an outage ends within a week, and a level is a percentage" with scenarios 
   })
 }
 
-// A full battery has 300 Wh to spare: 200 are below the floor, and the refrigerator needs 500.
-fn begin_outage() {
-  set_up_clinic()
-  expect plan_outage(technician(), today_at("22:00")).status() == 200
-  expect report(100).status() == 200
-}
-
 test "a sterilizer cycle is allowed only if the refrigerator can spare it" with scenarios {
   with_server(() => {
     begin_outage()
@@ -258,69 +248,65 @@ test "a lower reading withdraws the least important first" with scenarios {
   })
 }
 
-// The fan was to run from 12:00 to 12:30, and the battery is full again.
-fn withdraw_fan() {
+// The fan was to run from 12:00 to 12:30, and the battery is full again. Returns that run's id.
+fn withdraw_fan() -> Text {
   begin_outage()
-  expect ask("fan", 29).status() == 201
+  fan = ask("fan", 29)
+  expect fan.status() == 201
   expect report(20).text_at("switch_off.0.equipment") == "fan"
   expect report(100).int_at("switch_off.size") == 1
-}
-
-// How many runs the status has under `switch_off` and under `cancel`.
-fn count_listed() -> (Int, Int) {
-  status = nurse().get("/status")
-  (status.int_at("switch_off.size"), status.int_at("cancel.size"))
+  fan.text_at("run.id")
 }
 
 test "a withdrawn run is listed until its time is up" with scenarios {
   with_server(() => {
-    withdraw_fan()
+    fan = withdraw_fan()
     move_clock(29m)
-    expect count_listed() == (1, 0)
+    expect_lists(nurse().get("/status"), switch_off: [fan], cancel: [])
     move_clock(1m)
-    expect count_listed() == (0, 0)
+    expect_lists(nurse().get("/status"), switch_off: [], cancel: [])
   })
 }
 
 test "a withdrawn run is listed until the grid is back" with scenarios {
   with_server(() => {
-    withdraw_fan()
+    _ = withdraw_fan()
     expect technician().delete("/outage").int_at("switch_off.size") == 0
   })
 }
 
 test "a withdrawn run is listed until that equipment is permitted for that time" with scenarios {
   with_server(() => {
-    withdraw_fan()
+    fan = withdraw_fan()
     expect ask("lamp", 29).status() == 201
     expect ask("fan", 9, start_at: today_at("12:30")).status() == 201
-    expect count_listed() == (1, 0)
+    expect_lists(nurse().get("/status"), switch_off: [fan], cancel: [])
     expect ask("fan", 9).status() == 201
-    expect count_listed() == (0, 0)
+    expect_lists(nurse().get("/status"), switch_off: [], cancel: [])
   })
 }
 
 test "booking withdrawn equipment for later doesn't stop the call to switch it off now"
     with scenarios {
   with_server(() => {
-    withdraw_fan()
+    fan = withdraw_fan()
     expect ask("fan", 4, start_at: today_at("12:15")).status() == 201
-    expect count_listed() == (1, 0)
+    expect_lists(nurse().get("/status"), switch_off: [fan], cancel: [])
     move_clock(14m)
-    expect count_listed() == (1, 0)
+    expect_lists(nurse().get("/status"), switch_off: [fan], cancel: [])
     move_clock(1m)
-    expect count_listed() == (0, 0)
+    expect_lists(nurse().get("/status"), switch_off: [], cancel: [])
     move_clock(10m)
-    expect count_listed() == (0, 0)
+    expect_lists(nurse().get("/status"), switch_off: [], cancel: [])
   })
 }
 
 test "a withdrawn run stays listed if a later booking for it is given back" with scenarios {
   with_server(() => {
-    withdraw_fan()
+    fan = withdraw_fan()
     _ = stop(ask("fan", 4, start_at: today_at("12:15")).text_at("run.id"))
     move_clock(20m)
-    expect count_listed() == (1, 0)
+    expect_lists(nurse().get("/status"), switch_off: [fan], cancel: [])
   })
 }
 
@@ -507,12 +493,6 @@ test "a clock that's set back by a minute withdraws nothing" with scenarios {
   })
 }
 
-fn add_lab(share: Int) {
-  expect technician().put("/rooms/lab", json.object().put("share", share).finish()).status() == 204
-  centrifuge = `{"room":"lab","watts":200,"priority":2}`
-  expect technician().put("/equipment/centrifuge", centrifuge).status() == 204
-}
-
 test "a room gets its share of the spare energy, however it asks" with scenarios {
   with_server(() => {
     begin_outage()
@@ -591,38 +571,6 @@ test "a nurse is told what to switch off, and is then allowed" with scenarios {
   })
 }
 
-const large_system = System { capacity_wh: 5_000, max_watts: 2_000 }
-
-fn set_up_large_clinic_at_dusk() {
-  move_clock(6h)
-  expect put_system(large_system).status() == 204
-  put_setup("/rooms/ward", `{"share":1}`)
-  put_setup("/equipment/fridge", `{"room":"ward","watts":80,"essential":true}`)
-  put_setup("/equipment/sterilizer", `{"room":"ward","watts":1800,"priority":2}`)
-  put_setup("/equipment/kettle", `{"room":"ward","watts":1500,"priority":5}`)
-  put_setup("/equipment/fan", `{"room":"ward","watts":60,"priority":8}`)
-  put_setup("/equipment/heater", `{"room":"ward","watts":500,"priority":9}`)
-}
-
-// The sterilizer was to run from 18:00 to 18:41, and nobody has stopped it. Returns that run's id.
-fn withdraw_sterilizer() -> Text {
-  set_up_large_clinic_at_dusk()
-  expect plan_outage(nurse(), tomorrow_at("06:00")).status() == 200
-  expect report(70).status() == 200
-  expect ask("sterilizer", 40).text_at("run.ends_at") == today_at("18:41")
-  report(60).text_at("switch_off.0.id")
-}
-
-fn listed_ids(reply: Reply, list: Str) -> List<Text> {
-  List.filled_by(reply.int_at("{list}.size"), i => reply.text_at("{list}.{i}.id"))
-}
-
-fn expect_over_wattage(advice: Reply, switch_off: [Text], start_at: Str) {
-  expect advice.text_at("answer") == "switch_off" and advice.text_at("reason") == "over_wattage"
-  expect listed_ids(advice, "switch_off") == switch_off
-  expect advice.text_at("start_at") == today_at(start_at)
-}
-
 test "a withdrawn sterilizer has to be switched off before the kettle goes on" with scenarios {
   with_server(() => {
     sterilizer = withdraw_sterilizer()
@@ -641,7 +589,7 @@ test "what fits beside a withdrawn run gets a yes, and so does its own equipment
     expect ask("fan", 60).text_at("answer") == "yes"
     expect listed_ids(nurse().get("/status"), "switch_off") == [sterilizer]
     expect ask("sterilizer", 20).text_at("answer") == "yes"
-    expect count_listed() == (0, 0)
+    expect_lists(nurse().get("/status"), switch_off: [], cancel: [])
   })
 }
 
@@ -723,45 +671,6 @@ test "how long the battery lasts is given with no outage, up to 7 days ahead" wi
     expect report(23).text_at("battery.lasts_until") == "2027-03-08T00:01:00+03:00"
     expect report(24).json_at("battery.lasts_until") == "null"
   })
-}
-
-// It's 18:00, and 2,540 Wh are spare until 06:00, which is 254 Wh for each share.
-fn begin_outage_in_five_rooms() {
-  move_clock(6h)
-  expect put_system(large_system).status() == 204
-  for (room, share) in [
-    ("pharmacy", 0),
-    ("maternity", 3),
-    ("theatre", 3),
-    ("lab", 2),
-    ("ward", 2),
-  ] {
-    put_setup("/rooms/{room}", json.object().put("share", share).finish())
-  }
-
-  put_setup("/equipment/fridge", `{"room":"pharmacy","watts":80,"essential":true}`)
-  put_setup("/equipment/oxygen", `{"room":"maternity","watts":350,"priority":1}`)
-  put_setup("/equipment/sterilizer", `{"room":"theatre","watts":1800,"priority":2}`)
-  put_setup("/equipment/centrifuge", `{"room":"lab","watts":200,"priority":3}`)
-  put_setup("/equipment/fan", `{"room":"ward","watts":60,"priority":8}`)
-  put_setup("/equipment/kettle", `{"room":"ward","watts":1500,"priority":9}`)
-  expect plan_outage(nurse(), tomorrow_at("06:00")).status() == 200
-  expect report(90).status() == 200
-}
-
-fn loans_at(reply: Reply, list: Str) -> List<(Text, Int)> {
-  List.filled_by(reply.int_at("{list}.size"), i => {
-    (reply.text_at("{list}.{i}.room"), reply.int_at("{list}.{i}.wh"))
-  })
-}
-
-fn borrowed_by(granted: Reply) -> List<(Text, Int)> {
-  expect granted.status() == 201
-  loans_at(granted, "run.borrowed")
-}
-
-fn is_refused(reply: Reply, reason: Str) -> Bool {
-  reply.text_at("answer") == "no" and reply.text_at("reason") == reason
 }
 
 fn room_figure(path: Str) -> Int { nurse().get("/status").int_at("rooms.{path}") }
@@ -1051,11 +960,6 @@ test "when two nurses borrow the last of the energy at once, it's lent once" wit
   })
 }
 
-fn is_offered(advice: Reply, start_at: Str, reason: Str = "already_permitted") -> Bool {
-  expected = json.object().put("answer", "later").put("reason", reason).put("start_at", start_at)
-  advice.status() == 200 and advice.body == expected.finish()
-}
-
 // It's 18:25. Oxygen is permitted until 18:31, and from then until 19:02.
 fn keep_oxygen_on() -> (Reply, Reply) {
   begin_outage_in_five_rooms()
@@ -1190,17 +1094,6 @@ test "when two nurses take the same offer at once, one gets it and the other com
     expect replies.count(reply => reply.status() == 201) == 1
     expect replies.count(reply => is_offered(reply, today_at("19:12"))) == 1
   })
-}
-
-// The kettle doesn't fit beside the oxygen.
-fn begin_outage_with_large_kettle() {
-  begin_outage_in_five_rooms()
-  put_setup("/equipment/kettle", `{"room":"ward","watts":1600,"priority":9}`)
-}
-
-fn expect_lists(reply: Reply, switch_off: [Text], cancel: [Text]) {
-  expect listed_ids(reply, "switch_off") == switch_off
-  expect listed_ids(reply, "cancel") == cancel
 }
 
 // Oxygen is on until 18:31, and its run from then has been withdrawn. Returns the two runs' ids.
@@ -1810,7 +1703,7 @@ fn ask_for(run: Permit, is_for_now: Bool = false) -> Reply {
   ask(run.name, minutes, start_at, borrow: run.borrows)
 }
 
-fn expect_listed(reply: Reply, list: Str, loans: [Loan]) {
+fn expect_loans_at(reply: Reply, list: Str, loans: [Loan]) {
   expect reply.contains("\"{list}\"") == not loans.is_empty()
   if loans.is_empty() { return }
   expect loans_at(reply, list)
@@ -1821,7 +1714,7 @@ fn expect_loans_of(clinic: Model) {
   ids = clinic.loans.map(loan => loan.run_id)
     + (clinic.permitted + clinic.switch_off).map(run => run.id)
   for id in Set.of(ids) {
-    expect_listed(
+    expect_loans_at(
       nurse().get("/runs/{id}"),
       "borrowed",
       clinic.loans.filter(loan => loan.run_id == id),
@@ -1835,8 +1728,6 @@ fn expect_yes(edit clinic: Model, run: Permit, reply: Reply) {
   expect minute_at(reply, "run.ends_at") == run.end
   clinic.permit(Permit { ..run, id: reply.text_at("run.id") })
 }
-
-fn ids_at(reply: Reply, list: Str) -> List<Text> { listed_ids(reply, list).sorted() }
 
 fn make_request(edit clinic: Model, wish: Wish) {
   (name, start) = (wish.device.name, clinic.now + (wish.delay else 0))
@@ -1874,7 +1765,7 @@ fn make_request(edit clinic: Model, wish: Wish) {
     []
   }
 
-  expect_listed(reply, "could_borrow", offered)
+  expect_loans_at(reply, "could_borrow", offered)
 
   later = clinic.later_start(wanted)
   expect reply.contains(`"start_at"`) == (later is not none)
@@ -1931,10 +1822,10 @@ fn expect_status_of(clinic: Model) {
   expect_loans_of(clinic)
   status = monitor().get("/status")
   expect minute_at(status, "now") == clinic.now
-  expect ids_at(status, "permitted") == clinic.permitted.map(run => run.id).sorted()
+  expect listed_ids(status, "permitted").sorted() == clinic.permitted.map(run => run.id).sorted()
   withdrawn = clinic.switch_off.map(run => run.id).sorted()
   for list in ["switch_off", "cancel"] {
-    expect ids_at(status, list) == withdrawn.filter(id => clinic.list_for(id) == list)
+    expect listed_ids(status, list).sorted() == withdrawn.filter(id => clinic.list_for(id) == list)
   }
 
   charge = clinic.charge else {
