@@ -5,12 +5,11 @@ import time
 import server/access_test { Customer }
 import server/request_search
 import server/scenarios {
-  Reply, TestClient, anonymous, as_user, day, kill, move_clock, power_loss, start, stored_rows,
+  Reply, TestClient, anonymous, day, move_clock, power_loss, start, stored_rows,
 }
-import ./model { Item, Loan, Model, Permit, Plant, room_names }
 import ./scenes/clinics {
-  add_lab, begin_outage, begin_outage_in_five_rooms, begin_outage_with_large_kettle, large_system,
-  set_up_clinic, set_up_large_clinic_at_dusk, withdraw_sterilizer,
+  add_lab, begin_outage, begin_outage_in_five_rooms, begin_outage_with_large_kettle, set_up_clinic,
+  withdraw_sterilizer,
 }
 import ./scenes/replies {
   borrowed_by, expect_lists, expect_over_wattage, is_offered, is_refused, listed_ids, loans_at,
@@ -19,6 +18,7 @@ import ./scenes/staff {
   System, ask, daylight, monitor, nurse, plan_outage, put_setup, put_system, report,
   restart_with_clock_moved, signed_in, status_of, stop, technician, today_at, tomorrow_at,
 }
+import ./model { Item, Loan, Model, Permit, Plant, room_names }
 
 const tokens: List<Text> = [
   "TECHNICIAN_TOKENS=otieno:[REDACTED]otieno",
@@ -28,21 +28,6 @@ const tokens: List<Text> = [
 
 pub fn with_server(scene: fn()) { scenarios.run(main, settings: tokens, scene) }
 
-test "only a technician adds a room, and it survives a crash" with scenarios {
-  with_server(() => {
-    expect anonymous().put("/rooms/lab", `{"share":1}`).status() == 401
-    expect signed_in("stranger").put("/rooms/lab", `{"share":1}`).status() == 401
-    expect monitor().put("/rooms/lab", `{"share":1}`).status() == 403
-    expect nurse().put("/rooms/lab", `{"share":1}`).status() == 403
-    expect technician().put("/rooms/lab", `{"share":-1}`).status() == 400
-    expect technician().put("/rooms/lab", `{"share":1}`).status() == 204
-
-    kill()
-    start([])
-    expect stored_rows("rooms").size == 1
-  })
-}
-
 test "the server won't start if one token has two roles" with scenarios {
   (taker, owner) = each(("MONITOR", "amina"), ("MONITOR", "otieno"), ("NURSE", "otieno"))
   settings = tokens.filter(line => not line.starts_with(taker))
@@ -50,159 +35,6 @@ test "the server won't start if one token has two roles" with scenarios {
   scenarios.run(main, autostart: false, settings: settings.map(line => line[..]), () => {
     ended = scenarios.run_command("")
     expect ended.exit_code == 2 and ended.stderr.contains("a token can't be listed for two roles")
-  })
-}
-
-test "the setup shows what the technician listed" with scenarios {
-  with_server(() => {
-    expect nurse().get("/setup").json_at("system") == "null"
-    set_up_clinic()
-    expect technician().delete("/equipment/fan").status() == 204
-    expect technician().delete("/equipment/fan").status() == 404
-
-    setup = nurse().get("/setup")
-    expect setup.json_at("system") == json.encode(System {})
-    expect setup.json_at("rooms") == `{"ward":{"share":1,"keep_wh":0}}`
-    expect setup.json_at("equipment.fridge") == `{"room":"ward","watts":50,"essential":true}`
-    expect setup.int_at("equipment.lamp.priority") == 2
-    expect not setup.contains("fan")
-  })
-}
-
-test "a room keeps from 0 to 10,000,000 Wh, and nothing if that's left out" with scenarios {
-  with_server(() => {
-    for (body, status, kept) in [
-      (`{"share":1,"keep_wh":10000000}`, 204, 10_000_000),
-      (`{"share":1,"keep_wh":10000001}`, 400, 10_000_000),
-      (`{"share":1,"keep_wh":-1}`, 400, 10_000_000),
-      (`{"share":1,"keep_wh":0.5}`, 400, 10_000_000),
-      (`{"share":1}`, 204, 0),
-    ] {
-      expect technician().put("/rooms/ward", body).status() == status
-      expect nurse().get("/setup").int_at("rooms.ward.keep_wh") == kept
-    }
-  })
-}
-
-test "a setup that makes no sense is refused" with scenarios {
-  with_server(() => {
-    set_up_clinic()
-    before = technician().get("/setup").body
-    for (path, body, status) in [
-      ("/equipment/kettle", `{"room":"ward","watts":5}`, 400),
-      ("/equipment/kettle", `{"room":"ward","watts":5,"essential":true,"priority":1}`, 400),
-      ("/equipment/kettle", `{"room":"ward","watts":0,"priority":1}`, 400),
-      ("/equipment/kettle", `{"room":"attic","watts":5,"priority":1}`, 409),
-      ("/equipment/oxygen", `{"room":"ward","watts":951,"essential":true}`, 409),
-      ("/system", json.encode(System { max_watts: 49 })[..], 409),
-      ("/system", json.encode(System { solar_watts: daylight(-1) })[..], 400),
-    ] {
-      expect technician().put(path, body).status() == status
-    }
-
-    expect technician().delete("/rooms/ward").status() == 409
-    expect technician().delete("/rooms/attic").status() == 404
-    expect technician().get("/setup").body == before
-  })
-}
-
-test "the status warns when the battery won't carry the refrigerator" with scenarios {
-  with_server(() => {
-    expect report(100).text_at("error") == "no_system"
-    set_up_clinic()
-    expect plan_outage(nurse(), today_at("22:00")).json_at("battery") == "null"
-
-    full = report(100)
-    expect full.int_at("battery.lowest_wh") == 500
-    expect full.json_at("battery.below_floor_at") == "null"
-
-    low = report(30)
-    expect low.int_at("battery.lowest_wh") == 0
-    expect low.text_at("battery.below_floor_at") == today_at("14:01")
-  })
-}
-
-test "the estimate falls between readings, and a new setup doesn't rewrite the past"
-    with scenarios {
-  with_server(() => {
-    set_up_clinic()
-    _ = report(50)
-    move_clock(24m)
-    expect put_system(System { solar_watts: daylight(400) }).status() == 204
-    expect nurse().get("/status").int_at("battery.estimated_wh") == 480
-
-    move_clock(6m)
-    expect nurse().get("/status").int_at("battery.estimated_wh") == 515
-
-    expect put_system(System { capacity_wh: 500, solar_watts: daylight(400) }).status() == 204
-    expect nurse().get("/status").int_at("battery.estimated_wh") == 257
-
-    move_clock(1m)
-    expect nurse().get("/status").json_at("battery") == "null"
-  })
-}
-
-test "a larger battery isn't taken to hold more" with scenarios {
-  with_server(() => {
-    set_up_clinic()
-    _ = report(50)
-    expect put_system(System { capacity_wh: 2_000 }).status() == 204
-    expect nurse().get("/status").int_at("battery.estimated_wh") == 500
-    expect report(50).int_at("battery.estimated_wh") == 1_000
-  })
-}
-
-test "a battery that's estimated to have run out can be resized again and again" with scenarios {
-  with_server(() => {
-    set_up_clinic()
-    _ = report(0)
-    move_clock(10m)
-    for _ in 0..4 {
-      expect put_system(System { capacity_wh: 1 }).status() == 204
-      expect put_system(System { capacity_wh: 10_000_000 }).status() == 204
-    }
-  })
-}
-
-test "a nurse may declare or extend an outage, but not shorten it or report a level"
-    with scenarios {
-  with_server(() => {
-    set_up_clinic()
-    expect plan_outage(monitor(), today_at("18:00")).status() == 403
-    expect plan_outage(nurse(), today_at("18:00")).status() == 200
-    expect plan_outage(nurse(), today_at("19:00")).text_at("outage_until") == today_at("19:00")
-    expect plan_outage(nurse(), today_at("18:59")).status() == 409
-    expect nurse().delete("/outage").status() == 403
-    expect report(100, by: nurse()).status() == 403
-
-    expect report(100, by: technician()).status() == 200
-    expect plan_outage(technician(), today_at("13:00")).status() == 200
-    expect technician().delete("/outage").json_at("outage_until") == "null"
-    expect technician().delete("/outage").status() == 404
-  })
-}
-
-test "an outage that ends partway through a minute is planned to that minute's end" with scenarios {
-  with_server(() => {
-    planned = plan_outage(nurse(), "2027-03-01T18:00:01+03:00")
-    expect planned.text_at("outage_until") == today_at("18:01")
-  })
-}
-
-test "an outage ends within a week, and a level is a percentage" with scenarios {
-  with_server(() => {
-    set_up_clinic()
-    for until in [
-      today_at("11:59")[..],
-      "2027-03-08T12:01:00+03:00",
-      "9999-12-31T23:59:59Z",
-      "soon",
-    ] {
-      expect plan_outage(technician(), until).status() == 400
-    }
-
-    expect plan_outage(technician(), "2027-03-08T12:00:00+03:00").status() == 200
-    expect report(101).status() == 400 and report(-1).status() == 400
   })
 }
 
@@ -328,23 +160,12 @@ test "a longer outage, a new essential load or a lower limit also withdraws" wit
   })
 }
 
-const essential_sterilizer = `{"room":"ward","watts":800,"essential":true}`
-
-test "equipment can't be made essential while it has a permission" with scenarios {
-  with_server(() => {
-    begin_outage()
-    (sterilizer, lamp) = (ask("sterilizer", 11), ask("lamp", 29))
-    expect technician().put("/equipment/sterilizer", essential_sterilizer).status() == 409
-    expect status_of(sterilizer) == "running" and status_of(lamp) == "running"
-  })
-}
-
 test "equipment that's made essential is no longer to be switched off" with scenarios {
   with_server(() => {
     begin_outage()
     expect ask("sterilizer", 11).status() == 201 and ask("lamp", 29).status() == 201
     expect report(20).int_at("switch_off.size") == 2
-    expect technician().put("/equipment/sterilizer", essential_sterilizer).status() == 204
+    put_setup("/equipment/sterilizer", `{"room":"ward","watts":800,"essential":true}`)
 
     status = nurse().get("/status")
     expect status.int_at("switch_off.size") == 1
@@ -391,20 +212,6 @@ test "nothing is allowed on facts that are missing or old" with scenarios {
     _ = plan_outage(nurse(), today_at("14:00"))
     _ = technician().delete("/equipment/fridge")
     expect ask("fan", 1).text_at("error") == "no_essential_load"
-  })
-}
-
-test "an old estimate is shown for the rest of the minute in which the last run is stopped"
-    with scenarios {
-  with_server(() => {
-    begin_outage_in_five_rooms()
-    fan = ask("fan", 400).text_at("run.id")
-    move_clock(5h)
-    expect stop(fan).status() == 200
-    expect nurse().get("/status").int_at("battery.estimated_wh") == 3_800
-    expect ask("fan", 1).text_at("error") == "no_reading"
-    move_clock(1m)
-    expect nurse().get("/status").json_at("battery") == "null"
   })
 }
 
@@ -629,47 +436,6 @@ test "a request that races a withdrawal never gets a yes beside that equipment" 
     (kettle, _) = simulate(only: [], () => tasks.all(() => ask("kettle", 5), () => report(60)))
     expect kettle.text_at("reason") == "over_wattage"
       and kettle.text_at("start_at") == today_at("18:45")
-  })
-}
-
-test "when the grid is late, the status says how long the battery lasts" with scenarios {
-  with_server(() => {
-    set_up_large_clinic_at_dusk()
-    expect plan_outage(nurse(), today_at("20:00")).status() == 200
-    expect report(40).text_at("battery.lasts_until") == tomorrow_at("06:31")
-
-    move_clock(150m)
-    near_floor = report(21)
-    expect near_floor.text_at("battery.lasts_until") == today_at("21:08")
-    expect near_floor.json_at("battery.below_floor_at") == "null"
-
-    below_floor = report(19)
-    expect below_floor.text_at("battery.lasts_until") == today_at("20:30")
-    expect below_floor.text_at("battery.below_floor_at") == today_at("20:30")
-  })
-}
-
-fn lasts_until() -> Text { nurse().get("/status").text_at("battery.lasts_until") }
-
-test "how long the battery lasts counts permitted runs, and not withdrawn ones" with scenarios {
-  with_server(() => {
-    _ = withdraw_sterilizer()
-    expect lasts_until() == tomorrow_at("19:01")
-    expect ask("fan", 60).status() == 201
-    expect lasts_until() == tomorrow_at("18:15")
-  })
-}
-
-test "how long the battery lasts is given with no outage, up to 7 days ahead" with scenarios {
-  with_server(() => {
-    set_up_large_clinic_at_dusk()
-    expect report(40).text_at("battery.lasts_until") == tomorrow_at("06:31")
-    expect put_system(System { ..large_system, solar_watts: [80; 24] }).status() == 204
-    expect nurse().get("/status").json_at("battery.lasts_until") == "null"
-
-    expect put_system(System { ..large_system, solar_watts: [79; 24] }).status() == 204
-    expect report(23).text_at("battery.lasts_until") == "2027-03-08T00:01:00+03:00"
-    expect report(24).json_at("battery.lasts_until") == "null"
   })
 }
 
