@@ -1,6 +1,6 @@
 // The clinic's staff, and the calls that they make in a scene.
 import json { Json }
-import server/scenarios { Reply, TestClient, as_user, move_clock, power_loss, start }
+import server/scenarios { Reply, TestClient, as_user }
 
 pub fn signed_in(name: Str) -> TestClient {
   as_user(name).with_header("authorization", "Bearer [REDACTED]{name}")
@@ -58,10 +58,4 @@ pub fn stop(id: Str) -> Reply { signed_in("wanjiru").post("/runs/{id}/stop", "")
 
 pub fn status_of(granted: Reply) -> Text {
   nurse().get("/runs/{granted.text_at("run.id")}").text_at("status")
-}
-
-pub fn restart_with_clock_moved(by: Duration) {
-  power_loss()
-  move_clock(by)
-  start([])
 }
