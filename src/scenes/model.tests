@@ -1,5 +1,5 @@
-// A slow, plain clinic, written from NOTES.md, that main.tests compares the server with. It uses
-// none of the server's code. Energy is in watt-minutes, and a room is its place in this list.
+// A slow, plain clinic, written from the rules, that comparison.tests compares the server with. It
+// uses none of the server's code. Energy is in watt-minutes, and a room is its place in this list.
 pub const room_names: List<Text> = ["ward", "lab", "office", "hall"]
 
 pub data Item { room: Int, watts: Int, priority: Int }  // A priority of 0 is essential.
