@@ -17,19 +17,25 @@ type Span = Int where 1 <= it <= 60
 type Device = sterilizer | centrifuge | lamp | fan
 data Wish { device: Device, minutes: Span, delay: Span?, takes_advice: Bool, borrows: Bool }
 
+// Each Pick chooses one of four values, which are listed in `live_through`.
 type Event =
-  | minutes_pass(Span, Bool)  // and whether the monitor then stays silent
-  | monitor_reports(Pick, Pick)
-  | nurse_stops(Pick)
-  | outage_moves(Pick)
+  | minutes_pass(minutes: Span, is_monitor_silent: Bool)
+  | monitor_reports(coarse: Pick, fine: Pick)
+  | nurse_stops(run: Pick)
+  | outage_moves(length: Pick)
   | grid_flickers
-  | plant_changes(Pick, Pick, Pick, Pick)
-  | fridge_changes(Pick)
-  | room_changes(Pick, Pick, Pick)
-  | device_changes(Device, Pick, Pick, Pick)
+  | plant_changes(capacity: Pick, floor: Pick, limit: Pick, sun: Pick)
+  | fridge_changes(watts: Pick)
+  | room_changes(room: Pick, share: Pick, keep: Pick)
+  | device_changes(device: Device, room: Pick, watts: Pick, priority: Pick)
   | device_becomes_essential(Device)
-  | clock_goes_back(Span)
+  | clock_goes_back(minutes: Span)
   | power_fails
+
+// Their places in `room_names`.
+const ward = 0
+const lab = 1
+const office = 2
 
 fn time_of(minute: Int) -> Text { "{Moment.from_seconds(minute * 60)}" }
 
@@ -37,14 +43,9 @@ fn minute_at(reply: Reply, path: Str) -> Int {
   (time.parse(reply.text_at(path)) else panic("that isn't a time")).seconds() / 60
 }
 
-fn put_plant(plant: Plant) -> Reply {
+fn system_of(plant: Plant) -> System {
   Plant { capacity_wh, floor_percent, max_watts, sun_watts } = plant
-  put_system(System { capacity_wh, floor_percent, max_watts, solar_watts: daylight(sun_watts) })
-}
-
-fn put_fridge(watts: Int) -> Reply {
-  body = json.object().put("room", "ward").put("watts", watts).put("essential", true)
-  technician().put("/equipment/fridge", body.finish())
+  System { capacity_wh, floor_percent, max_watts, solar_watts: daylight(sun_watts) }
 }
 
 fn put_room(clinic: Model, room: Int) {
@@ -67,6 +68,25 @@ fn change_item(edit clinic: Model, name: Text, item: Item) {
   expect put_item(name, item).status() == if clinic.set_item(name, item) { 204 } else { 409 }
 }
 
+fn change_fridge(edit clinic: Model, watts: Int) {
+  is_valid = clinic.essential_watts() - clinic.fridge_watts + watts <= clinic.plant.max_watts
+  fridge = Item { room: ward, watts, priority: 0 }
+  expect put_item("fridge", fridge).status() == if is_valid { 204 } else { 409 }
+  if is_valid { clinic.fridge_watts = watts }
+}
+
+fn change_plant(edit clinic: Model, plant: Plant) {
+  is_valid = clinic.essential_watts() <= plant.max_watts
+  expect put_system(system_of(plant)).status() == if is_valid { 204 } else { 409 }
+  if is_valid { clinic.set_plant(plant) }
+}
+
+fn change_room(edit clinic: Model, room: Int, share: Int, keep_wh: Int) {
+  clinic.shares[room] = share
+  clinic.keep_wh[room] = keep_wh
+  put_room(clinic, room)
+}
+
 fn start_model_clinic() -> Model {
   now = Clock.now().seconds() / 60
   var clinic = Model {
@@ -75,17 +95,18 @@ fn start_model_clinic() -> Model {
     fridge_watts: 50,
     shares: [2, 1, 0, 0],
     items: Map.of_pairs([
-      ("sterilizer", Item { room: 0, watts: 800, priority: 1 }),
-      ("centrifuge", Item { room: 1, watts: 200, priority: 2 }),
-      ("lamp", Item { room: 0, watts: 40, priority: 2 }),
-      ("fan", Item { room: 1, watts: 120, priority: 3 }),
+      ("sterilizer", Item { room: ward, watts: 800, priority: 1 }),
+      ("centrifuge", Item { room: lab, watts: 200, priority: 2 }),
+      ("lamp", Item { room: ward, watts: 40, priority: 2 }),
+      ("fan", Item { room: lab, watts: 120, priority: 3 }),
     ]),
     until: now + 300,
   }
 
   for room in 0..4 { put_room(clinic, room) }
   for name, item in clinic.items { expect put_item(name, item).status() == 204 }
-  expect put_plant(clinic.plant).status() == 204 and put_fridge(50).status() == 204
+  expect put_system(system_of(clinic.plant)).status() == 204
+  change_fridge(edit clinic, watts: 50)
   expect plan_outage(nurse(), time_of(clinic.until)).status() == 200
   read_battery(edit clinic, 100)
   clinic
@@ -123,28 +144,15 @@ fn live_through(edit clinic: Model, event: Event) {
 
       expect plan_outage(nurse(), time_of(clinic.until)).status() == 200
     }
-    :plant_changes(capacity, floor, limit, sun) => {
-      plant = Plant {
-        capacity_wh: [2_000, 1_000, 777, 400][capacity],
-        floor_percent: [20, 0, 33, 60][floor],
-        max_watts: [1_000, 2_000, 250, 900][limit],
-        sun_watts: [0, 100, 400, 900][sun],
-      }
-
-      is_valid = clinic.essential_watts() <= plant.max_watts
-      expect put_plant(plant).status() == if is_valid { 204 } else { 409 }
-      if is_valid { clinic.set_plant(plant) }
-    }
-    :fridge_changes(pick) => {
-      watts = [130, 20, 50, 260][pick]
-      is_valid = clinic.essential_watts() - clinic.fridge_watts + watts <= clinic.plant.max_watts
-      expect put_fridge(watts).status() == if is_valid { 204 } else { 409 }
-      if is_valid { clinic.fridge_watts = watts }
-    }
+    :plant_changes(capacity, floor, limit, sun) => change_plant(edit clinic, Plant {
+      capacity_wh: [2_000, 1_000, 777, 400][capacity],
+      floor_percent: [20, 0, 33, 60][floor],
+      max_watts: [1_000, 2_000, 250, 900][limit],
+      sun_watts: [0, 100, 400, 900][sun],
+    })
+    :fridge_changes(watts) => change_fridge(edit clinic, [130, 20, 50, 260][watts])
     :room_changes(room, share, keep) => {
-      clinic.shares[room] = [1, 0, 2, 7][share]
-      clinic.keep_wh[room] = [0, 0, 25, 150][keep]
-      put_room(clinic, room)
+      change_room(edit clinic, room, share: [1, 0, 2, 7][share], keep_wh: [0, 0, 25, 150][keep])
     }
     :device_changes(device, room, watts, priority) => {
       item = Item { room, watts: [40, 120, 200, 800][watts], priority: priority + 1 }
@@ -214,18 +222,25 @@ fn make_request(edit clinic: Model, wish: Wish) {
     return
   }
 
-  // More time that can't be had gets the answer for the permission's end, word for word.
-  answered_for = clinic.answered_for(asked)
-  wanted = asked.at(answered_for else start)
-  expect reply.contains("answered_for") == (answered_for is not none)
-  if answered_for is some(minute) {
-    expect minute_at(reply, "answered_for") == minute
-    field = `,"answered_for":` + reply.json_at("answered_for")
-    expect reply.body.replace(field, "") == ask_for(wanted).body
-  }
-
+  wanted = expect_answered_for(clinic, asked, reply)
   if clinic.allows(wanted) { return expect_yes(edit clinic, wanted, reply) }
+  expect_refusal(clinic, wanted, reply)
+  if wish.takes_advice { follow_advice(edit clinic, wanted, reply) }
+}
 
+// More time that can't be had gets the answer for the permission's end, word for word. Returns the
+// run that the reply is about.
+fn expect_answered_for(clinic: Model, asked: Permit, reply: Reply) -> Permit {
+  answered_for = clinic.answered_for(asked)
+  expect reply.contains("answered_for") == (answered_for is not none)
+  moved = asked.at(answered_for else return asked)
+  expect minute_at(reply, "answered_for") == moved.start
+  field = `,"answered_for":` + reply.json_at("answered_for")
+  expect reply.body.replace(field, "") == ask_for(moved).body
+  moved
+}
+
+fn expect_refusal(clinic: Model, wanted: Permit, reply: Reply) {
   expect (reply.text_at("reason") == "already_permitted") == clinic.is_already_permitted(wanted)
 
   borrowing = Permit { ..wanted, borrows: true }
@@ -244,48 +259,58 @@ fn make_request(edit clinic: Model, wish: Wish) {
   as_important = clinic.permitted.filter(run => run.item.priority <= wanted.item.priority)
   if clinic.fits(wanted, as_important) {
     expect reply.text_at("answer") == "switch_off"
-    (status, overlapping) = (nurse().get("/status"), clinic.withdrawn_during(wanted))
-    var withdrawn = List<Text>(), lesser = List<Text>()
-    for list in ["switch_off", "cancel"] {
-      listed = listed_ids(reply, list)
-      expect listed.all(id => clinic.list_for(id) == list)
-      first = listed_ids(status, list).filter(id => overlapping.has(id))
-      expect listed.first_items(first.size) == first
-      withdrawn += first
-      lesser += listed[first.size..]
-    }
+    expect_runs_to_stop(clinic, wanted, reply)
+  } else {
+    expect reply.text_at("answer") == if later is none { "no" } else { "later" }
+  }
+}
 
-    off = withdrawn + lesser
-    expect as_important.all(run => not off.has(run.id))
-    expect lesser.all(id => clinic.permitted.any(run => run.id == id))
-    if clinic.fits(wanted, clinic.permitted) {
-      expect off == withdrawn and reply.text_at("reason") == "over_wattage"
-    }
+fn expect_runs_to_stop(clinic: Model, wanted: Permit, reply: Reply) {
+  (status, overlapping) = (nurse().get("/status"), clinic.withdrawn_during(wanted))
+  var withdrawn = List<Text>(), lesser = List<Text>()
+  for list in ["switch_off", "cancel"] {
+    listed = listed_ids(reply, list)
+    expect listed.all(id => clinic.list_for(id) == list)
+    first = listed_ids(status, list).filter(id => overlapping.has(id))
+    expect listed.first_items(first.size) == first
+    withdrawn += first
+    lesser += listed[first.size..]
+  }
 
-    for spared in lesser {
-      left_on = clinic.permitted.filter(run => run.id == spared or not off.has(run.id))
-      expect not clinic.fits(wanted, left_on)
-    }
+  off = withdrawn + lesser
+  expect clinic.permitted.all(
+    run => run.item.priority > wanted.item.priority or not off.has(run.id)
+  )
+  expect lesser.all(id => clinic.permitted.any(run => run.id == id))
+  if clinic.fits(wanted, clinic.permitted) {
+    expect off == withdrawn and reply.text_at("reason") == "over_wattage"
+  }
 
-    if not wish.takes_advice { return }
-    for id in off {
-      expect stop(id).text_at("status") == if withdrawn.has(id) { "withdrawn" } else { "stopped" }
+  for spared in lesser {
+    left_on = clinic.permitted.filter(run => run.id == spared or not off.has(run.id))
+    expect not clinic.fits(wanted, left_on)
+  }
+}
+
+// Rule 5 in NOTES.md. `expect_refusal` has already compared the advice with the model's.
+fn follow_advice(edit clinic: Model, wanted: Permit, advice: Reply) {
+  var again = copy wanted
+  if advice.text_at("answer") == "switch_off" {
+    for id in listed_ids(advice, "switch_off") + listed_ids(advice, "cancel") {
+      is_withdrawn = clinic.switch_off.any(run => run.id == id)
+      expect stop(id).text_at("status") == if is_withdrawn { "withdrawn" } else { "stopped" }
       clinic.stop(id)
     }
-
-    expect clinic.allows(wanted)
-    expect_yes(edit clinic, wanted, ask_for(wanted))
-  } else if later is some(minute) {
-    expect reply.text_at("answer") == "later"
-    if wish.takes_advice {
-      expect_yes(edit clinic, wanted.at(minute), ask_for(wanted.at(minute)))
-    }
+  } else if advice.text_at("answer") == "later" {
+    again = wanted.at(minute_at(advice, "start_at"))
+  } else if advice.contains("could_borrow") {
+    again.borrows = true
   } else {
-    expect reply.text_at("answer") == "no"
-    if wish.takes_advice and not offered.is_empty() {
-      expect_yes(edit clinic, borrowing, ask_for(borrowing))
-    }
+    return
   }
+
+  expect clinic.allows(again)
+  expect_yes(edit clinic, again, ask_for(again))
 }
 
 fn expect_status_of(clinic: Model) {
@@ -342,8 +367,7 @@ test "the server agrees with the model while withdrawn equipment may be on" (
 ) {
   with_server(() => {
     var clinic = start_model_clinic()
-    clinic.set_plant(Plant { ..clinic.plant, capacity_wh: 20_000 })
-    expect put_plant(clinic.plant).status() == 204
+    change_plant(edit clinic, Plant { ..clinic.plant, capacity_wh: 20_000 })
     read_battery(edit clinic, 100)
     for (first, second, step_back, device, watts, pause) in steps {
       make_request(edit clinic, first)
@@ -356,10 +380,10 @@ test "the server agrees with the model while withdrawn equipment may be on" (
       }
 
       if watts is some(pick) {
-        live_through(edit clinic, :device_changes(device, 1, pick, pick))
+        live_through(edit clinic, :device_changes(device, room: lab, watts: pick, priority: pick))
       }
 
-      live_through(edit clinic, :minutes_pass(1 + pause * 3, false))
+      live_through(edit clinic, :minutes_pass(1 + pause * 3, is_monitor_silent: false))
       expect_status_of(clinic)
     }
   })
@@ -370,16 +394,16 @@ test "the server agrees with the model while withdrawn equipment may be on" (
 test "the server agrees with the model while rooms borrow" (steps: [(Wish, Wish, Span, Event); 8]) {
   with_server(() => {
     var clinic = start_model_clinic()
-    live_through(edit clinic, :plant_changes(1, 0, 1, 0))
+    change_plant(edit clinic, Plant { ..clinic.plant, max_watts: 2_000, sun_watts: 0 })
     for room in 0..4 {
-      live_through(edit clinic, :room_changes(room, 0, if room == 1 { 2 } else { 0 }))
+      change_room(edit clinic, room, share: 1, keep_wh: if room == lab { 25 } else { 0 })
     }
 
-    change_item(edit clinic, "sterilizer", Item { room: 0, watts: 400, priority: 1 })
-    change_item(edit clinic, "lamp", Item { room: 2, watts: 300, priority: 2 })
+    change_item(edit clinic, "sterilizer", Item { room: ward, watts: 400, priority: 1 })
+    change_item(edit clinic, "lamp", Item { room: office, watts: 300, priority: 2 })
     for (first, second, pause, event) in steps {
       make_request(edit clinic, first)
-      live_through(edit clinic, :minutes_pass(1 + pause / 8, false))
+      live_through(edit clinic, :minutes_pass(1 + pause / 8, is_monitor_silent: false))
       make_request(edit clinic, second)
       expect_status_of(clinic)
       live_through(edit clinic, event)
