@@ -27,6 +27,7 @@ test "the server won't start if one token has two roles" with scenarios {
 test "each route is open only to its roles" with scenarios {
   with_server(() => {
     begin_outage()
+    expect anonymous().get("/healthz").status() == 200
     id = ask("lamp", 9).text_at("run.id")
     for (method, path, roles) in [
       ("GET", "/status", "monitor nurse technician"),

@@ -3,7 +3,9 @@ import json
 import tasks
 import server/scenarios { TestClient, day, move_clock, power_loss, start }
 import ../main { with_server }
-import ./clinics { begin_outage, begin_outage_with_large_kettle, set_up_clinic }
+import ./clinics {
+  begin_outage, begin_outage_in_five_rooms, begin_outage_with_large_kettle, set_up_clinic,
+}
 import ./replies { expect_lists, expect_over_wattage }
 import ./staff {
   System, ask, monitor, nurse, plan_outage, report, status_of, stop, technician, today_at,
@@ -212,6 +214,21 @@ test "whatever a call is refused for, it saves that the clock was behind, and no
     after = nurse().get("/status")
     expect after.json_at("battery") == "null" and after.text_at("outage_until") == today_at("22:00")
     expect status_of(lamp) == "withdrawn" and nurse().get("/setup").body == setup
+  })
+}
+
+test "getting the setup doesn't look at the clock, nor does a call that's refused for its role" {
+  with_server(() => {
+    begin_outage_in_five_rooms()
+    expect ask("oxygen", 120).status() == 201
+    move_clock(-3h)
+    expect nurse().get("/setup").status() == 200 and report(50, by: nurse()).status() == 403
+
+    move_clock(3h)
+    status = nurse().get("/status")
+    expect status.text_at("permitted.0.status") == "running"
+    expect status.int_at("battery.reported_percent") == 90
+    expect_lists(status, switch_off: [], cancel: [])
   })
 }
 

@@ -3,7 +3,7 @@ import tasks
 import server/scenarios { move_clock }
 import ../main { with_server }
 import ./clinics { add_lab, begin_outage, begin_outage_in_five_rooms, set_up_clinic }
-import ./replies { is_refused }
+import ./replies { is_refused, listed_ids }
 import ./staff {
   System, ask, daylight, nurse, plan_outage, put_system, report, signed_in, status_of, stop,
   technician, today_at,
@@ -30,6 +30,39 @@ test "a sterilizer cycle is allowed only if the refrigerator can spare it" {
     expect status_of(granted) == "finished"
     expect nurse().get("/status").int_at("battery.estimated_wh") == 686
     expect ask("sterilizer", 1).text_at("answer") == "no"
+  })
+}
+
+test "a start that has passed means now, and any other is taken to its minute" {
+  with_server(() => {
+    begin_outage_in_five_rooms()
+    move_clock(10m)
+    fan = ask("fan", 30, start_at: today_at("17:00"))
+    centrifuge = ask("centrifuge", 10, start_at: "2027-03-01T15:30:45Z")
+    for (reply, status, starts_at) in [(fan, "running", "18:10"), (centrifuge, "booked", "18:30")] {
+      expect reply.text_at("answer") == "yes" and status_of(reply) == status
+      expect reply.text_at("run.starts_at") == today_at(starts_at)
+      expect reply.text_at("run.ends_at") == today_at("18:41")
+    }
+  })
+}
+
+test "the status lists permitted runs by priority, and then by start" {
+  with_server(() => {
+    begin_outage_in_five_rooms()
+    fan = ask("fan", 30).text_at("run.id")
+    booked = ask("oxygen", 30, start_at: today_at("19:00")).text_at("run.id")
+    oxygen = ask("oxygen", 30).text_at("run.id")
+    centrifuge = ask("centrifuge", 30).text_at("run.id")
+    expect listed_ids(nurse().get("/status"), "permitted") == [oxygen, booked, centrifuge, fan]
+  })
+}
+
+test "a request needs a name in lower case, and at most 24 hours" {
+  with_server(() => {
+    begin_outage_in_five_rooms()
+    expect ask("Fan", 30).status() == 400
+    expect ask("fan", 1_441).status() == 400 and ask("fan", 1_440).status() == 200
   })
 }
 

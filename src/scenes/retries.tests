@@ -2,7 +2,8 @@
 import tasks
 import server/scenarios { Reply, move_clock, power_loss, start, stored_rows }
 import ../main { with_server }
-import ./clinics { begin_outage }
+import ./clinics { begin_outage, begin_outage_in_five_rooms }
+import ./replies { is_refused }
 import ./staff { ask, monitor, nurse, plan_outage, report, status_of, stop, technician }
 
 with scenarios
@@ -74,6 +75,21 @@ test "whatever came between, a retry gets its yes exactly if the permission stan
     }
 
     expect stored_rows("records").size == 1
+  })
+}
+
+test "a refusal is repeated for its key, though a new key would get a yes" {
+  with_server(() => {
+    begin_outage_in_five_rooms()
+    expect report(40).status() == 200
+    retrying = nurse().with_header("idempotency-key", "first")
+    refused = ask("kettle", 5, by: retrying)
+    expect is_refused(refused, "battery_too_low")
+
+    expect report(90).status() == 200
+    expect ask("kettle", 5, by: retrying).body == refused.body
+    afresh = nurse().with_header("idempotency-key", "second")
+    expect ask("kettle", 5, by: afresh).text_at("answer") == "yes"
   })
 }
 

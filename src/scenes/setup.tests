@@ -1,9 +1,11 @@
 // What a technician lists: the system, the rooms and the equipment.
 import json
-import server/scenarios { anonymous, kill, start, stored_rows }
+import server/scenarios { anonymous, kill, move_clock, start, stored_rows }
 import ../main { with_server }
-import ./clinics { begin_outage, set_up_clinic }
-import ./staff { System, ask, daylight, monitor, nurse, signed_in, status_of, technician }
+import ./clinics { begin_outage, begin_outage_in_five_rooms, set_up_clinic }
+import ./staff {
+  System, ask, daylight, monitor, nurse, put_setup, signed_in, status_of, stop, technician,
+}
 
 with scenarios
 
@@ -53,6 +55,14 @@ test "a room keeps from 0 to 10,000,000 Wh, and nothing if that's left out" {
   })
 }
 
+test "a room's name has up to 40 letters, in lower case" {
+  with_server(() => {
+    for (name, status) in [("a".repeat(40), 204), ("a".repeat(41), 404), ("Ward", 404)] {
+      expect technician().put("/rooms/{name}", `{"share":1}`).status() == status
+    }
+  })
+}
+
 test "a setup that makes no sense is refused" {
   with_server(() => {
     set_up_clinic()
@@ -82,5 +92,22 @@ test "equipment can't be made essential while it has a permission" {
     essential = `{"room":"ward","watts":800,"essential":true}`
     expect technician().put("/equipment/sterilizer", essential).status() == 409
     expect status_of(sterilizer) == "running" and status_of(lamp) == "running"
+  })
+}
+
+test "equipment can be changed once its run is over, which leaves that run as it was" {
+  with_server(() => {
+    begin_outage_in_five_rooms()
+    id = ask("fan", 30).text_at("run.id")
+    changed = `{"room":"ward","watts":61,"priority":8}`
+    put_setup("/equipment/fan", `{"room":"ward","watts":60,"priority":8}`)
+    expect technician().put("/equipment/fan", changed).status() == 409
+
+    move_clock(31m)
+    over = stop(id)
+    expect over.status() == 200 and over.text_at("status") == "finished"
+    expect not over.contains("stopped_by") and not over.contains("ended_early_at")
+    put_setup("/equipment/fan", changed)
+    expect nurse().get("/runs/{id}").int_at("watts") == 60
   })
 }

@@ -3,7 +3,9 @@ import json
 import tasks
 import server/scenarios { move_clock }
 import ../main { with_server }
-import ./clinics { begin_outage, begin_outage_with_large_kettle, withdraw_sterilizer }
+import ./clinics {
+  begin_outage, begin_outage_in_five_rooms, begin_outage_with_large_kettle, withdraw_sterilizer,
+}
 import ./replies { expect_lists, expect_over_wattage, listed_ids }
 import ./staff {
   System, ask, nurse, plan_outage, put_setup, put_system, report, status_of, stop, technician,
@@ -146,6 +148,20 @@ test "oxygen's withdrawn booking is only to be cancelled while the oxygen may be
   })
 }
 
+test "withdrawn bookings are listed by start, and keep that order as they change lists" {
+  with_server(() => {
+    begin_outage_in_five_rooms()
+    first = ask("oxygen", 30).text_at("run.id")
+    third = ask("oxygen", 30, start_at: today_at("19:02")).text_at("run.id")
+    second = ask("oxygen", 30, start_at: today_at("18:31")).text_at("run.id")
+    status = report(45)
+    expect listed_ids(status, "permitted") == [first]
+    expect_lists(status, switch_off: [], cancel: [second, third])
+    move_clock(31m)
+    expect_lists(nurse().get("/status"), switch_off: [second, third], cancel: [])
+  })
+}
+
 test "advice says to cancel oxygen's withdrawn booking, which leaves the oxygen on" {
   with_server(() => {
     (first, second) = withdraw_second_oxygen_run()
@@ -261,5 +277,22 @@ test "a withdrawn run of equipment that's no longer listed counts at its own wat
     expect technician().delete("/equipment/centrifuge").status() == 204
     expect_over_wattage(ask("sterilizer", 5), [centrifuge], start_at: "20:15")
     expect ask("kettle", 5).status() == 201
+  })
+}
+
+test "correcting a withdrawn run's watts takes back no permission, but limits the next" {
+  with_server(() => {
+    begin_outage_in_five_rooms()
+    centrifuge = ask("centrifuge", 120).text_at("run.id")
+    expect_lists(report(40), switch_off: [centrifuge], cancel: [])
+    expect report(90).status() == 200
+    kettle = ask("kettle", 5)
+    expect kettle.text_at("answer") == "yes"
+
+    put_setup("/equipment/centrifuge", `{"room":"lab","watts":600,"priority":3}`)
+    expect status_of(kettle) == "running"
+    advice = ask("fan", 5)
+    expect_over_wattage(advice, [centrifuge], start_at: "18:15")
+    expect listed_ids(advice, "cancel") == []
   })
 }
