@@ -1,30 +1,5 @@
-// Which rooms lend to a run, and what each room has left.
+// Which rooms lend to a run, and what becomes of its loans.
 part of state
-
-// How much of its allowance a room has given up.
-spec fn State.committed_by(self, room: Text) -> Int {
-  @used_by(room)
-    + shares.booked_by(room, @permitted, @now)
-    + @ledger.lent_by(room)
-    - @ledger.borrowed_by(room)
-}
-
-spec fn State.balance_of(self, room: Text, outlook: Outlook) -> Int? {
-  @allowance_for(try @rooms.row(room)?.share, outlook) - @committed_by(room)
-}
-
-// Each room's free energy, but under 0 if the room has overspent.
-fn State.balances(self, outlook: Outlook) -> Map<Text, Int> {
-  claim every room: Text { result.get(room) == @balance_of(room, outlook) }
-
-  var balances = Map<Text, Int>()
-  for room, allowance in @allowances(outlook) {
-    spent = @used_by(room) + shares.booked_energy(room, @permitted, @now)
-    balances[room] = allowance + @ledger.borrowed_by(room) - @ledger.lent_by(room) - spent
-  }
-
-  balances
-}
 
 // Rule 13 in NOTES.md.
 spec fn State.may_lend(self, room: Text, wanted: Run) -> Bool {

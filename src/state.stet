@@ -1,5 +1,5 @@
 // The stored data, and the rules that every change to it has to pass.
-part borrowing, changes, permissions
+part allowances, borrowing, changes, permissions
 
 import error
 import server/saved_state { Tx }
