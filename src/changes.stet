@@ -136,10 +136,6 @@ fn State.catch_up(edit self, minute: Minute) {
   }
 }
 
-fn is_still_listed(withdrawn: Run, permitted: [Run], minute: Minute) -> Bool {
-  minute < withdrawn.end and not permitted.any(run => takes_over(run, withdrawn, minute))
-}
-
 // A small step back, as when a clock is adjusted, is waited out.
 pub fn State.is_clock_set_back(self, minute: Minute) -> Bool { minute < @now - 1 }
 

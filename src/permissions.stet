@@ -1,4 +1,4 @@
-// How permissions are given, given back and withdrawn.
+// How a permission is given, and how it ends early.
 part of state
 
 spec fn State.can_carry(self, runs: [Run]) -> Bool {
@@ -100,8 +100,8 @@ pub fn State.ask(edit self, wanted: Run, asked_by: Str, may_borrow: Bool = false
         and @borrowed.row(id) == (old @borrowed).row(id))
   }
 
-  // Equipment that may be on without a permission isn't forgotten: a run only leaves the list to
-  // switch off if the equipment is now permitted for the next minute of that run.
+  // Equipment that may be on without a permission isn't forgotten: a withdrawn run only leaves the
+  // lists if the equipment is now permitted for the next minute of that run.
   claim if old @now <= wanted.start < wanted.end {
     every run in old @withdrawn {
       next = max(run.start, @now)
@@ -169,23 +169,6 @@ pub fn State.ask(edit self, wanted: Run, asked_by: Str, may_borrow: Bool = false
   answer
 }
 
-// Whether these runs, each of different equipment, are permitted, or are what a run that's still on
-// either list may draw. Equipment that's now essential is already among the essential loads.
-spec fn State.may_be_on_beside(self, wanted: Run, on: [Run]) -> Bool {
-  on.all_distinct(run => run.equipment) and every run in on {
-    run.equipment != wanted.equipment
-      and (@permitted.has(run) or any listed in @withdrawn {
-        run == @worst_case_of(listed) and not @is_essential(listed.equipment)
-      })
-  }
-}
-
-// Whether a permission has replaced a withdrawn run by this minute. One that starts partway through
-// that run doesn't until it starts, since the equipment has to be off until then.
-fn takes_over(permission: Run, withdrawn: Run, minute: Minute) -> Bool {
-  rations.clash(withdrawn, permission) and permission.start <= max(withdrawn.start, minute)
-}
-
 fn State.budget_for(self, wanted: Run, may_borrow: Bool, outlook: Outlook) -> rations.Budget {
   claim result.outlook == outlook
   claim result.withdrawn
@@ -208,55 +191,6 @@ fn State.budget_for(self, wanted: Run, may_borrow: Bool, outlook: Outlook) -> ra
   returns = Map.of(@permitted, run => (run, @settle(run, @now).returned))
   funds = Funds { now: @now, balances: @balances(outlook), lenders, returns }
   rations.Budget { outlook, funds, withdrawn: @withdrawn_loads() }
-}
-
-// Data from before rule 9 may list essential equipment, which is counted already and stays on.
-fn State.withdrawn_loads(self) -> List<Run> {
-  @withdrawn.filter(run => not @is_essential(run.equipment)).map(run => @worst_case_of(run))
-}
-
-// A withdrawn run as it counts against the wattage limit. Staff are still shown its record.
-fn State.worst_case_of(self, run: Run) -> Run {
-  claim result == Run { ..run, start: result.start, watts: result.watts }
-  claim match @equipment.row(run.equipment) {
-    some(item) => result.watts == max(run.watts, item.watts)
-    none => result.watts == run.watts
-  }
-
-  claim every minute: Int {
-    if minute >= @now {
-      (result.start <= minute) == (run.start <= minute or @may_have_begun.has(run.id))
-    }
-  }
-
-  start = if @may_have_begun.has(run.id) { @now } else { run.start }
-  watts = max(run.watts, @equipment.get(run.equipment)?.watts else run.watts)
-  Run { ..run, start, watts }
-}
-
-// Runs that staff are to stop, as the two lists that they're shown.
-pub data Lists { switch_off: List<Run>, cancel: List<Run> }
-
-pub fn State.lists_of(self, runs: [Run]) -> Lists {
-  claim result.switch_off == runs.filter(run => not result.cancel.has(run))
-  claim every run in result.cancel { runs.has(run) }
-
-  // Rule 15 in NOTES.md. Staff go by the name, and would switch off what's permitted to be on.
-  claim every run in runs {
-    result.cancel.has(run) == any other in @permitted {
-      other.equipment == run.equipment and other.id != run.id and other.start <= @now < other.end
-    }
-  }
-
-  running = @permitted.filter(run => run.start <= @now < run.end)
-  Lists {
-    switch_off: runs.filter(run => not has_another_run(running, run)),
-    cancel: runs.filter(run => has_another_run(running, run)),
-  }
-}
-
-fn has_another_run(runs: [Run], run: Run) -> Bool {
-  runs.any(other => other.equipment == run.equipment and other.id != run.id)
 }
 
 spec fn State.takes_requests(self) -> Bool {
@@ -304,7 +238,7 @@ pub fn State.stop(edit self, id: Str, stopped_by: Str) {
       and @withdrawn == (old @withdrawn).filter(run => run.id != id)
   }
 
-  // Rule 5: a stop frees for each room just what a list to switch off counted on.
+  // Rule 5: a stop frees for each room just what the advice to stop it counted on.
   claim if succeeds and (old @permitted).all_distinct(run => run.id) {
     every run in old @permitted {
       if run.id == id {
@@ -327,57 +261,6 @@ pub fn State.stop(edit self, id: Str, stopped_by: Str) {
 
   @permitted.retain(run => run.id != id)
   @withdrawn.retain(run => run.id != id)
-}
-
-// Rule 3 in NOTES.md: this is `proposed`, less the runs that had to be withdrawn.
-spec fn State.is_shed_from(self, proposed: State) -> Bool {
-  if not proposed.withdrawn.is_prefix_of(@withdrawn) { return false }
-  lost = @withdrawn[proposed.withdrawn.size..]
-  identical(self, State {
-    ..proposed,
-    permitted: @permitted,
-    withdrawn: @withdrawn,
-    records: @records,
-    ledger: @ledger,
-  })
-    and is_permutation(@permitted + lost, proposed.permitted)
-    and (lost.is_empty() or not proposed.can_carry(proposed.permitted))
-    and (every kept in @permitted {
-      every run in lost { kept.priority <= run.priority }
-    })
-    and if lost.size > 0 and proposed.outlook() is some(known) {
-      not forecast.is_safe(known, @permitted + [lost[0]])
-        and every run in lost { lost[0].priority <= run.priority }
-    }
-}
-
-fn State.withdraw_unsafe_runs(edit self, charged_until: Minute) {
-  claim @is_plan_safe()
-  claim @is_shed_from(old self)
-  claim if (old self).outlook() is some(known) and forecast.is_safe(known, old @permitted) {
-    is_permutation(@permitted, old @permitted)
-  }
-
-  claim every run in old @permitted {
-    @permitted.has(run)
-      or (@withdrawn.has(run) and every kept in @permitted { kept.priority <= run.priority })
-  }
-
-  claim every run in old @permitted { @permitted.has(run) or @has_ended(run.id, :withdrawn) }
-
-  verdict = match @outlook() {
-    some(outlook) => shedding.shed(outlook, @permitted)
-    none => shedding.Verdict { kept: [], withdrawn: @permitted }
-  }
-
-  for at, run in verdict.withdrawn {
-    invariant every done in verdict.withdrawn[..at] { @has_ended(done.id, :withdrawn) }
-
-    @end_early(run, :withdrawn, charged_until)
-  }
-
-  @withdrawn.extend(verdict.withdrawn)
-  @permitted = verdict.kept
 }
 
 spec fn State.has_ended(self, id: Text, ending: Ending) -> Bool {

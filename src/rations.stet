@@ -48,7 +48,7 @@ pub spec fn is_allowed(budget: Budget, permitted: [Run], wanted: Run) -> Bool {
     and wattage.cannot_overload(budget.outlook, permitted + budget.withdrawn, wanted)
 }
 
-// Why the run would be refused even with everything that's withdrawn switched off.
+// Why the run would be refused even with every withdrawn run stopped.
 fn refusal(budget: Budget, permitted: [Run], wanted: Run, stopped: [Run] = []) -> Refusal? {
   claim (result is none) == fits_plan(budget, permitted, wanted, stopped)
   claim (result is some(:already_permitted)) == any run in permitted { clash(run, wanted) }

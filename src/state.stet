@@ -1,5 +1,5 @@
 // The stored data, and the rules that every change to it has to pass.
-part allowances, borrowing, changes, permissions
+part allowances, borrowing, changes, permissions, withdrawals
 
 import error
 import server/saved_state { Tx }
@@ -61,7 +61,7 @@ pub type State {
   pub readonly battery: Battery? = none,
   pub readonly outage: Outage? = none,
   pub readonly permitted: List<Run> = [],      // running now, or booked for later
-  pub readonly withdrawn: List<Run> = [],      // not yet known to be switched off
+  pub readonly withdrawn: List<Run> = [],      // still to be switched off or cancelled
   pub readonly ledger: Ledger = Ledger.new(),  // of this outage's loans
 
   // The ids that were in `withdrawn` when the clock was last set back.

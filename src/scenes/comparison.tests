@@ -128,7 +128,7 @@ fn live_through(edit clinic: Model, event: Event) {
       }
     }
     :monitor_reports(coarse, fine) => read_battery(edit clinic, 100 - 25 * coarse - 8 * fine)
-    :nurse_stops(pick) => if (clinic.switch_off + clinic.permitted).get(pick)?.id is some(id) {
+    :nurse_stops(pick) => if (clinic.withdrawn + clinic.permitted).get(pick)?.id is some(id) {
       expect stop(id).status() == 200
       clinic.stop(id)
     }
@@ -140,7 +140,7 @@ fn live_through(edit clinic: Model, event: Event) {
       expect technician().delete("/outage").status() == 200
       for run in copy clinic.permitted { clinic.stop(run.id) }
       expect_loans_of(clinic)
-      clinic = Model { ..clinic, until: clinic.now + 300, used: [0; 4], switch_off: [], loans: [] }
+      clinic = Model { ..clinic, until: clinic.now + 300, used: [0; 4], withdrawn: [], loans: [] }
 
       expect plan_outage(nurse(), time_of(clinic.until)).status() == 200
     }
@@ -190,7 +190,7 @@ fn expect_loans_at(reply: Reply, list: Str, loans: [Loan]) {
 
 fn expect_loans_of(clinic: Model) {
   ids = clinic.loans.map(loan => loan.run_id)
-    + (clinic.permitted + clinic.switch_off).map(run => run.id)
+    + (clinic.permitted + clinic.withdrawn).map(run => run.id)
   for id in Set.of(ids) {
     expect_loans_at(
       nurse().get("/runs/{id}"),
@@ -297,7 +297,7 @@ fn follow_advice(edit clinic: Model, wanted: Permit, advice: Reply) {
   var again = copy wanted
   if advice.text_at("answer") == "switch_off" {
     for id in listed_ids(advice, "switch_off") + listed_ids(advice, "cancel") {
-      is_withdrawn = clinic.switch_off.any(run => run.id == id)
+      is_withdrawn = clinic.withdrawn.any(run => run.id == id)
       expect stop(id).text_at("status") == if is_withdrawn { "withdrawn" } else { "stopped" }
       clinic.stop(id)
     }
@@ -318,7 +318,7 @@ fn expect_status_of(clinic: Model) {
   status = monitor().get("/status")
   expect minute_at(status, "now") == clinic.now
   expect listed_ids(status, "permitted").sorted() == clinic.permitted.map(run => run.id).sorted()
-  withdrawn = clinic.switch_off.map(run => run.id).sorted()
+  withdrawn = clinic.withdrawn.map(run => run.id).sorted()
   for list in ["switch_off", "cancel"] {
     expect listed_ids(status, list).sorted() == withdrawn.filter(id => clinic.list_for(id) == list)
   }
@@ -359,7 +359,7 @@ test "the server agrees with a model, however the clinic changes" (steps: [(Wish
   })
 }
 
-// The test above seldom has several runs to switch off and energy to spare. Here a dip in the
+// The test above seldom has several withdrawn runs and energy to spare. Here a dip in the
 // readings or a clock that's set back withdraws everything, and the equipment may then be listed
 // with other watts.
 test "the server agrees with the model while withdrawn equipment may be on" (

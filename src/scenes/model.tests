@@ -18,8 +18,8 @@ pub data Model {
   charge: Int? = none,
   read_at: Int = 0,
   used: [Int; 4] = [0; 4],
-  permitted: List<Permit> = [],  // in the order that they were asked for
-  switch_off: List<Permit> = [],
+  permitted: List<Permit> = [],         // in the order that they were asked for
+  withdrawn: List<Permit> = [],         // and still listed, under `switch_off` or `cancel`
   counts_from: Map<Text, Int> = Map(),  // by id, for runs that were listed when the clock went back
   loans: List<Loan> = [],               // of this outage, in the order taken
 }
@@ -87,7 +87,7 @@ pub fn Model.pass_a_minute(edit self) {
   @now += 1
   now = @now
   @permitted.retain(run => now < run.end)
-  @switch_off.retain(run => now < run.end)
+  @withdrawn.retain(run => now < run.end)
   @forget_what_may_be_on()
   if @now - @read_at > 30 and @permitted.is_empty() { @charge = none }
 }
@@ -113,7 +113,7 @@ pub fn Model.set_item(edit self, name: Text, item: Item) -> Bool {
   if changed.essential_watts() > @plant.max_watts { return false }
 
   @items[name] = item
-  if item.priority == 0 { @switch_off.retain(run => run.name != name) }
+  if item.priority == 0 { @withdrawn.retain(run => run.name != name) }
   true
 }
 
@@ -127,7 +127,7 @@ pub fn Model.withdraw_until_safe(edit self) {
 
     run = @permitted.remove(last)
     @give_back(run)
-    @switch_off.push(run)
+    @withdrawn.push(run)
   }
 }
 
@@ -135,7 +135,7 @@ pub fn Model.set_clock_back(edit self, minutes: Int) {
   @charge = none
   @withdraw_until_safe()
   @now -= minutes
-  for run in @switch_off { @counts_from[run.id] = @now }
+  for run in @withdrawn { @counts_from[run.id] = @now }
 }
 
 pub fn Model.allowance(self, room: Int) -> Int {
@@ -231,7 +231,7 @@ fn Model.may_be_on(self, run: Permit, minute: Int) -> Bool {
 // The watts in a minute of this run, if all other equipment is on at the most that it's listed for.
 fn Model.worst_load(self, wanted: Permit, minute: Int) -> Int {
   var watts = Map<Text, Int>()
-  for run in @permitted + @switch_off {
+  for run in @permitted + @withdrawn {
     if @may_be_on(run, minute) {
       most = max(run.item.watts, @items[run.name].watts)
       watts[run.name] = max(watts.get(run.name) else 0, most)
@@ -252,14 +252,14 @@ pub fn Model.allows(self, wanted: Permit) -> Bool {
 
 pub fn Model.withdrawn_during(self, wanted: Permit) -> List<Text> {
   minutes = List.filled_by(wanted.end - wanted.start, i => wanted.start + i)
-  @switch_off
+  @withdrawn
     .filter(run => run.name != wanted.name and minutes.any(minute => @may_be_on(run, minute)))
     .map(run => run.id)
 }
 
 // Staff go by the name, so equipment that has another permission to be on isn't to be switched off.
 pub fn Model.list_for(self, id: Str) -> Text {
-  listed = (@permitted + @switch_off).first_where(run => run.id == id) else panic("no such run")
+  listed = (@permitted + @withdrawn).first_where(run => run.id == id) else panic("no such run")
   others = @permitted.filter(run => run.name == listed.name and run.id != id)
   if others.any(run => run.start <= @now) { "cancel" } else { "switch_off" }
 }
@@ -305,7 +305,7 @@ pub fn Model.permit(edit self, run: Permit) {
 
 // Drops each withdrawn run whose equipment is permitted in that run's next minute.
 fn Model.forget_what_may_be_on(edit self) {
-  @switch_off = @switch_off.filter(off => {
+  @withdrawn = @withdrawn.filter(off => {
     next = max(off.start, @now)
     not @permitted.any(run => run.name == off.name and run.start <= next < run.end)
   })
@@ -314,5 +314,5 @@ fn Model.forget_what_may_be_on(edit self) {
 pub fn Model.stop(edit self, id: Str) {
   for run in @permitted.filter(run => run.id == id) { @give_back(run) }
   @permitted.retain(run => run.id != id)
-  @switch_off.retain(run => run.id != id)
+  @withdrawn.retain(run => run.id != id)
 }
