@@ -27,12 +27,6 @@ spec fn surplus_until(outlook: Outlook, end: Int) -> Int {
 // A room's part of `pool`. It's rounded down, so that the parts never add up to more.
 pub fn allowance(pool: Int, share: Int, all_shares: Int) -> Int {
   require pool >= 0 and 0 <= share <= all_shares
-  claim if share == 0 {
-    result == 0
-  } else {
-    result * all_shares <= pool * share < (result + 1) * all_shares
-  }
-
   claim result == if all_shares == 0 { 0 } else { pool * share / all_shares }
 
   if share == 0 { 0 } else { pool * share / all_shares }

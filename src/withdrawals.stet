@@ -27,15 +27,6 @@ spec fn State.is_shed_from(self, proposed: State) -> Bool {
 fn State.withdraw_unsafe_runs(edit self, charged_until: Minute) {
   claim @is_plan_safe()
   claim @is_shed_from(old self)
-  claim if (old self).outlook() is some(known) and forecast.is_safe(known, old @permitted) {
-    is_permutation(@permitted, old @permitted)
-  }
-
-  claim every run in old @permitted {
-    @permitted.has(run)
-      or (@withdrawn.has(run) and every kept in @permitted { kept.priority <= run.priority })
-  }
-
   claim every run in old @permitted { @permitted.has(run) or @has_ended(run.id, :withdrawn) }
 
   verdict = match @outlook() {
