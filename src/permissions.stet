@@ -37,38 +37,12 @@ pub fn State.run_for(self, id: Str, name: Str, start: Minute, minutes: RunMinute
   Run { id, equipment: name, room: item.room, watts: item.watts, priority, start: first, end }
 }
 
-// More time that wouldn't be allowed is answered as a request from the permission's end, so that
-// the nurse learns what's in the way. Any other request is answered as it was asked.
-pub fn State.run_to_answer(self, asked: Run, may_borrow: Bool) -> Run {
-  claim if @outlook() is some(known) {
-    every more: Run {
-      is_refused = rations.is_more_time(@permitted, asked, known.until, more)
-        and not rations.is_allowed(@budget_for(more, may_borrow, known), @permitted, more)
-      is_refused == (result == more and result != asked)
-    }
-  } else {
-    result == asked
-  }
-
-  // A moved request is never refused for the equipment's own permission, which would hide the
-  // cause.
-  claim result == asked or every run in @permitted { not rations.clash(run, result) }
-
-  outlook = @outlook() else return asked
-  more = rations.more_time(@permitted, asked, outlook.until) else return asked
-  if rations.allows(@budget_for(more, may_borrow, outlook), @permitted, more) {
-    asked
-  } else {
-    more
-  }
-}
-
 // Answers a request, and gives the permission if that's a yes.
-pub fn State.ask(edit self, wanted: Run, asked_by: Str, may_borrow: Bool = false) -> Answer {
+pub fn State.ask(edit self, wanted: Run, asked_by: Str, may_borrow: Bool = false) -> Decision {
   claim succeeds == ((old self).takes_requests() and wanted.start < (old @outage?.until else 0))
   claim if succeeds {
     (old self).outlook() is some(known)
-      and rations.is_right_answer(
+      and rations.is_right_decision(
         (old self).budget_for(wanted, may_borrow, known),
         old @permitted,
         wanted,
@@ -76,7 +50,7 @@ pub fn State.ask(edit self, wanted: Run, asked_by: Str, may_borrow: Bool = false
       )
   }
 
-  claim if succeeds and result is :yes {
+  claim if succeeds and result.answer is :yes {
     @permitted == old @permitted + [wanted]
       and @is_plan_safe()
       and @withdrawn == (old @withdrawn).filter(run => not takes_over(wanted, run, @now))
@@ -113,7 +87,7 @@ pub fn State.ask(edit self, wanted: Run, asked_by: Str, may_borrow: Bool = false
 
   // Rules 4 and 12: no room that pays for the run ends up giving a larger part of the energy than
   // it has of the shares. A lender still has what it asked to keep, too.
-  claim if succeeds and result is :yes and (old self).outlook() is some(known) {
+  claim if succeeds and result.answer is :yes and (old self).outlook() is some(known) {
     every room: Text {
       kept = if room == wanted.room { 0 } else { (@rooms.row(room)?.keep_wh else 0) * 60 }
       @committed_by(room) <= (old self).committed_by(room)
@@ -129,11 +103,12 @@ pub fn State.ask(edit self, wanted: Run, asked_by: Str, may_borrow: Bool = false
 
   // Rule 5: what `could_borrow` says is what a request with `borrow` gets.
   claim if succeeds and may_borrow and (old @borrowed).row(wanted.id) is none {
-    (old self).could_borrow(wanted) == if result is :yes { some(@loans_of(wanted)) } else { none }
+    (old self).could_borrow(wanted)
+      == if result.answer is :yes { some(@loans_of(wanted)) } else { none }
   }
 
   // No yes trips the inverter, whichever of the other equipment is on while it runs.
-  claim if succeeds and result is :yes and (old self).outlook() is some(known) {
+  claim if succeeds and result.answer is :yes and (old self).outlook() is some(known) {
     every on: List<Run> {
       if (old self).may_be_on_beside(wanted, on) {
         every minute in max(wanted.start, known.now)..wanted.end {
@@ -150,8 +125,8 @@ pub fn State.ask(edit self, wanted: Run, asked_by: Str, may_borrow: Bool = false
   }
 
   budget = @budget_for(wanted, may_borrow, outlook)
-  answer = rations.answer(budget, @permitted, wanted)
-  if answer is :yes {
+  decision = rations.decide(budget, @permitted, wanted)
+  if decision.answer is :yes {
     proof wattage.no_choice_overloads(outlook, @permitted + budget.withdrawn, wanted)
     borrowed = budget.funds.loans_for(wanted) else panic("a run that's allowed can be paid for")
     @ledger.lend(wanted.room, borrowed)
@@ -166,7 +141,7 @@ pub fn State.ask(edit self, wanted: Run, asked_by: Str, may_borrow: Bool = false
     if not borrowed.is_empty() { @borrowed.insert(wanted.id, borrowed) }
   }
 
-  answer
+  decision
 }
 
 fn State.budget_for(self, wanted: Run, may_borrow: Bool, outlook: Outlook) -> rations.Budget {

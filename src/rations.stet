@@ -25,6 +25,12 @@ pub type Answer =
   | later(Refusal, Minute)
   | no(Refusal)
 
+pub data Decision {
+  answer: Answer,
+  run: Run,                // what the answer is about
+  is_moved: Bool = false,  // whether that has another start than was asked for
+}
+
 pub fn clash(a: Run, b: Run) -> Bool {
   claim if a.start < a.end and b.start < b.end {
     result == (a.equipment == b.equipment and max(a.start, b.start) < min(a.end, b.end))
@@ -65,21 +71,75 @@ fn refusal(budget: Budget, permitted: [Run], wanted: Run, stopped: [Run] = []) -
   }
 }
 
-// A request gets a yes exactly when it's allowed. Advice can be trusted (rule 5 in NOTES.md), and
-// each kind of advice is given whenever it would help.
-pub spec fn is_right_answer(budget: Budget, permitted: [Run], wanted: Run, given: Answer) -> Bool {
-  (given is :yes) == is_allowed(budget, permitted, wanted) and match given {
-    :yes => true
-    :later(_, start) => is_right_start(budget, permitted, wanted, start)
-      and not fits_without_lesser(budget, permitted, wanted)
-    :switch_off(_, off, later) => is_right_list(budget, permitted, wanted, off)
-      and is_right_start(budget, permitted, wanted, later)
-    :no(_) => not fits_without_lesser(budget, permitted, wanted)
-      and is_right_start(budget, permitted, wanted, none)
+pub spec fn is_right_decision(
+  budget: Budget,
+  permitted: [Run],
+  asked: Run,
+  given: Decision,
+) -> Bool {
+  given.is_moved == (given.run != asked)
+    and if given.is_moved {
+      is_more_time(permitted, asked, budget.outlook.until, given.run)
+        and not is_allowed(budget, permitted, given.run)
+        and is_right_answer(budget, permitted, given.run, given.answer)
+    } else if any more: Run { is_more_time(permitted, asked, budget.outlook.until, more) } {
+      given.answer is :later(:already_permitted, start)
+        and is_end_to_offer(permitted, asked, start)
+        and is_allowed_from(budget, permitted, asked, start)
+    } else {
+      is_right_answer(budget, permitted, asked, given.answer)
+    }
+}
+
+// A request for more time is offered its permission's end. If it wouldn't be allowed then, it's
+// answered as a request from that end, so that the nurse learns what's in the way.
+pub fn decide(budget: Budget, permitted: [Run], asked: Run) -> Decision {
+  claim is_right_decision(budget, permitted, asked, result)
+  claim (result.answer is :yes) == is_allowed(budget, permitted, asked)
+
+  // Nobody is told to leave a break where the equipment could have stayed on.
+  claim every run in permitted {
+    if clash(run, asked) and is_allowed_from(budget, permitted, asked, run.end) {
+      result.answer == :later(:already_permitted, run.end)
+    }
+  }
+
+  // Nor is anyone sent to a start that would be refused, or off the quarter hour for another
+  // reason.
+  claim if result.answer is :later(why, start) | :switch_off(why, _, some(start)) {
+    is_allowed_from(budget, permitted, result.run, start)
+      and (why is :already_permitted or start.floor_mod(15) == 0)
+  }
+
+  // A moved request is never refused for the equipment's own permission, which would hide the
+  // cause.
+  claim not result.is_moved or every run in permitted { not clash(run, result.run) }
+
+  match more_time(permitted, asked, budget.outlook.until) {
+    none => Decision { answer: answer(budget, permitted, asked), run: asked }
+    some(more) if allows(budget, permitted, more) => Decision {
+      answer: :later(:already_permitted, more.start),
+      run: asked,
+    }
+    some(more) => Decision { answer: answer(budget, permitted, more), run: more, is_moved: true }
   }
 }
 
-pub fn answer(budget: Budget, permitted: [Run], wanted: Run) -> Answer {
+// A request gets a yes exactly when it's allowed. Advice can be trusted (rule 5 in NOTES.md), and
+// each kind of advice is given whenever it would help.
+spec fn is_right_answer(budget: Budget, permitted: [Run], wanted: Run, given: Answer) -> Bool {
+  (given is :yes) == is_allowed(budget, permitted, wanted) and match given {
+    :yes => true
+    :later(_, start) => is_first_quarter_hour(budget, permitted, wanted, start)
+      and not fits_without_lesser(budget, permitted, wanted)
+    :switch_off(_, off, later) => is_right_list(budget, permitted, wanted, off)
+      and is_first_quarter_hour(budget, permitted, wanted, later)
+    :no(_) => not fits_without_lesser(budget, permitted, wanted)
+      and is_first_quarter_hour(budget, permitted, wanted, none)
+  }
+}
+
+fn answer(budget: Budget, permitted: [Run], wanted: Run) -> Answer {
   claim is_right_answer(budget, permitted, wanted, result)
 
   // If only withdrawn runs are in the way, nothing that's permitted has to go.
@@ -87,31 +147,18 @@ pub fn answer(budget: Budget, permitted: [Run], wanted: Run) -> Answer {
     result is :switch_off(:over_wattage, off, _) and every run in off { budget.withdrawn.has(run) }
   }
 
-  // Nobody is told to leave a break where the equipment could have stayed on. A run of the same
-  // equipment has the same priority in any State that's saved.
-  claim every run in permitted {
-    is_in_the_way = clash(run, wanted) and run.priority <= wanted.priority
-    if is_in_the_way and is_allowed_from(budget, permitted, wanted, run.end) {
-      result == :later(:already_permitted, run.end)
-    }
-  }
-
-  // Nor is anyone sent to a start that would be refused, or off the quarter hour for another
-  // reason.
-  claim if result is :later(why, start) | :switch_off(why, _, some(start)) {
-    is_allowed_from(budget, permitted, wanted, start)
-      and (why is :already_permitted or start.floor_mod(15) == 0)
-  }
-
   reason = refusal(budget, permitted, wanted) else {
     if overloaded_minutes(budget, permitted, wanted, wanted.end).is_empty() { return :yes }
     prove not is_allowed(budget, permitted, wanted)
     prove permitted.filter(run => not List<Run>().has(run)) == permitted
     off = list_to_switch_off(budget, permitted, wanted, [])
-    return :switch_off(:over_wattage, off, later_start(budget, permitted, wanted))
+    return :switch_off(:over_wattage, off, first_quarter_hour(budget, permitted, wanted))
   }
 
-  match (runs_to_switch_off(budget, permitted, wanted), later_start(budget, permitted, wanted)) {
+  match (
+    runs_to_switch_off(budget, permitted, wanted),
+    first_quarter_hour(budget, permitted, wanted),
+  ) {
     (some(lesser), start) =>
       :switch_off(reason, list_to_switch_off(budget, permitted, wanted, lesser), start)
     (none, some(start)) => :later(reason, start)
@@ -147,22 +194,6 @@ spec fn is_allowed_from(budget: Budget, permitted: [Run], wanted: Run, start: Mi
   }
 }
 
-// Equipment that's already permitted is offered the end of its permission, if that would be
-// allowed. Any other later start is on the quarter hour.
-spec fn is_right_start(budget: Budget, permitted: [Run], wanted: Run, offered: Minute?) -> Bool {
-  if any run in permitted { can_carry_on_at(budget, permitted, wanted, run.end) } {
-    offered is some(start) and can_carry_on_at(budget, permitted, wanted, start)
-  } else {
-    is_first_quarter_hour(budget, permitted, wanted, offered)
-  }
-}
-
-fn later_start(budget: Budget, permitted: [Run], wanted: Run) -> Minute? {
-  claim is_right_start(budget, permitted, wanted, result)
-
-  carry_on_at(budget, permitted, wanted) else first_quarter_hour(budget, permitted, wanted)
-}
-
 // Whether one of the equipment's permissions ends then, and a run from then would overlap none.
 spec fn is_clear_end(permitted: [Run], wanted: Run, minute: Minute) -> Bool {
   end = minute + (wanted.end - wanted.start)
@@ -181,22 +212,7 @@ spec fn is_end_to_offer(permitted: [Run], wanted: Run, start: Minute) -> Bool {
     }
 }
 
-spec fn can_carry_on_at(budget: Budget, permitted: [Run], wanted: Run, start: Minute) -> Bool {
-  is_end_to_offer(permitted, wanted, start) and is_allowed_from(budget, permitted, wanted, start)
-}
-
-// The minute from which equipment that's already permitted can stay on without a break.
-fn carry_on_at(budget: Budget, permitted: [Run], wanted: Run) -> Minute? {
-  claim match result {
-    some(start) => can_carry_on_at(budget, permitted, wanted, start)
-    none => every run in permitted { not can_carry_on_at(budget, permitted, wanted, run.end) }
-  }
-
-  more = try more_time(permitted, wanted, budget.outlook.until)
-  if allows(budget, permitted, more) { more.start } else { none }
-}
-
-pub spec fn is_more_time(permitted: [Run], wanted: Run, until: Minute, more: Run) -> Bool {
+spec fn is_more_time(permitted: [Run], wanted: Run, until: Minute, more: Run) -> Bool {
   differs_only_in_start(wanted, more)
     and is_end_to_offer(permitted, wanted, more.start)
     and more.start < until
@@ -204,7 +220,7 @@ pub spec fn is_more_time(permitted: [Run], wanted: Run, until: Minute, more: Run
 
 // Moves a run that overlaps its equipment's own permission to the end that would be offered. It's
 // none for any other run, and if the grid is due back by then.
-pub fn more_time(permitted: [Run], wanted: Run, until: Minute) -> Run? {
+fn more_time(permitted: [Run], wanted: Run, until: Minute) -> Run? {
   claim every more: Run {
     (result == more) == is_more_time(permitted, wanted, until, more)
   }

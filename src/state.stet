@@ -7,7 +7,7 @@ import server/store
 import ./access
 import ./forecast { Minute, Outlook, Percent, Priority, Run, System, Watts }
 import ./loans { Funds, Ledger, Lender, Loan }
-import ./rations { Answer }
+import ./rations { Decision }
 import ./shares
 import ./shedding
 import ./times

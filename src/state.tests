@@ -43,7 +43,7 @@ fn clinic_at_dusk() -> State {
   var state = clinic_in_outage()
   state.change(at(dusk), present => {
     present.record_reading(90)
-    expect present.ask(present.run_for("lamp", "lamp", dusk, 59), "amina") is :yes
+    expect present.ask(present.run_for("lamp", "lamp", dusk, 59), "amina").answer is :yes
   })
 
   state
@@ -139,9 +139,9 @@ test "essential equipment that older data lists to switch off is counted once, a
   var state = clinic_at_dusk()
   fan = run_of("fan", 120, dusk, 9)
   state.withdrawn = [run_of("fridge", 50, dusk, 9), fan]
-  expect state.ask(run_of("kettle", 791, dusk, 5), "amina")
+  expect state.ask(run_of("kettle", 791, dusk, 5), "amina").answer
     == :switch_off(:over_wattage, [fan], dusk + 15)
-  expect state.ask(run_of("kettle", 790, dusk, 5), "amina") == :yes
+  expect state.ask(run_of("kettle", 790, dusk, 5), "amina").answer == :yes
 }
 
 test "a room's use isn't forgotten until the outage ends" {
@@ -190,7 +190,7 @@ test "a loan that a room can't spare, or to equipment that isn't more important,
 
 test "a loan isn't forgotten while its run goes on, or kept after the outage" {
   var before = clinic_at_dusk()
-  expect before.ask(run_of("sterilizer", 800, dusk, 24), "amina", may_borrow: true) is :yes
+  expect before.ask(run_of("sterilizer", 800, dusk, 24), "amina", may_borrow: true).answer is :yes
   (role, rule) =
     (access.technician_role, "the rooms have lent what the outage's runs have borrowed")
   expect broken_rule(before, dusk, role, state => state.ledger = Ledger.new()) == rule
@@ -286,7 +286,7 @@ fn World.ask(self, edit state: State, id: Str, pick: Pick, minutes: Span, delay:
   start = @minute + (delay else 0)
   if start >= @until { return }
   wanted = state.run_for(id, rationed[pick].0, start, minutes)
-  if state.ask(wanted, "amina") is not :yes { return }
+  if state.ask(wanted, "amina").answer is not :yes { return }
 
   // The room stays within its part of all that the outage could spare.
   var idle = copy self, busy = copy self, spare = @charge - 12_000 + @used.values().sum()
