@@ -127,7 +127,11 @@ pub fn State.ask(edit self, wanted: Run, asked_by: Str, may_borrow: Bool = false
   budget = @budget_for(wanted, may_borrow, outlook)
   decision = rations.decide(budget, @permitted, wanted)
   if decision.answer is :yes {
-    proof wattage.no_choice_overloads(outlook, @permitted + budget.withdrawn, wanted)
+    proof wattage.no_choice_overloads(
+      outlook,
+      @permitted + wattage.loads(budget.worst_cases),
+      wanted,
+    )
     borrowed = budget.funds.loans_for(wanted) else panic("a run that's allowed can be paid for")
     @ledger.lend(wanted.room, borrowed)
     @permitted.push(wanted)
@@ -146,7 +150,7 @@ pub fn State.ask(edit self, wanted: Run, asked_by: Str, may_borrow: Bool = false
 
 fn State.budget_for(self, wanted: Run, may_borrow: Bool, outlook: Outlook) -> rations.Budget {
   claim result.outlook == outlook
-  claim result.withdrawn
+  claim result.worst_cases
     == @withdrawn.filter(run => not @is_essential(run.equipment)).map(run => @worst_case_of(run))
   claim result.funds.now == @now
   claim every room: Text {
@@ -165,7 +169,7 @@ fn State.budget_for(self, wanted: Run, may_borrow: Bool, outlook: Outlook) -> ra
   lenders: List<Lender> = if may_borrow { @lenders_to(wanted) } else { [] }
   returns = Map.of(@permitted, run => (run, @settle(run, @now).returned))
   funds = Funds { now: @now, balances: @balances(outlook), lenders, returns }
-  rations.Budget { outlook, funds, withdrawn: @withdrawn_loads() }
+  rations.Budget { outlook, funds, worst_cases: @worst_cases() }
 }
 
 spec fn State.takes_requests(self) -> Bool {

@@ -1,13 +1,13 @@
 // Answers a request to run something.
 import ./forecast { Minute, Outlook, Run, is_safe }
 import ./loans { Funds }
-import ./wattage
+import ./wattage { WorstCase }
 
 // All that a request is judged by, apart from the runs that are already permitted.
 pub data Budget {
   outlook: Outlook,
   funds: Funds,
-  withdrawn: List<Run>,  // when they may be on, and at what watts
+  worst_cases: List<WorstCase>,  // of the withdrawn runs
 }
 
 pub const max_permissions = 200
@@ -21,7 +21,7 @@ pub type Refusal =
 
 pub type Answer =
   | yes
-  | switch_off(Refusal, List<Run>, Minute?)  // with a later start too, if there's one
+  | switch_off(Refusal, List<Run>, Minute?)  // the runs of both lists, and any later start
   | later(Refusal, Minute)
   | no(Refusal)
 
@@ -51,7 +51,11 @@ spec fn fits_plan(budget: Budget, permitted: [Run], wanted: Run, stopped: [Run])
 // Rule 10 in NOTES.md adds the withdrawn runs.
 pub spec fn is_allowed(budget: Budget, permitted: [Run], wanted: Run) -> Bool {
   fits_plan(budget, permitted, wanted, [])
-    and wattage.cannot_overload(budget.outlook, permitted + budget.withdrawn, wanted)
+    and wattage.cannot_overload(
+      budget.outlook,
+      permitted + wattage.loads(budget.worst_cases),
+      wanted,
+    )
 }
 
 // Why the run would be refused even with every withdrawn run stopped.
@@ -144,23 +148,23 @@ fn answer(budget: Budget, permitted: [Run], wanted: Run) -> Answer {
 
   // If only withdrawn runs are in the way, nothing that's permitted has to go.
   claim if fits_plan(budget, permitted, wanted, []) and result is not :yes {
-    result is :switch_off(:over_wattage, off, _) and every run in off { budget.withdrawn.has(run) }
+    result is :switch_off(:over_wattage, off, _) and every run in off { is_withdrawn(budget, run) }
   }
 
   reason = refusal(budget, permitted, wanted) else {
     if overloaded_minutes(budget, permitted, wanted, wanted.end).is_empty() { return :yes }
     prove not is_allowed(budget, permitted, wanted)
     prove permitted.filter(run => not List<Run>().has(run)) == permitted
-    off = list_to_switch_off(budget, permitted, wanted, [])
+    off = runs_to_stop(budget, permitted, wanted, [])
     return :switch_off(:over_wattage, off, first_quarter_hour(budget, permitted, wanted))
   }
 
   match (
-    runs_to_switch_off(budget, permitted, wanted),
+    lesser_runs_in_the_way(budget, permitted, wanted),
     first_quarter_hour(budget, permitted, wanted),
   ) {
     (some(lesser), start) =>
-      :switch_off(reason, list_to_switch_off(budget, permitted, wanted, lesser), start)
+      :switch_off(reason, runs_to_stop(budget, permitted, wanted, lesser), start)
     (none, some(start)) => :later(reason, start)
     (none, none) => :no(reason)
   }
@@ -175,7 +179,12 @@ pub fn allows(budget: Budget, permitted: [Run], wanted: Run) -> Bool {
 }
 
 fn overloaded_minutes(budget: Budget, permitted: [Run], wanted: Run, end: Minute) -> List<Minute> {
-  wattage.overloaded_minutes(budget.outlook, permitted + budget.withdrawn, wanted, end)
+  wattage.overloaded_minutes(
+    budget.outlook,
+    permitted + wattage.loads(budget.worst_cases),
+    wanted,
+    end,
+  )
 }
 
 fn moved_to(run: Run, start: Minute) -> Run {
@@ -295,40 +304,48 @@ spec fn fits_without_lesser(budget: Budget, permitted: [Run], wanted: Run) -> Bo
   fits_plan(budget, as_important(permitted, wanted), wanted, lesser)
 }
 
+spec fn is_withdrawn(budget: Budget, run: Run) -> Bool {
+  any worst in budget.worst_cases { worst.run == run }
+}
+
 // The list has each withdrawn run of other equipment in that time, and then less important
 // permitted ones. With them all stopped, the request is allowed.
 spec fn is_right_list(budget: Budget, permitted: [Run], wanted: Run, off: [Run]) -> Bool {
-  first = budget.withdrawn.filter(
-    run => run.equipment != wanted.equipment and run.start < wanted.end and wanted.start < run.end
+  first = budget.worst_cases.filter(
+    worst => worst.run.equipment != wanted.equipment
+      and worst.start < wanted.end
+      and wanted.start < worst.run.end
   )
-  if not first.is_prefix_of(off) { return false }
+  if not first.map(worst => worst.run).is_prefix_of(off) { return false }
   lesser = off[first.size..]
   left = permitted.filter(run => not lesser.has(run))
-    + budget.withdrawn.filter(run => not first.has(run))
+    + wattage.loads(budget.worst_cases.filter(worst => not first.has(worst)))
   makes_room(budget, permitted, wanted, lesser)
     and wattage.cannot_overload(budget.outlook, left, wanted)
 }
 
-fn list_to_switch_off(budget: Budget, permitted: [Run], wanted: Run, lesser: [Run]) -> List<Run> {
+fn runs_to_stop(budget: Budget, permitted: [Run], wanted: Run, lesser: [Run]) -> List<Run> {
   claim if makes_room(budget, permitted, wanted, lesser) {
     is_right_list(budget, permitted, wanted, result)
   }
 
-  claim every run in result { budget.withdrawn.has(run) or lesser.has(run) }
+  claim every run in result { is_withdrawn(budget, run) or lesser.has(run) }
 
-  first = budget.withdrawn.filter(
-    run => run.equipment != wanted.equipment and run.start < wanted.end and wanted.start < run.end
+  first = budget.worst_cases.filter(
+    worst => worst.run.equipment != wanted.equipment
+      and worst.start < wanted.end
+      and wanted.start < worst.run.end
   )
   proof if makes_room(budget, permitted, wanted, lesser) {
     wattage.safe_runs_cannot_overload(
       budget.outlook,
       permitted.filter(run => not lesser.has(run)),
-      budget.withdrawn.filter(run => not first.has(run)),
+      wattage.loads(budget.worst_cases.filter(worst => not first.has(worst))),
       wanted,
     )
   }
 
-  first + lesser
+  first.map(worst => worst.run) + lesser
 }
 
 spec fn makes_room(budget: Budget, permitted: [Run], wanted: Run, off: [Run]) -> Bool {
@@ -338,7 +355,7 @@ spec fn makes_room(budget: Budget, permitted: [Run], wanted: Run, off: [Run]) ->
 
 // Starts with every less important run off, and then leaves on each one that isn't in the way,
 // trying the most important first.
-fn runs_to_switch_off(budget: Budget, permitted: [Run], wanted: Run) -> List<Run>? {
+fn lesser_runs_in_the_way(budget: Budget, permitted: [Run], wanted: Run) -> List<Run>? {
   claim match result {
     some(off) => makes_room(budget, permitted, wanted, off)
     none => not fits_without_lesser(budget, permitted, wanted)

@@ -16,7 +16,7 @@ fn budget_with(outlook: Outlook, allowance: Int, permitted: [Run]) -> Budget {
     balances[room] = allowance - shares.booked_energy(room, permitted, outlook.now)
   }
 
-  Budget { outlook, funds: Funds { now: outlook.now, balances }, withdrawn: [] }
+  Budget { outlook, funds: Funds { now: outlook.now, balances }, worst_cases: [] }
 }
 
 test "everything on a list to switch off is really in the way" (
@@ -52,7 +52,8 @@ test "when either of two runs would make room, the less important one is listed"
 
 // Of the limit of 1,000 W, the refrigerator takes 50.
 fn budget_beside(withdrawn: [Run]) -> Budget {
-  Budget { ..budget_with(outlook_at(dusk, 1_000, hours: 1), 60_000, []), withdrawn }
+  worst_cases = withdrawn.map(run => WorstCase { run, start: run.start, watts: run.watts })
+  Budget { ..budget_with(outlook_at(dusk, 1_000, hours: 1), 60_000, []), worst_cases }
 }
 
 test "equipment counts once in a minute, at the highest watts of its runs" {
@@ -62,6 +63,15 @@ test "equipment counts once in a minute, at the highest watts of its runs" {
   (off, permitted): (List<Run>, List<Run>) = each(([withdrawn, again], []), ([withdrawn], [again]))
   expect answer(budget_beside(off), permitted, run_of("kettle", 450, dusk, 10)) == :yes
   expect answer(budget_beside(off), permitted, run_of("kettle", 451, dusk, 10)) is not :yes
+}
+
+test "a withdrawn run counts at its worst case, and an answer has the run itself" {
+  booking = run_of("heater", 100, dusk + 20, 10)
+  worst = WorstCase { run: booking, start: dusk, watts: 500 }
+  wanted = run_of("kettle", 500, dusk, 10)
+  expect answer(budget_beside([booking]), [], wanted) == :yes
+  expect answer(Budget { ..budget_beside([]), worst_cases: [worst] }, [], wanted)
+    == :switch_off(:over_wattage, [booking], dusk + 30)
 }
 
 test "a withdrawn booking counts from its start, and an offered start keeps clear of it" {

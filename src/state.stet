@@ -11,7 +11,7 @@ import ./rations { Decision }
 import ./shares
 import ./shedding
 import ./times
-import ./wattage
+import ./wattage { WorstCase }
 
 const name_bytes = ascii_set("abcdefghijklmnopqrstuvwxyz0123456789-")
 
@@ -141,7 +141,8 @@ fn State.has_fair_loans(self, run: Run) -> Bool {
 
 fn State.is_clear_of_overload(self, run: Run) -> Bool {
   outlook = @outlook() else return false
-  wattage.overloaded_minutes(outlook, @permitted + @withdrawn_loads(), run, run.end).is_empty()
+  may_be_on = @permitted + wattage.loads(@worst_cases())
+  wattage.overloaded_minutes(outlook, may_be_on, run, run.end).is_empty()
 }
 
 fn State.is_essential(self, name: Str) -> Bool {

@@ -1,5 +1,13 @@
 // Counts all that may be on against the wattage limit, whether or not it still has permission.
-import ./forecast { Minute, Outlook, Run, drawn_at }
+import ./forecast { Minute, Outlook, Run, Watts, drawn_at }
+
+// A withdrawn run, with the earliest start and the highest watts at which it may be on.
+pub data WorstCase { run: Run, start: Minute, watts: Watts }
+
+// This is only for counting watts. Staff are shown `run`.
+pub fn WorstCase.load(self) -> Run { Run { ..@run, start: @start, watts: @watts } }
+
+pub fn loads(worst_cases: [WorstCase]) -> List<Run> { worst_cases.map(worst => worst.load()) }
 
 spec fn equipment_in(runs: [Run]) -> [Text] {
   claim result.all_distinct(name => name)

@@ -82,13 +82,14 @@ fn has_another_run(runs: [Run], run: Run) -> Bool {
 }
 
 // Data from before rule 9 may list essential equipment, which is counted already and stays on.
-fn State.withdrawn_loads(self) -> List<Run> {
+fn State.worst_cases(self) -> List<WorstCase> {
   @withdrawn.filter(run => not @is_essential(run.equipment)).map(run => @worst_case_of(run))
 }
 
-// A withdrawn run as it counts against the wattage limit. Staff are still shown its record.
-fn State.worst_case_of(self, run: Run) -> Run {
-  claim result == Run { ..run, start: result.start, watts: result.watts }
+// How a withdrawn run counts against the wattage limit.
+fn State.worst_case_of(self, run: Run) -> WorstCase {
+  claim result.run == run
+  claim result.load() == Run { ..run, start: result.start, watts: result.watts }
   claim match @equipment.row(run.equipment) {
     some(item) => result.watts == max(run.watts, item.watts)
     none => result.watts == run.watts
@@ -102,7 +103,7 @@ fn State.worst_case_of(self, run: Run) -> Run {
 
   start = if @may_have_begun.has(run.id) { @now } else { run.start }
   watts = max(run.watts, @equipment.get(run.equipment)?.watts else run.watts)
-  Run { ..run, start, watts }
+  WorstCase { run, start, watts }
 }
 
 // Whether these runs, each of different equipment, are permitted, or are what a run that's still on
@@ -111,7 +112,7 @@ spec fn State.may_be_on_beside(self, wanted: Run, on: [Run]) -> Bool {
   on.all_distinct(run => run.equipment) and every run in on {
     run.equipment != wanted.equipment
       and (@permitted.has(run) or any listed in @withdrawn {
-        run == @worst_case_of(listed) and not @is_essential(listed.equipment)
+        run == @worst_case_of(listed).load() and not @is_essential(listed.equipment)
       })
   }
 }
