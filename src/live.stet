@@ -1,7 +1,7 @@
 // Reads and changes the State as it is now, which is usually later than its last change.
 import error
 import server/http { Request, Response, SignedIn }
-import server/saved_state
+import server/saved_state { Tx }
 import ./state { database, State }
 import ./times
 
@@ -26,6 +26,18 @@ pub fn write(
     notice_clock(caller, Clock.now())  // It may have gone back while the change waited its turn.
     fail e
   }
+}
+
+// Saves a change that has no reply of its own, and so answers 204.
+pub fn save(
+  caller: SignedIn<Text>,
+  request: Request,
+  change: fn(edit State, Tx) fails error.Error,
+) -> Response {
+  write(caller, request, (state, tx) => {
+    state.change(tx.now, present => change(edit present, tx))
+    http.empty(204)
+  })
 }
 
 // A clock that was set back withdraws every permission. That's a change of its own, since a read or

@@ -66,44 +66,33 @@ pub fn Ledger.lent_by(self, room: Str) -> Int { @lent.get(room) else 0 }
 pub fn Ledger.total(self) -> Int { @lent.values().sum() }
 
 pub fn Ledger.lend(edit self, borrower: Text, loans: [Loan]) {
-  claim every room: Text {
-    @lent_by(room) == (old self).lent_by(room) + lent_in(loans, room)
-      and @borrowed_by(room)
-        == (old self).borrowed_by(room) + if room == borrower { energy_in(loans) } else { 0 }
-  }
+  claim @has_posted(old self, borrower, loans, sign: 1)
 
-  for at, loan in loans {
-    invariant @borrowed_by(borrower) == (old self).borrowed_by(borrower) + energy_in(loans[..at])
-    invariant every room: Text {
-      room == borrower or @borrowed_by(room) == (old self).borrowed_by(room)
-    }
-
-    invariant every room: Text {
-      @lent_by(room) == (old self).lent_by(room) + lent_in(loans[..at], room)
-    }
-
-    @add(borrower, loan.room, loan.energy)
-  }
+  @post(borrower, loans, sign: 1)
 }
 
 pub fn Ledger.repay(edit self, borrower: Text, returned: [Loan]) {
-  claim every room: Text {
-    @lent_by(room) == (old self).lent_by(room) - lent_in(returned, room)
+  claim @has_posted(old self, borrower, returned, sign: -1)
+
+  @post(borrower, returned, sign: -1)
+}
+
+// Whether this is `before` with the loans added, or taken away if `sign` is -1.
+spec fn Ledger.has_posted(self, before: Ledger, borrower: Text, loans: [Loan], sign: Int) -> Bool {
+  every room: Text {
+    @lent_by(room) == before.lent_by(room) + sign * lent_in(loans, room)
       and @borrowed_by(room)
-        == (old self).borrowed_by(room) - if room == borrower { energy_in(returned) } else { 0 }
+        == before.borrowed_by(room) + if room == borrower { sign * energy_in(loans) } else { 0 }
   }
+}
 
-  for at, loan in returned {
-    invariant @borrowed_by(borrower) == (old self).borrowed_by(borrower) - energy_in(returned[..at])
-    invariant every room: Text {
-      room == borrower or @borrowed_by(room) == (old self).borrowed_by(room)
-    }
+fn Ledger.post(edit self, borrower: Text, loans: [Loan], sign: Int) {
+  claim @has_posted(old self, borrower, loans, sign)
 
-    invariant every room: Text {
-      @lent_by(room) == (old self).lent_by(room) - lent_in(returned[..at], room)
-    }
+  for at, loan in loans {
+    invariant @has_posted(old self, borrower, loans[..at], sign)
 
-    @add(borrower, loan.room, -loan.energy)
+    @add(borrower, loan.room, sign * loan.energy)
   }
 }
 

@@ -6,7 +6,7 @@ import server/verbs { Verbs }
 import ./access { Technician }
 import ./forecast { Percent, Priority, System, WattHours, Watts }
 import ./live
-import ./state { database, Equipment, Importance, Keep, Name, Room, Share, State }
+import ./state { database, Equipment, Importance, Keep, Name, Room, Share }
 
 pub fn add_routes(edit router: http.Router<Text>) {
   router.read("GET /setup", show_setup)
@@ -57,16 +57,16 @@ fn view_of(item: Equipment) -> EquipmentView {
 fn put_system(by: Technician, request: Request, new: SystemBody) -> Response {
   SystemBody { capacity_wh, floor_percent, max_watts, solar_watts } = new
   system = System { capacity_wh, floor_percent, max_watts, solar_watts }
-  change_setup(by, request, state => state.set_system(system))
+  live.save(by.caller, request, (state, _) => state.set_system(system))
 }
 
 fn put_room(by: Technician, request: Request, name: Name, new: RoomBody) -> Response {
   room = Room { share: new.share, keep_wh: new.keep_wh }
-  change_setup(by, request, state => state.rooms.put(name, room))
+  live.save(by.caller, request, (state, _) => state.rooms.put(name, room))
 }
 
 fn delete_room(by: Technician, request: Request, name: Name) -> Response {
-  change_setup(by, request, state => {
+  live.save(by.caller, request, (state, _) => {
     if not state.rooms.has(name) { fail error.not_found() }
     state.rooms.remove(name)
   })
@@ -79,25 +79,14 @@ fn put_equipment(by: Technician, request: Request, name: Name, new: NewEquipment
     else => fail error.bad_request("Equipment is either essential or has a priority.")
   }
 
-  change_setup(by, request, state => {
+  live.save(by.caller, request, (state, _) => {
     state.put_equipment(name, Equipment { room: new.room, watts: new.watts, importance })
   })
 }
 
 fn delete_equipment(by: Technician, request: Request, name: Name) -> Response {
-  change_setup(by, request, state => {
+  live.save(by.caller, request, (state, _) => {
     if not state.equipment.has(name) { fail error.not_found() }
     state.equipment.remove(name)
-  })
-}
-
-fn change_setup(
-  by: Technician,
-  request: Request,
-  change: fn(edit State) fails error.Error,
-) -> Response {
-  live.write(by.caller, request, (state, tx) => {
-    state.change(tx.now, change)
-    http.empty(204)
   })
 }
