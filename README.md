@@ -1,22 +1,173 @@
 # Clinic Battery Rations
 
-An HTTP service that rations a clinic's battery during an outage, and protects the vaccine
-refrigerator before it lets other equipment run. A technician describes the clinic, a monitor
-reports the battery's level, and nurses ask to run things. One server serves one clinic. It switches
-nothing itself: staff act on its answers.
+When the grid fails at a clinic, staff have to decide whether the battery can spare a sterilizer
+cycle and still keep the vaccines cold. This HTTP service works that out. It sets aside energy for
+essential equipment, such as the vaccine refrigerator, and shares the rest among the rooms.
 
-## Running it
-Build it with `stet build`. Each role has a list of `name:token` pairs, separated by commas. Use
-random tokens of at least 16 characters, and restart to change them.
+A technician describes the clinic, a monitor reports the battery's level, and nurses ask to run
+things. Each request gets a yes, a later start, a list of things to switch off, or a no. A yes
+permits one *run*, which is one piece of equipment for a set time. If the battery falls short, the
+service *withdraws* runs, the least important first. It switches nothing itself, so staff have to
+act on its answers. Read [Limits](#limits) before you rely on it.
 
-    export TECHNICIAN_TOKENS=otieno:replace-this-technician-token
-    export NURSE_TOKENS=amina:replace-this-nurse-token
-    export MONITOR_TOKENS=meter:replace-this-monitor-token
-    tmp/main
+## Trying it
+Build and start the server. Each role has a list of `name:token` pairs, separated by commas. In a
+real clinic, use random tokens of at least 16 characters, and restart the server to change them.
 
-It listens on `HOST`:`PORT` (127.0.0.1:8080), and keeps its data in the folder `DATA` (data). It
-speaks plain HTTP, so put a proxy with TLS in front of it before others can reach it.
+```sh
+stet build
+export TECHNICIAN_TOKENS=otieno:replace-this-technician-token
+export NURSE_TOKENS=amina:replace-this-nurse-token
+export MONITOR_TOKENS=meter:replace-this-monitor-token
+tmp/main
+```
 
+It listens on 127.0.0.1:8080, and keeps its data in the folder `data`. Set `HOST`, `PORT` or `DATA`
+to change those. This example starts with no data, and needs curl 7.82 or later and GNU `date`.
+
+In another shell, describe a small clinic with no sun. These calls print nothing.
+
+```sh
+as() { curl -s -H "Authorization: Bearer [REDACTED]" -X "$2" "127.0.0.1:8080$3" ${4:+--json} ${4:+"$4"} | grep .; }
+
+as technician PUT /system '{"capacity_wh": 5000, "floor_percent": 20, "max_watts": 2000,
+  "solar_watts": [0,0,0,0,0,0,0,0,0,0,0,0,0,0,0,0,0,0,0,0,0,0,0,0]}'
+as technician PUT /rooms/theatre '{"share": 3}'
+as technician PUT /rooms/ward '{"share": 1}'
+as technician PUT /equipment/fridge '{"room": "ward", "watts": 80, "essential": true}'
+as technician PUT /equipment/sterilizer '{"room": "theatre", "watts": 1800, "priority": 1}'
+as technician PUT /equipment/fan '{"room": "ward", "watts": 150, "priority": 5}'
+```
+
+The grid fails. A nurse plans for ten hours without it, and the monitor reports 90%. Each call
+answers with the status, and the second is shown here. Your times and ids will differ, and each
+reply comes on one line.
+
+```sh
+as nurse PUT /outage "{\"until\": \"$(date -u -d '+10 hours' +%FT%R:00Z)\"}"
+as monitor POST /readings '{"percent": 90}'
+```
+```json
+{"now":"2027-01-08T00:02:00+03:00","outage_until":"2027-01-08T10:02:00+03:00",
+ "battery":{"reported_percent":90,"reported_at":"2027-01-08T00:02:00+03:00","estimated_wh":4500,
+ "lowest_wh":3700,"below_floor_at":null,"lasts_until":"2027-01-09T19:48:00+03:00"},
+ "essential_watts":80,"rooms":{"theatre":{"allowance_wh":2025,"used_wh":0,"booked_wh":0,
+ "borrowed_wh":0,"lent_wh":0},"ward":{"allowance_wh":675,"used_wh":0,"booked_wh":0,"borrowed_wh":0,
+ "lent_wh":0}},"permitted":[],"switch_off":[],"cancel":[]}
+```
+
+The nurse asks to run the fan for an hour, and gets a yes.
+
+```sh
+fan=$(as nurse POST /requests '{"equipment": "fan", "minutes": 60}'); echo "$fan"
+```
+```json
+{"answer":"yes","run":{"id":"06648129257f50d8a21458d541f22ffd","equipment":"fan","room":"ward",
+ "watts":150,"priority":5,"starts_at":"2027-01-08T00:02:00+03:00",
+ "ends_at":"2027-01-08T01:03:00+03:00","asked_by":"amina","status":"running"}}
+```
+
+The sterilizer would now take the system over 2,000 W, so she's told to switch off the fan, or wait.
+
+```sh
+as nurse POST /requests '{"equipment": "sterilizer", "minutes": 40}'
+```
+```json
+{"answer":"switch_off","reason":"over_wattage",
+ "switch_off":[{"id":"06648129257f50d8a21458d541f22ffd","equipment":"fan","room":"ward","watts":150,
+ "priority":5,"starts_at":"2027-01-08T00:02:00+03:00","ends_at":"2027-01-08T01:03:00+03:00",
+ "asked_by":"amina","status":"running"}],"cancel":[],"start_at":"2027-01-08T01:15:00+03:00"}
+```
+
+She switches off the fan, stops its run by its `id`, and asks again.
+
+```sh
+id=$(echo "$fan" | sed 's/.*"id":"\([^"]*\)".*/\1/')
+as nurse POST "/runs/$id/stop"
+as nurse POST /requests '{"equipment": "sterilizer", "minutes": 40}'
+```
+```json
+{"id":"06648129257f50d8a21458d541f22ffd","equipment":"fan","room":"ward","watts":150,"priority":5,
+ "starts_at":"2027-01-08T00:02:00+03:00","ends_at":"2027-01-08T01:03:00+03:00","asked_by":"amina",
+ "status":"stopped","ended_early_at":"2027-01-08T00:02:00+03:00","stopped_by":"amina"}
+{"answer":"yes","run":{"id":"0664812925f868697c1ca42e894fe091","equipment":"sterilizer",
+ "room":"theatre","watts":1800,"priority":1,"starts_at":"2027-01-08T00:02:00+03:00",
+ "ends_at":"2027-01-08T00:43:00+03:00","asked_by":"amina","status":"running"}}
+```
+
+At 50%, the battery can't carry both the sterilizer and the fridge. The sterilizer's run is
+withdrawn, and the status lists it under `switch_off`.
+
+```sh
+as monitor POST /readings '{"percent": 50}'
+```
+```json
+{"now":"2027-01-08T00:02:00+03:00","outage_until":"2027-01-08T10:02:00+03:00",
+ "battery":{"reported_percent":50,"reported_at":"2027-01-08T00:02:00+03:00","estimated_wh":2500,
+ "lowest_wh":1700,"below_floor_at":null,"lasts_until":"2027-01-08T18:48:00+03:00"},
+ "essential_watts":80,"rooms":{"theatre":{"allowance_wh":525,"used_wh":0,"booked_wh":0,
+ "borrowed_wh":0,"lent_wh":0},"ward":{"allowance_wh":175,"used_wh":0,"booked_wh":0,"borrowed_wh":0,
+ "lent_wh":0}},"permitted":[],"switch_off":[{"id":"0664812925f868697c1ca42e894fe091",
+ "equipment":"sterilizer","room":"theatre","watts":1800,"priority":1,
+ "starts_at":"2027-01-08T00:02:00+03:00","ends_at":"2027-01-08T00:43:00+03:00","asked_by":"amina",
+ "status":"withdrawn","ended_early_at":"2027-01-08T00:02:00+03:00"}],"cancel":[]}
+```
+
+## Routes
+| Route | Who may call it | What it does |
+|-|-|-|
+| `PUT /system` | technician | Sets the battery's size, the *floor* that it's not planned to go below, the wattage limit, and a cautious solar estimate for each hour of the Kenyan day. |
+| `PUT`, `DELETE /rooms/:name` | technician | Lists or removes a room. `share` is its weight in the spare energy. `keep_wh` is how much of its free energy it never lends, and is 0 if left out. |
+| `PUT`, `DELETE /equipment/:name` | technician | Lists or removes equipment. It's either `essential` (always on), or has a `priority` from 1 (most important) to 100. Give `watts` as drawn from the battery, with the inverter's losses. |
+| `PUT /outage` | nurse, technician | Declares an outage or moves its planned end, `until`. Only a technician may bring that forward. |
+| `DELETE /outage` | technician | Says that the grid is back, which ends every permission. |
+| `POST /readings` | monitor, technician | Reports the battery's level, as a whole `percent`, rounded down. |
+| `POST /requests` | nurse, technician | Asks to run `equipment` for `minutes`, now or at `start_at`. With `"borrow": true`, it may use other rooms' energy. |
+| `POST /runs/:id/stop` | nurse, technician | Says that a run is switched off, or won't be started. |
+| `GET /status` | all three | Shows the projected battery, each room's share and loans, what's `permitted`, and what was withdrawn and is to `switch_off` or `cancel`. |
+| `GET /setup` | all three | Shows what the technician listed. |
+| `GET /runs/:id` | all three | Shows what became of a run. |
+| `GET /healthz` | anyone | Says whether the server is up. |
+
+Times are RFC 3339. To retry a write safely, send an `idempotency-key` header. A retried request
+gets its first answer, even a refusal, except that a yes whose permission has since ended gets 409
+`permission_ended`. Readings and changes to the outage always answer with the status as it is then.
+
+The status's `battery` has two warnings. `below_floor_at` is when the battery goes below its floor
+within the plan, which ends with the outage or the last permitted run. `lasts_until` is when it does
+if the grid stays off, and is null if that's over 7 days away. Neither counts the energy of
+withdrawn equipment that's left on.
+
+## Answers
+| `answer` | What to do |
+|-|-|
+| `yes` (201) | Go ahead. `run` has the permission's `id` and its times. |
+| `switch_off` | Stop the runs under `switch_off` and `cancel`, and ask again. If waiting would also do, `start_at` says until when. |
+| `later` | Ask again with the `start_at` that you're given. Nothing is held until you do. |
+| `no` | As things stand, neither switching off nor a later quarter hour before `grid_due_at` would help. A higher reading may change that. |
+
+Every answer but a yes has a `reason`, which is `battery_too_low`, `over_wattage`,
+`over_room_share`, `already_permitted` or `too_many_runs`.
+
+**There are two lists of runs to stop.** The status and a `switch_off` answer always have both, and
+either may be empty. A run under `cancel` is for equipment that's on now under another permission,
+so stop that run by its `id` and **leave the equipment on.** The run moves to `switch_off` once
+that's no longer so.
+
+**To keep something running,** ask for the extra minutes before its permission ends, and then ask
+again with the `start_at` that you're given, which books a second run from the first one's
+`ends_at`. If something's in the way then, the reply has that time as `answered_for`, and its
+answer, reason and advice are all about that start. Follow the advice and ask again with
+`answered_for` as your `start_at`, or take a break until the later `start_at`.
+
+**A room can borrow.** A request is measured against its room's *free energy*, which is its
+allowance, plus what it has borrowed, less what it has lent, used and booked. With `"borrow": true`,
+a run takes that first, and borrows the rest from rooms whose equipment is all less important. A
+refusal that `borrow` would turn into a yes has `could_borrow`, the loans that it would take, as in
+`[{"room": "ward", "wh": 294}]`. A run lists its loans in the same way as `borrowed`, less what it
+gave back by ending early. Each room in the status has `borrowed_wh` and `lent_wh`, for this outage.
+
+## Limits
 - **Plan each outage longer than you expect.** The plan keeps no margin for a grid that's late.
 - **Keep the server's clock right.** It decides when the sun is counted on, and how old a reading
   is. If it's found behind, every permission is withdrawn, and even a booking is taken to be on
@@ -30,81 +181,6 @@ speaks plain HTTP, so put a proxy with TLS in front of it before others can reac
   their withdrawal, but answers 500 in place of a status that lists 10,000 loans.
 - **Past permissions are kept for good,** so the data only grows. Once memory or the disk is full,
   new requests get 507.
-
-In another shell:
-
-    as() { curl -s -w '\n' -H "Authorization: Bearer [REDACTED]" -X "$2" "127.0.0.1:8080$3" ${4:+--json "$4"}; }
-
-    as technician PUT /system '{"capacity_wh": 5000, "floor_percent": 20, "max_watts": 2000,
-      "solar_watts": [0,0,0,0,0,0,0,50,150,300,400,500,500,500,400,300,150,50,0,0,0,0,0,0]}'
-    as technician PUT /rooms/pharmacy '{"share": 0}'
-    as technician PUT /rooms/theatre '{"share": 3}'
-    as technician PUT /rooms/ward '{"share": 1}'
-    as technician PUT /equipment/fridge '{"room": "pharmacy", "watts": 80, "essential": true}'
-    as technician PUT /equipment/sterilizer '{"room": "theatre", "watts": 1800, "priority": 1}'
-    as technician PUT /equipment/fan '{"room": "ward", "watts": 150, "priority": 5}'
-
-    as nurse PUT /outage "{\"until\": \"$(date -u -d '+10 hours' +%FT%TZ)\"}"
-    as monitor POST /readings '{"percent": 90}'
-    as nurse POST /requests '{"equipment": "fan", "minutes": 60}'         # yes
-    as nurse POST /requests '{"equipment": "sterilizer", "minutes": 40}'  # switch off the fan
-    as monitor POST /readings '{"percent": 15}'                           # the fan is withdrawn
-
-## Routes
-| Route | Who | What it does |
-|-|-|-|
-| `PUT /system` | technician | Sets the battery's size, the floor that it's never planned to go below, the wattage limit, and a cautious solar estimate for each hour of the Kenyan day |
-| `PUT`, `DELETE /rooms/:name` | technician | `share` is the room's weight in the spare energy, from 0 to 1,000. `keep_wh` is how much of its free energy it never lends, from 0 (if left out) to 10,000,000. A room with a loan standing can't be removed |
-| `PUT`, `DELETE /equipment/:name` | technician | Equipment is `essential` (always on), or has a `priority` from 1 (most important) to 100. Give `watts` as drawn from the battery, with the inverter's losses |
-| `PUT /outage` | nurse, technician | Declares an outage or moves its planned end, `until`. Only a technician may bring that forward |
-| `DELETE /outage` | technician | Says that the grid is back |
-| `POST /readings` | monitor, technician | Reports the battery's level, as a whole `percent`, rounded down |
-| `POST /requests` | nurse, technician | Asks to run `equipment` for `minutes`, now or at `start_at`. With `"borrow": true`, it may use other rooms' energy |
-| `POST /runs/:id/stop` | nurse, technician | Says that a run is switched off, or won't be started |
-| `GET /status` | all three | The projected battery, each room's share and loans, what's `permitted`, and what was withdrawn and is to `switch_off` or `cancel` |
-| `GET /setup`, `GET /runs/:id` | all three | What the technician listed, and what became of a permission |
-| `GET /healthz` | anyone | Whether the server is up |
-
-Readings and changes to the outage answer with the status, as it is then. Names have up to 40
-lower-case letters, digits and hyphens, and a path with any other name gets 404. Times are RFC 3339.
-To retry a write safely, send an `idempotency-key` header. A retried request gets its first answer,
-except that a yes whose permission has since ended gets 409 `permission_ended`.
-
-The status's `battery` has two warnings. `below_floor_at` is when the battery goes below its floor
-within the plan, which ends with the outage or the last permitted run. `lasts_until` is when it does
-if the grid stays off, and is null if that's over 7 days away. Watch that one when the grid is late.
-Neither counts the energy of withdrawn equipment that's left on.
-
-A request's `answer` is one of these. All but the first have a `reason`: `battery_too_low`,
-`over_wattage`, `over_room_share`, `already_permitted` or `too_many_runs` (200 are permitted).
-
-| `answer` | Meaning |
-|-|-|
-| `yes` (201) | Go ahead. `run` has the permission's `id` and its times |
-| `switch_off` | Stop the runs under `switch_off` and `cancel`, and ask again. Withdrawn runs that may still be on come first. If waiting would also do, `start_at` says until when |
-| `later` | It fits at `start_at`. Nothing is held until you ask again with that `start_at` |
-| `no` | As things stand, neither switching off nor a later quarter hour before `grid_due_at` would help. A higher reading may change that |
-
-The status and a `switch_off` answer always have both lists, and either may be empty. A run under
-`cancel` is for equipment that's on now under another permission, so stop that run by its `id` and
-**leave the equipment on.** The run moves to `switch_off` once that's no longer so.
-
-**To keep something running,** ask for the extra minutes before its permission ends, and then ask
-again with the `start_at` that you're given, which books a second run from the first one's
-`ends_at`. If something's in the way then, the reply has that time as `answered_for`, and its
-answer, reason and advice are all about that start. Follow the advice and ask again with
-`answered_for` as your `start_at`, or take a break until the later `start_at`.
-
-## Borrowing
-A request is measured against its room's *free energy*: the allowance, plus what the room has
-borrowed, less what it has lent, used and booked. With `"borrow": true`, a run takes that first, and
-borrows the rest from rooms whose equipment is all less important, starting with the least. If it
-ends early, what it won't take goes back to them, the last one first. NOTES.md has the exact rules.
-
-- A refused request that would get a yes with `borrow` has `could_borrow`, the loans that it would
-  take, as in `[{"room": "ward", "wh": 294}]`.
-- A run that has loans lists them in the same way as `borrowed`, less what was given back.
-- Each room in the status has `borrowed_wh` and `lent_wh`, for this outage.
 
 ## What's proved
 A plan is *safe* if the essential loads and the permitted runs stay within the wattage limit, and
