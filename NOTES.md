@@ -1,12 +1,5 @@
 # Notes
 
-## Open questions about the spec
-- Should a booking clear a run that may have begun? After the clock is set back to 15:05, the
-  sterilizer's withdrawn run from 18:00 counts at once. But booking the sterilizer again from 18:00
-  takes that run off the lists, as it always has, and then nothing counts it before 18:00, though
-  nobody has said that it's off. The ticket says that when a run leaves the lists doesn't change, so
-  that's kept.
-
 ## Rules that must always hold
 1. Nothing is allowed to run unless the projected battery still carries the essential loads, such
    as the vaccine refrigerator, through the planned outage.

@@ -168,19 +168,78 @@ refusal that `borrow` would turn into a yes has `could_borrow`, the loans that i
 gave back by ending early. Each room in the status has `borrowed_wh` and `lent_wh`, for this outage.
 
 ## Limits
-- **Plan each outage longer than you expect.** The plan keeps no margin for a grid that's late.
-- **Keep the server's clock right.** It decides when the sun is counted on, and how old a reading
-  is. If it's found behind, every permission is withdrawn, and even a booking is taken to be on
-  until it's stopped or its time is up.
-- **If the monitor fails, a technician can report readings by hand,** with `POST /readings`. After
-  30 minutes without one, requests are refused, and once nothing is permitted the status shows no
-  `battery`, and so no `lasts_until`. If the last permission ends early, that takes until the next
-  minute.
-- **Give the server at least 48 MB of memory.** With less, a full server may refuse even a reading.
-  Give it more if many runs each borrow from dozens of rooms. A full server with 48 MB still saves
-  their withdrawal, but answers 500 in place of a status that lists 10,000 loans.
-- **Past permissions are kept for good,** so the data only grows. Once memory or the disk is full,
-  new requests get 507.
+### Size and installation
+- **One server serves one clinic,** with up to 100 rooms, 500 pieces of equipment and 200
+  permissions at once. Remove what's no longer used, and stop runs that aren't needed.
+- **A request can be for up to 24 hours, and an outage can be planned up to 7 days ahead.** Ask for
+  more time, or extend the outage, as it goes on.
+- **Figures go up to 1,000,000 W and 10,000,000 Wh, and a share goes from 0 to 1,000.** Names have
+  up to 40 lower-case letters, digits and hyphens. Anything else gets 400, or 404 in a path, so
+  correct it and send it again.
+- **The server speaks plain HTTP.** Put a proxy with TLS in front of it before others can reach it.
+
+### Equipment
+- **Nobody is alerted to a withdrawal.** Have a screen or a phone watch `GET /status`.
+- **Equipment that's on without a permission may be on no list, and then isn't counted.** That
+  happens when a run's time is up, even a withdrawn run's, when essential equipment is given a
+  priority, and when the grid fails again after an outage was ended. A yes could then overload the
+  system. Switch things off on time, and check what's on after either of those changes.
+- **Correcting a withdrawn run's watts takes back no yes that was already given.** Switch that
+  equipment off, and stop its run, before you correct it.
+
+### Outages and answers
+- **The plan keeps no margin for a grid that's late.** All the energy above the floor may be gone by
+  the planned end. Plan each outage longer than you expect, and watch `lasts_until`.
+- **A nurse can't undo an end that she set too late,** though it can withdraw every run. Check the
+  date first. After a slip, a technician has to bring the end forward, and then staff ask again.
+- **Extending an outage can raise a room's allowance,** since that counts all the sun until the new
+  end. The room can then spend tonight's battery, and leave more important equipment short. Extend
+  an outage only as far as it may really last, and follow the advice to switch things off.
+- **If nobody ends an outage, the next one inherits each room's use.** A technician should call
+  `DELETE /outage` whenever the grid is back.
+- **A `no` can hide a start between quarter hours,** or one that takes both waiting and switching
+  off. If it matters, ask again with the `ends_at` of the run that's in the way as your `start_at`.
+
+### Readings
+- **Rounding alone can withdraw a whole run, even oxygen's.** Readings are rounded down, so any plan
+  that comes within 1% of the floor is open to this. Ask again at once for fewer minutes. Book a
+  long need as several runs, since the last of them goes first.
+- **After 30 minutes without a reading, requests are refused, even for more time.** Permissions
+  stand and bookings still start, on an estimate that may be hours old. Only a technician can report
+  a level by hand, with `POST /readings`, so have one within reach at night.
+- **With an old reading and nothing permitted, the status shows no `battery`,** and so no warnings.
+  If the last permission ends early, the old estimate is still shown for the rest of that minute.
+  Check `reported_at` before you trust an estimate.
+
+### The clock
+- **The server trusts its clock,** which decides when the sun is counted on and how old a reading
+  is. Keep it right.
+- **Setting the clock back, even by two minutes, can withdraw every run,** and nothing says that the
+  clock was the cause. Correct it between outages if you can. Otherwise report a new reading, stop
+  the listed runs and ask again.
+- **After the clock is set back, a booking can hide equipment that's on.** Booking equipment from
+  its withdrawn run's own start takes that run off the lists, though it may be on now. Deal with the
+  listed runs first.
+- **A clock that jumps ahead ends runs without a warning.** They stay `finished` when it's put
+  right, and are on no list. Check what's really on before you ask for more.
+
+### Memory and disk
+- **Past permissions are kept for good, so the data only grows.** Once memory or the disk is full,
+  new requests get 507, or 503 if memory is very short. `/healthz` may still say `ok`. Watch both,
+  and add more before they fill.
+- **The server needs at least 48 MB of memory, and more if its lists are long.** With 48 MB full and
+  1,400 runs on the lists, a reading of 0% got 507 and withdrew nothing, and the status got 500.
+  With 800 runs, both worked. A status that listed 10,000 loans got 500 too. Stop listed runs
+  promptly, and give a large clinic more memory.
+- **With memory full, a lower reading can be refused.** One that has an `idempotency-key` and
+  withdraws nothing gets 507, so the status goes on from the older reading. Send readings without a
+  key.
+- **With the disk full, the status may not warn that the refrigerator is in danger.** Any reading
+  that withdraws nothing then gets 507. Treat that as an alarm: read the battery itself, and free
+  some space.
+- **With the disk full, stops can use up the small reserve that a withdrawal needs.** In one trial,
+  50 stops were saved, and then a low reading got 507 and left 150 runs permitted. Send the reading
+  before the stops. If it's refused, switch equipment off by hand.
 
 ## What's proved
 A plan is *safe* if the essential loads and the permitted runs stay within the wattage limit, and
