@@ -242,100 +242,59 @@ gave back by ending early. Each room in the status has `borrowed_wh` and `lent_w
   before the stops. If it's refused, switch equipment off by hand.
 
 ## What's proved
-A plan is *safe* if the essential loads and the permitted runs stay within the wattage limit, and
-keep the projected battery at or above its floor, until the outage's planned end and the last run's.
-The battery is judged at the end of each minute, so it may start just below its floor in strong sun.
+[NOTES.md](NOTES.md) has the exact rules, and the numbers below are from there. `stet prove` checks
+the proofs, which hold for every input. They leave out calls that crash, and trust the store to give
+back what was put in it.
 
-No route, even one that's added later, can save any of these. They're also checked on every save.
-- Permissions that make an unsafe plan. The projection is proved to use the saved system, essential
-  equipment, estimate and planned end.
-- A new reading, or more charge than the plan would have left, from anyone but the monitor or a
-  technician. Nor can a route move the plan to a time that isn't the clock's.
-- A room's use going down before the outage ends.
+These hold for every route, even one that's added later.
+- **The permitted runs are safe (1, 2).** With the essential loads, they stay within the wattage
+  limit, and the projected battery ends every minute of the plan at or above its floor. It can start
+  just below the floor, if the sun lifts it there within the minute. With nothing permitted, the
+  essential loads alone may still be too much for it.
+- **Only the monitor or a technician can report a level or raise the estimate (6).**
+- **A room's use never goes down during an outage, and the plan's time comes from the clock.**
 
-The rules below are proved, for every input, of the code that decides. That the routes pass on what
-they're sent, and that replies show what was decided, is only tested. The proofs leave out calls
-that crash, and trust the store to give back what was put in it.
-- **The refrigerator.** Under a safe plan, a real battery ends each minute at or above its floor until the
-  planned end, if it starts no lower than the estimate, gets no less sun and gives no more power
-  than planned. The plan counts whole minutes, and takes withdrawn equipment to use no energy. With
-  nothing permitted, the plan may still be unsafe: the essential loads alone can be too much.
-- **Answers.** A request for listed, non-essential equipment is answered exactly when an outage is
-  under way, something is essential, the reading is recent and the run starts before the planned
-  end. It gets a yes exactly when the plan is safe with it, withdrawn equipment leaves it enough
-  watts, its room's free energy covers it, the equipment isn't already permitted then, and fewer
-  than 200 runs are. With `borrow`, what the lenders can spare counts too. Only a yes adds a
+These are proved of the code that decides.
+- **A real battery does as well as the projected one (1, 11),** if it starts no lower, gets no less
+  sun and gives no more power than planned. So `lasts_until` is never late for such a battery.
+- **A request gets a yes exactly when the rules allow it (4, 10).** It takes no more than its room's
+  free energy and its loans. When it's given, it fits the wattage limit even if the other equipment
+  on both lists is still on.
+- **Advice works if nothing else changes (5).** The later start, the runs to stop and `could_borrow`
+  each lead to a yes. Nobody is told to stop a permitted run that's as important as theirs.
+- **More time is offered without a break whenever it would be allowed then (14),** unless the grid
+  is due back. Otherwise the answer is about the permission's end. Asking changes no other
   permission.
-- **Withdrawn equipment.** A yes stays within the wattage limit even if other equipment that's still
-  to be switched off or cancelled is on. A withdrawn run counts at the higher of its own watts and
-  those now listed, and from now if the clock went back while it was permitted or listed. If only
-  such runs are in the way, the answer is `switch_off` for `over_wattage`, and lists only them.
-  That's as of the yes: watts that are corrected afterwards take no permission back. That later
-  changes don't forget the clock's step is only checked on every save.
-- **More time.** A request that overlaps its equipment's own permission is offered the minute when
-  that ends, or the first later permission's end with room for the run after it. It's offered
-  exactly when the run would be allowed then, and that's before the planned end. If it's before the
-  planned end and wouldn't be allowed, the request is moved there, and no other request is moved.
-  That the route then answers the moved request, with `answered_for`, is only tested. Asking leaves
-  every other run's permission, record and loans as they were.
-- **Advice.** Any other later start is the first quarter hour that would be allowed. The runs to
-  stop are every withdrawn run of other, non-essential equipment that counts in the time asked for,
-  and then only less important permitted runs. Without them the request is allowed. A `no` means
-  that no such start would do, and no such list. A start at another minute still might, and so might
-  waiting and switching off together.
-- **Loans.** All that's borrowed equals all that's lent. Nothing is lent without `borrow`, or by a
-  room with non-essential equipment that's as important. A run borrows exactly what its room's free
-  energy lacks. No loan takes what its lender has used, booked, lent or asked to keep.
-  `could_borrow` is found exactly when `borrow` would get a yes, and has the loans that it would
-  take. The order of the lenders is only tested.
-- **Giving back.** A run that ends early gives back what it has yet to take, up to its loans. It's
-  proved that this goes to the last lender first, that a stop frees for each room just what a list
-  to switch off counted on, and that stopping a run that has ended gives back nothing. The amount is
-  only tested, and so is giving it back after a withdrawal or the grid's return.
-- **Withdrawal.** A change withdraws nothing from a safe plan, unless the clock was set back. No
-  change withdraws a run and keeps a less important one, and the most important run that it
-  withdraws couldn't have been kept with the rest. A clock that's two or more minutes behind the
-  last saved change withdraws everything and drops the estimate, and leaves the outage's planned end
-  alone.
-- **`switch_off` and `cancel`.** A withdrawn run is listed. A yes takes it off only if the equipment
-  is then permitted for that run's next minute, and a stop takes off only the run that's stopped.
-  Each listed run is on just one of the two lists, and that's `cancel` exactly when its equipment is
-  on under another permission. The order within `cancel` is only tested.
-- **Time.** Between readings, the estimate and each room's use follow the plan exactly, and the
-  passing of time never makes a permission unsafe. A reading is rounded down, and a new system never
-  adds charge.
-- **`lasts_until`.** It's the first minute in the next 7 days at which the projected battery is
-  below its floor, and null only if there's none. A real battery that does no worse than planned
-  isn't below its floor any sooner. That the status works it out from the permitted runs is only
-  tested.
+- **The least important runs are withdrawn first, and no more than need be (3).** A clock that's two
+  minutes or more behind the last saved change withdraws them all.
+- **Equipment that's permitted to be on never has a withdrawn run under `switch_off` (15).** That
+  run is under `cancel`.
+- **Borrowing makes no energy (12, 13).** A room lends only what it can spare, only to more
+  important equipment, and only when a request says `borrow`.
 
-## What's checked on every save, but not proved
-- Only a technician changes the setup or shortens an outage.
-- A permission that ended early never comes back, and every permission's record is kept.
-- Runs are only permitted in an outage, and a new one takes only its room's free energy and its
-  loans, and allows for withdrawn equipment's watts, whichever route adds it.
-- Whichever route adds a loan, its lender can spare it and has only less important equipment. The
-  rooms have lent as much in all as the outage's runs have borrowed, a run's loans only change when
-  it ends early, and a room with a loan standing isn't removed.
-- Essential equipment is never listed under `switch_off` or `cancel`.
-- A run that was listed when the clock went back counts as begun for as long as it stays listed.
-- The essential loads alone are within the wattage limit, permitted equipment isn't changed,
-  equipment is in a listed room, and the clinic is within its limits of size.
+## What's checked on every save
+These aren't proved, but the server refuses to save a change that would break one. src/rules.stet
+has the whole list.
+- Only a technician changes the setup or shortens an outage (6).
+- Runs are only permitted in an outage, and one that ended early never comes back.
+- Whichever route adds a permission, it keeps to the rules on shares, loans and withdrawn equipment.
+- Essential equipment is on neither list (9).
+- A run that was listed when the clock went back counts as begun for as long as it's listed.
 
 ## What's only tested
-- What the routes read and reply, including the status, the JSON and turning times into minutes. The
-  server is compared with a model clinic whose system, equipment, shares, outage and clock change,
-  and whose rooms borrow. That includes `could_borrow` being in the replies that should have it.
-- Which `reason` any other refusal has, that each permitted run on a list to switch off is really in
-  the way, and the order of withdrawal among equal priorities.
-- That the estimate is never above a simulated real battery, where runs stop on the minute.
-- When time takes a run off the lists, and that a retry never gets a yes that has ended.
-- Who may call each route, and that no token has two roles.
-- That a call saves what a clock that was set back withdraws before it answers, even if it's a GET
-  or is refused. The compiler lets routes save only through the module that does this.
-- Requests that race, and keeping what was reported through crashes, power cuts and disk faults.
-- That runs can be withdrawn and stopped when memory is full. A full disk isn't tested for that,
-  and runs with loans and a clock that's set back were only tried by hand.
-- The largest clinic, also with 1,400 runs to switch off, with 200 runs that follow each other
-  without a break, or with 200 that each borrow from nearly every room. Its slowest request took
+`stet test --thorough --scripts` runs the tests. Most are in src/scenes/, and run the real server on
+a simulated disk, network and clock. Some compare it with a separate, simple model of a clinic.
+- The routes pass on what they're sent, and their replies and the status show what was decided.
+- Each route is open only to its roles, and a retry never gets a yes that has ended.
+- Refusals have the right `reason`, and each permitted run that staff are told to stop is really in
+  the way.
+- Rooms lend in the right order, and get back the right amounts when a run ends early.
+- Runs of equal priority are withdrawn in the right order, and leave the lists at the right time.
+- The estimate is never above a simulated battery whose runs stop on the minute.
+- A call that finds the clock behind saves the withdrawals, even if it's then refused.
+- Racing requests can't both take the same energy, and what was reported survives crashes, power
+  cuts and disk faults (7).
+- A few runs can be withdrawn and stopped when memory is full (8). A full disk was only tried by
+  hand, and so was full memory with loans, long lists or a clock that's set back.
+- The largest clinic gets its answers, also with 1,400 withdrawn runs. Its slowest request took
   about 0.3 s.
