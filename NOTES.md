@@ -18,6 +18,7 @@
    power.
 8. A change that withdraws or stops a run, or finds the clock behind, is still saved when memory or
    the disk is full, for as long as the store's reserve lasts. Other changes may then get 507.
+   README.md's limits say when that hasn't been enough.
 9. Essential equipment is never listed to be switched off.
 10. No yes takes the system over its wattage limit, even if all other equipment that's still to be
     switched off or cancelled is on, also after the clock is set back or watts are corrected.
@@ -57,7 +58,8 @@ README.md gives the rest, including the limits.
   withdrawn runs are in the way, the answer is `switch_off`, for `over_wattage`. Any other refusal
   has the reason that it would have without them.
 - Any nurse may ask for or stop any room's equipment. The energy counts against the equipment's
-  room. Stopping a run that has finished changes nothing.
+  room. Stopping a run leaves its equipment's other permissions, and stopping one that has finished
+  changes nothing.
 - The status lists permitted runs by priority, and then by start.
 
 ### The battery

@@ -229,8 +229,8 @@ gave back by ending early. Each room in the status has `borrowed_wh` and `lent_w
   and add more before they fill.
 - **The server needs at least 48 MB of memory, and more if its lists are long.** With 48 MB full and
   1,400 runs on the lists, a reading of 0% got 507 and withdrew nothing, and the status got 500.
-  With 800 runs, both worked. A status that listed 10,000 loans got 500 too. Stop listed runs
-  promptly, and give a large clinic more memory.
+  With 800 runs, both worked, though in other trials the status got 500 even then. So did a status
+  that listed 10,000 loans. Stop listed runs promptly, and give a large clinic more memory.
 - **With memory full, a lower reading can be refused.** One that has an `idempotency-key` and
   withdraws nothing gets 507, so the status goes on from the older reading. Send readings without a
   key.
@@ -250,7 +250,7 @@ These hold for every route, even one that's added later.
 - **The permitted runs are safe (1, 2).** With the essential loads, they stay within the wattage
   limit, and the projected battery ends every minute of the plan at or above its floor. It can start
   just below the floor, if the sun lifts it there within the minute. With nothing permitted, the
-  essential loads alone may still be too much for it.
+  essential loads alone may still be too much for it. Withdrawn equipment is taken to be off.
 - **Only the monitor or a technician can report a level or raise the estimate (6).**
 - **A room's use never goes down during an outage, and the plan's time comes from the clock.**
 
@@ -260,13 +260,14 @@ These are proved of the code that decides.
 - **A request gets a yes exactly when the rules allow it (4, 10).** It takes no more than its room's
   free energy and its loans. When it's given, it fits the wattage limit even if the other equipment
   on both lists is still on.
-- **Advice works if nothing else changes (5).** The later start, the runs to stop and `could_borrow`
-  each lead to a yes. Nobody is told to stop a permitted run that's as important as theirs.
-- **More time is offered without a break whenever it would be allowed then (14),** unless the grid
-  is due back. Otherwise the answer is about the permission's end. Asking changes no other
+- **Advice can be trusted, if nothing else changes (5).** The request would be allowed at the later
+  start, or without the runs to stop, or with the loans in `could_borrow`. Nobody is told to stop a
+  permitted run that's as important as theirs.
+- **More time is offered without a break whenever that would be allowed (14).** If it wouldn't, the
+  answer is about the permission's end, unless the grid is due back by then. Asking changes no other
   permission.
-- **The least important runs are withdrawn first, and no more than need be (3).** A clock that's two
-  minutes or more behind the last saved change withdraws them all.
+- **The least important runs are withdrawn first, and that stops once the rest are safe (3).** A
+  clock that's two minutes or more behind the last saved change withdraws them all.
 - **Equipment that's permitted to be on never has a withdrawn run under `switch_off` (15).** That
   run is under `cancel`.
 - **Borrowing makes no energy (12, 13).** A room lends only what it can spare, only to more
@@ -285,6 +286,7 @@ has the whole list.
 `stet test --thorough --scripts` runs the tests. Most are in src/scenes/, and run the real server on
 a simulated disk, network and clock. Some compare it with a separate, simple model of a clinic.
 - The routes pass on what they're sent, and their replies and the status show what was decided.
+- Following the advice, and then asking again, gets a yes.
 - Each route is open only to its roles, and a retry never gets a yes that has ended.
 - Refusals have the right `reason`, and each permitted run that staff are told to stop is really in
   the way.
