@@ -75,6 +75,8 @@ fn refusal(budget: Budget, permitted: [Run], wanted: Run, stopped: [Run] = []) -
   }
 }
 
+// More time is moved to its permission's end exactly when it wouldn't be allowed then, and is
+// otherwise offered that end. Any other request is answered as it was asked.
 pub spec fn is_right_decision(
   budget: Budget,
   permitted: [Run],
@@ -143,6 +145,7 @@ spec fn is_right_answer(budget: Budget, permitted: [Run], wanted: Run, given: An
   }
 }
 
+// Answers for the run's own start. More time is left to `decide`.
 fn answer(budget: Budget, permitted: [Run], wanted: Run) -> Answer {
   claim is_right_answer(budget, permitted, wanted, result)
 
@@ -369,6 +372,7 @@ fn lesser_runs_in_the_way(budget: Budget, permitted: [Run], wanted: Run) -> List
 
   var off = copy lesser
   for spared in lesser {
+    // A run is only spared if the rest of the list still makes room.
     invariant makes_room(budget, permitted, wanted, off)
 
     fewer = off.filter(run => run != spared)
